@@ -1,0 +1,84 @@
+// The roof in cross-section: how high it is over each bay of the attic, where it leaks, and which
+// way water runs along its rafters.
+
+pub const bay_count = 13
+
+// The attic is a row of bays, counted from the left.
+pub type Bay = Int where 0 <= it < bay_count
+
+pub type Boards = sound | holed | patched
+
+pub type Roof {
+  pub readonly heights: [u8; bay_count],
+  pub readonly boards: [Boards; bay_count],
+  pub readonly patch_supply: u8,
+}
+  // Patches can be moved, but there are never more of them than the night began with.
+  claim @boards.count(boards => boards == :patched) <= @patch_supply
+
+pub fn Roof.new(heights: [u8; bay_count], patch_supply: u8) -> Roof {
+  Roof { heights, boards: [Boards.sound; bay_count], patch_supply }
+}
+
+// The neighboring bay that water runs to. From a ridge it takes the steeper side, or the left if
+// they're alike. There's none at the eaves or in a valley.
+pub fn Roof.downhill(self, bay: Bay) -> Bay? {
+  claim if result is some(next) { (next - bay).abs() == 1 and @heights[next] < @heights[bay] }
+  claim every other in 0..bay_count {
+    if (other - bay).abs() == 1 { @heights[result else bay] <= @heights[other] }
+  }
+
+  here = @heights[bay]
+  left = if bay > 0 { @heights[bay - 1] } else { here }
+  right = if bay < bay_count - 1 { @heights[bay + 1] } else { here }
+  if left < here and left <= right { return bay - 1 }
+  if right < here { return bay + 1 }
+  none
+}
+
+// Water comes in at a hole, and at any low point, where the rafters can carry it no further.
+pub fn Roof.is_open(self, bay: Bay) -> Bool { @boards[bay] == :holed or @downhill(bay) is none }
+
+// The opening that water at this bay will fall from.
+pub fn Roof.outlet(self, from: Bay) -> Bay {
+  claim @is_open(result)
+
+  // It passes no other opening, and every step of the way is downhill.
+  claim every bay in from..result { not @is_open(bay) and @heights[bay + 1] < @heights[bay] }
+  claim every bay in result..from { not @is_open(bay + 1) and @heights[bay] < @heights[bay + 1] }
+  claim terminates
+  decreases @heights[from]
+
+  if @boards[from] == :holed { return from }
+  @outlet(@downhill(from) else return from)
+}
+
+pub fn Roof.spare_patches(self) -> Int {
+  claim result >= 0
+
+  @patch_supply - @boards.count(boards => boards == :patched)
+}
+
+// A patch at a low point would have nowhere to send its water.
+pub fn Roof.can_patch(self, bay: Bay) -> Bool {
+  @boards[bay] == :holed and @downhill(bay) is not none and @spare_patches() > 0
+}
+
+pub fn Roof.crack(edit self, bay: Bay) {
+  if @boards[bay] == :sound { @boards[bay] = :holed }
+}
+
+pub fn Roof.patch(edit self, bay: Bay) {
+  require @can_patch(bay)
+  claim not @is_open(bay)
+  claim every other in 0..bay_count { other == bay or @is_open(other) == old @is_open(other) }
+
+  @boards[bay] = :patched
+}
+
+pub fn Roof.pry_off(edit self, bay: Bay) {
+  require @boards[bay] == :patched
+  claim @is_open(bay) and @spare_patches() == old @spare_patches() + 1
+
+  @boards[bay] = :holed
+}
