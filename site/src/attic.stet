@@ -1,0 +1,137 @@
+// All the water in the attic. Only this file can move a drop from one place to another.
+import ./drop { Drop }
+import ./roof { Bay, Roof, bay_count }
+import ./vessel { Kind, Vessel }
+
+// One bay's floor: what stands on it, and how many drops have soaked into it.
+pub data Spot { vessel: Vessel? = none, spilled: Int = 0 }
+
+// What a drop met. A vessel is given as it is afterward.
+pub type Splash = caught(Vessel) | overflowed(Vessel) | missed
+pub data Landing { bay: Bay, splash: Splash }
+
+pub type Attic {
+  // How many drops the storm has sent.
+  pub readonly rained: Int = 0,
+  // A drop counts as on the roof until it lands.
+  pub readonly drops: List<Drop> = [],
+  pub readonly spots: [Spot; bay_count] = [Spot {}; bay_count],
+  pub readonly held: Vessel? = none,
+  pub readonly poured: Int = 0,
+}
+  // Every drop is counted on the roof, in a vessel, on the floor or poured away.
+  claim @rained == @drops.size + @spots.sum(Spot.water) + level_of(@held) + @poured
+
+fn level_of(vessel: Vessel?) -> Int { vessel?.level else 0 }
+spec fn Spot.water(self) -> Int { level_of(@vessel) + @spilled }
+
+// The same four figures that the page shows.
+pub data Tally { on_roof: Int, in_vessels: Int, on_floor: Int, poured: Int }
+
+pub fn Attic.tally(self) -> Tally {
+  claim result.on_roof + result.in_vessels + result.on_floor + result.poured == @rained
+
+  Tally {
+    on_roof: @drops.size,
+    in_vessels: @spots.sum(spot => level_of(spot.vessel)) + level_of(@held),
+    on_floor: @spots.sum(spot => spot.spilled),
+    poured: @poured,
+  }
+}
+
+pub fn Attic.new() -> Attic { Attic {} }
+
+// Stands an empty vessel on a bare spot.
+pub fn Attic.furnish(edit self, bay: Bay, kind: Kind) {
+  require @spots[bay].vessel is none
+
+  @spots[bay].vessel = Vessel { kind }
+}
+
+pub fn Attic.rain(edit self, bay: Bay) {
+  claim identical(self, Attic { ..old self, rained: old @rained + 1, drops: @drops })
+  claim @drops == old @drops + [Drop { bay }]
+
+  @drops.push(Drop { bay })
+  @rained += 1
+}
+
+// Moves every drop on by one pulse, and returns what became of those that landed.
+pub fn Attic.flow(edit self, roof: Roof) -> List<Landing> {
+  spec moved = (old @drops).map(drop => drop.moved(roof))
+  claim @drops == moved.filter(drop => not drop.has_landed())
+
+  // Each bay gains exactly the drops that landed in it.
+  claim every bay in 0..bay_count {
+    has_gained(old @spots[bay], @spots[bay], landed_in(bay, moved))
+  }
+
+  claim @rained == old @rained and @poured == old @poured and @held == old @held
+
+  var landings = List<Landing>()
+  drops = replace(edit @drops, []).map(drop => drop.moved(roof))
+  for at, drop in drops {
+    invariant @drops == drops[..at].filter(other => not other.has_landed())
+    invariant @drops.size + @spots.sum(Spot.water) == (old @spots).sum(Spot.water) + at
+    invariant every bay in 0..bay_count {
+      has_gained(old @spots[bay], @spots[bay], landed_in(bay, drops[..at]))
+    }
+
+    if drop.has_landed() {
+      landings.push(Landing { bay: drop.bay, splash: @spots[drop.bay].receive() })
+    } else {
+      @drops.push(drop)
+    }
+  }
+
+  landings
+}
+
+spec fn landed_in(bay: Int, drops: [Drop]) -> Int {
+  drops.count(drop => drop.has_landed() and drop.bay == bay)
+}
+
+// The vessel takes all the drops that it has room for, and only the rest reach the floor.
+spec fn has_gained(before: Spot, after: Spot, drops: Int) -> Bool {
+  room = if before.vessel is some(vessel) { vessel.kind.capacity() - vessel.level } else { 0 }
+  after.vessel?.kind == before.vessel?.kind
+    and level_of(after.vessel) == level_of(before.vessel) + min(drops, room)
+    and after.spilled == before.spilled + max(drops - room, 0)
+}
+
+fn Spot.receive(edit self) -> Splash {
+  claim (result is :caught(_)) == (@spilled == old @spilled)
+
+  // The note that's played is the vessel's new one, which is higher than its last.
+  claim if result is :caught(after) {
+    @vessel == after and old @vessel is some(before) and after.pitch() > before.pitch()
+  }
+
+  if edit @vessel is some(vessel) and not vessel.is_full() {
+    vessel.level += 1
+    return :caught(vessel)
+  }
+
+  @spilled += 1
+  if @vessel is some(vessel) { :overflowed(vessel) } else { :missed }
+}
+
+// Exchanges what's held with what stands in the bay. Either may be nothing, so this also picks a
+// vessel up, and sets one down.
+pub fn Attic.swap(edit self, bay: Bay) {
+  claim @held == old @spots[bay].vessel
+  claim @spots[bay] == Spot { vessel: old @held, spilled: old @spots[bay].spilled }
+  claim every other in 0..bay_count { other == bay or @spots[other] == old @spots[other] }
+
+  @held = replace(edit @spots[bay].vessel, @held)
+}
+
+pub fn Attic.pour(edit self) {
+  claim @poured == old @poured + level_of(old @held) and @spots == old @spots
+  claim level_of(@held) == 0 and @held?.kind == (old @held)?.kind
+
+  if edit @held is some(vessel) {
+    @poured += vessel.level
+    vessel.level = 0
+  }
+}

@@ -1,0 +1,46 @@
+import ./helpers { twin_gables }
+
+// Rains on a bay, and lets all of it land.
+fn soak(edit attic: Attic, roof: Roof, bay: Bay, drops: Int) -> List<Landing> {
+  var landings = List<Landing>()
+  for _ in 0..drops { attic.rain(bay) }
+  while not attic.drops.is_empty() { landings.append(attic.flow(roof)) }
+  landings
+}
+
+test "a drop is on the roof until it lands" {
+  var attic = Attic()
+  roof = twin_gables([2])
+  attic.rain(2)
+  for _ in 0..2 { expect attic.flow(roof).is_empty() }
+  expect attic.tally() == Tally { on_roof: 1, in_vessels: 0, on_floor: 0, poured: 0 }
+  expect attic.flow(roof) == [Landing { bay: 2, splash: :missed }]
+  expect attic.tally() == Tally { on_roof: 0, in_vessels: 0, on_floor: 1, poured: 0 }
+}
+
+test "a teacup holds 24 drops, and the rest run over onto its own bay" {
+  var attic = Attic()
+  attic.furnish(2, :cup)
+  landings = soak(edit attic, twin_gables([2]), 2, 27)
+  full = Vessel { kind: :cup, level: 24 }
+  expect landings[23].splash == :caught(full) and landings[24].splash == :overflowed(full)
+  expect attic.spots[2] == Spot { vessel: full, spilled: 3 }
+}
+
+test "a vessel that's carried keeps its water, and catches no more" {
+  var attic = Attic()
+  attic.furnish(2, :jar)
+  _ = soak(edit attic, twin_gables([2]), 2, 7)
+  attic.swap(2)
+  _ = soak(edit attic, twin_gables([2]), 2, 2)
+  expect attic.tally() == Tally { on_roof: 0, in_vessels: 7, on_floor: 2, poured: 0 }
+  attic.pour()
+  attic.pour()
+  expect attic.tally() == Tally { on_roof: 0, in_vessels: 0, on_floor: 2, poured: 7 }
+}
+
+test "water from a patched hole lands at the next opening" {
+  var attic = Attic(), roof = twin_gables([4])
+  roof.patch(4)
+  expect soak(edit attic, roof, 4, 1) == [Landing { bay: 6, splash: :missed }]
+}
