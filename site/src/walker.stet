@@ -1,0 +1,33 @@
+// The person with the candle, on their way along the floor.
+import ./roof { Bay, bay_count }
+
+// How long it takes to cross a bay.
+const stride_ms = 260
+
+// `along` is how many milliseconds' walk they are from the first bay.
+pub type Walker { along: Int, pub readonly goal: Bay, pub readonly faces_left: Bool = false }
+
+pub fn Walker.new(bay: Bay) -> Walker { Walker { along: bay * stride_ms, goal: bay } }
+
+// In bays, so 2.5 is halfway between two of them.
+pub fn Walker.position(self) -> F64 { F64(@along) / F64(stride_ms) }
+
+pub fn Walker.has_arrived(self) -> Bool { @way_left() == 0 }
+
+pub fn Walker.is_about_to_arrive(self) -> Bool { @way_left().abs() <= stride_ms / 3 }
+
+fn Walker.way_left(self) -> Int { @goal * stride_ms - @along }
+
+pub fn Walker.head_for(edit self, bay: Bay) {
+  @goal = bay
+  if not @has_arrived() { @faces_left = @way_left() < 0 }
+}
+
+// The bay beside the goal, on the left for -1 or the right for 1, unless a wall is in the way.
+pub fn Walker.beside_goal(self, side: Int) -> Bay { (@goal + side).clamp(0, bay_count - 1) }
+
+pub fn Walker.walk(edit self, ms: Int) {
+  require ms >= 0
+
+  @along += @way_left().clamp(-ms, ms)
+}
