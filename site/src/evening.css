@@ -1,0 +1,13 @@
+.evening { display: grid; grid-template-columns: 1fr 1.2fr auto; gap: 1rem 2rem; align-items: center }
+h1 { margin: 0 0 0.3rem; font-size: 2.3rem; font-style: italic; line-height: 1.1; color: var(--candle) }
+p { margin: 0; line-height: 1.35 }
+small { color: var(--muted-foreground); font-size: 0.875rem; font-weight: 400 }
+.nights { display: grid; grid-template-columns: repeat(3, 1fr); gap: 0.5rem }
+.nights button { display: flex; flex-direction: column; gap: 0.2rem; height: auto; padding: 0.8rem 0.4rem; white-space: normal; border: 1px solid #2b3750; background: none }
+.nights button[aria-pressed="true"] { border-color: var(--candle); background: #f0b35b1f; color: var(--candle) }
+.begin { display: grid; gap: 0.4rem; text-align: center }
+.begin button { width: 100%; height: 3rem; font-size: 1.1rem }
+
+@media (width < 820px) {
+  .evening { grid-template-columns: 1fr }
+}

@@ -1,0 +1,46 @@
+// The night that's being played, and the loop that moves it on.
+import ./night { Night }
+import ./roof { Bay }
+import ./weather { Weather }
+
+// A longer gap between frames counts as this much, so that a stalled page doesn't flood the attic.
+const longest_frame_ms = 250
+
+pub type Phase = evening | playing | morning
+
+pub var phase = Phase.evening
+pub var tonight = fresh_night(:shower)
+
+fn fresh_night(forecast: Weather) -> Night { Night(forecast, Random.below(1_000_000_000)) }
+
+pub fn choose(forecast: Weather) {
+  @tonight = fresh_night(forecast)
+  @phase = :evening
+}
+
+pub fn play() { @phase = :playing }
+
+pub fn walk_to(bay: Bay) {
+  if @phase == :playing { @tonight.walk_to(bay) }
+}
+
+// A held key repeats faster than anyone walks, so it adds a step only as the last one ends.
+pub fn step(side: Int, is_repeat: Bool) {
+  if is_repeat and not @tonight.walker.is_about_to_arrive() { return }
+  walk_to(@tonight.walker.beside_goal(side))
+}
+
+fn next_frame_ms() -> Int { (await Window.next_frame()).to_int_clamped() }
+
+task pass_the_night {
+  run while @phase == :playing
+
+  var last_frame = await next_frame_ms()
+  while not @tonight.is_over() {
+    now = await next_frame_ms()
+    _ = @tonight.advance(min(now - last_frame, longest_frame_ms))
+    last_frame = now
+  }
+
+  @phase = :morning
+}

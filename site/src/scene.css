@@ -1,0 +1,40 @@
+.stage {
+  position: relative;
+  container-type: size;
+  overflow: clip;
+  background:
+    radial-gradient(40% 26% at 14% 10%, #2c3a5688, transparent),
+    radial-gradient(46% 30% at 86% 18%, #33436288, transparent),
+    linear-gradient(#0d1322, #1b2740 70%, #111829);
+}
+
+svg {
+  --width: min(100cqw, 100cqh * 1200 / 680);
+  position: absolute;
+  bottom: 0;
+  left: calc(50cqw - var(--width) / 2);
+  width: var(--width);
+  max-width: none;
+  cursor: pointer;
+  touch-action: manipulation;
+  user-select: none;
+  -webkit-tap-highlight-color: transparent;
+}
+
+/* A narrow screen shows part of the attic, and follows the candle. */
+@container (aspect-ratio < 1.2) {
+  svg {
+    --width: min(220cqw, 100cqh * 1200 / 680);
+    left: clamp(100cqw - var(--width), 50cqw - var(--candle-at) * var(--width), 0px);
+  }
+}
+
+.rain { position: absolute; inset: -240px -20% 0; background: url(./rain.svg); transform: skewX(-10deg); opacity: 0.5 }
+.rain.far { background-size: 120px; opacity: 0.3 }
+
+@media (prefers-reduced-motion: no-preference) {
+  .rain { animation: rain 0.4s linear infinite }
+  .rain.far { animation-duration: 0.75s }
+}
+
+@keyframes rain { to { transform: skewX(-10deg) translateY(240px) } }

@@ -1,0 +1,54 @@
+// The attic at night, from the back wall to the darkness that hides most of it.
+import ./figure { Figure }
+import ./game
+import ./house
+import ./layout
+
+pub view Scene() {
+  live forecast = game.tonight.weather
+  live candle_x = layout.x_at(game.tonight.walker.position())
+
+  <div class="stage" style.--candle-at={@candle_x / layout.width}>
+    <div class="rain"></div>
+    <div class="rain far"></div>
+    <svg
+      viewBox="0 0 {layout.width} {layout.height}"
+      role="img"
+      aria-label="The attic"
+      on.pointerdown={press(event)}
+    >
+      <house.Inside forecast={@forecast}/>
+      <Figure person={game.tonight.walker}></Figure>
+      <Darkness outline={layout.interior(@forecast.roof())} candle_x={@candle_x}/>
+      <house.Outside forecast={@forecast}/>
+    </svg>
+  </div>
+}
+
+fn press(event: PointerEvent) {
+  if event.button == 0 {
+    game.walk_to(layout.nearest_bay(event.x * layout.width / event.width))
+  }
+}
+
+// The pool of light is tall, so that it reaches the rafters even under the ridge.
+view Darkness(outline: Str, candle_x: F64) {
+  <defs>
+    <radialGradient
+      id="candlelight"
+      gradientUnits="userSpaceOnUse"
+      cx="0"
+      cy="0"
+      r="1"
+      gradientTransform="translate({candle_x} {layout.floor_line - figure.candle_height}) scale(235 620)"
+    >
+      <stop offset="0" stop-color="#ffb347" stop-opacity="0.2"/>
+      <stop offset="0.3" stop-color="#7a3c10" stop-opacity="0.16"/>
+      <stop offset="0.55" stop-color="#1c0e08" stop-opacity="0.4"/>
+      <stop offset="0.8" stop-color="#09080c" stop-opacity="0.8"/>
+      <stop offset="0.92" stop-color="#06070c" stop-opacity="0.96"/>
+      <stop offset="1" stop-color="#06070c"/>
+    </radialGradient>
+  </defs>
+  <path class="darkness" d={outline} fill="url(#candlelight)"/>
+}
