@@ -10,6 +10,7 @@
   --night: #06070c;
   --candle: #f0b35b;
   --water: #9fd8f2;
+  --spill: #f5806f;
 }
 
 h1, h2 { font-weight: 400; letter-spacing: 0 }

@@ -1,6 +1,7 @@
 // The page's frame, and its keys.
 import ./evening { Evening }
 import ./game
+import ./ledger { Ledger }
 import ./scene { Scene }
 import ./tempo
 
@@ -13,7 +14,7 @@ view Page() {
       </header>
     }
     <footer>
-      if game.phase == :evening { <Evening/> }
+      if game.phase == :evening { <Evening/> } else { <Ledger water={game.tonight.attic}/> }
     </footer>
   </main>
 }

@@ -1,5 +1,5 @@
-import test_tabs { open_tab, role, wait }
-import ./playing { bay_of, begin, click_bay }
+import test_tabs { css, open_tab, role, wait }
+import ./playing { bay_of, begin, click_bay, ledger }
 
 with test_tabs
 
@@ -44,4 +44,15 @@ test "a held arrow stops walking soon after it's let go" {
   tab.key_up("right")
   wait(2s)
   expect bay_of(tab, ".figure") == 9
+}
+
+// The first leak lets drops in at 2.4, 3.3, 4.2 and 4.8 seconds, and each lands 0.45 later.
+test "a leak that's left alone makes a puddle below it, and every drop is in the ledger" {
+  tab = begin()
+  expect ledger(tab) == "0 0 0 0 0" and tab.count(css(".hole, .puddle")) == 0
+  wait(5100ms)
+  expect tab.texts(css(".ledger div"))
+    == ["drops of rain 4", "on the roof 1", "in vessels 0", "poured away 0", "on the floor 3"]
+  leak = bay_of(tab, ".hole")
+  expect bay_of(tab, ".puddle") == leak and bay_of(tab, ".drop") == leak
 }

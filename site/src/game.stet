@@ -1,20 +1,25 @@
 // The night that's being played, and the loop that moves it on.
-import ./night { Night }
+import ./night { Event, Night }
 import ./roof { Bay }
 import ./weather { Weather }
 
 // A longer gap between frames counts as this much, so that a stalled page doesn't flood the attic.
 const longest_frame_ms = 250
 
+// An event leaves a trace in the picture for up to this long.
+const recent_ms = 1000
+
 pub type Phase = evening | playing | morning
 
 pub var phase = Phase.evening
 pub var tonight = fresh_night(:shower)
+pub var recent: List<Event> = []
 
 fn fresh_night(forecast: Weather) -> Night { Night(forecast, Random.below(1_000_000_000)) }
 
 pub fn choose(forecast: Weather) {
   @tonight = fresh_night(forecast)
+  @recent = []
   @phase = :evening
 }
 
@@ -30,6 +35,12 @@ pub fn step(side: Int, is_repeat: Bool) {
   walk_to(@tonight.walker.beside_goal(side))
 }
 
+fn advance(ms: Int) {
+  events = @tonight.advance(ms)
+  now_ms = @tonight.elapsed_ms
+  @recent = @recent.filter(event => now_ms - event.at_ms < recent_ms) + events
+}
+
 fn next_frame_ms() -> Int { (await Window.next_frame()).to_int_clamped() }
 
 task pass_the_night {
@@ -38,7 +49,7 @@ task pass_the_night {
   var last_frame = await next_frame_ms()
   while not @tonight.is_over() {
     now = await next_frame_ms()
-    _ = @tonight.advance(min(now - last_frame, longest_frame_ms))
+    advance(min(now - last_frame, longest_frame_ms))
     last_frame = now
   }
 

@@ -22,3 +22,6 @@ pub fn bay_of(tab: BrowserTab, selector: Str) -> Int {
   (x, _) = transform["translate(".size..].cut(' ')
   (((x.to_float() else panic("it has no x")) - 120.0) / 80.0).round().to_int_clamped()
 }
+
+// The drops of rain, and then those on the roof, in vessels, poured away and on the floor.
+pub fn ledger(tab: BrowserTab) -> Text { tab.texts(css(".ledger dd")).join(" ") }

@@ -1,8 +1,11 @@
 // The attic at night, from the back wall to the darkness that hides most of it.
+import ./crockery
 import ./figure { Figure }
 import ./game
 import ./house
 import ./layout
+import ./tempo { pulse_ms }
+import ./water
 
 pub view Scene() {
   live forecast = game.tonight.weather
@@ -18,11 +21,30 @@ pub view Scene() {
       on.pointerdown={press(event)}
     >
       <house.Inside forecast={@forecast}/>
-      <Figure person={game.tonight.walker}></Figure>
+      <Contents/>
       <Darkness outline={layout.interior(@forecast.roof())} candle_x={@candle_x}/>
       <house.Outside forecast={@forecast}/>
     </svg>
   </div>
+}
+
+view Contents() {
+  live now_ms = game.tonight.elapsed_ms
+  live spots = game.tonight.attic.spots
+
+  <crockery.Hollows/>
+  <water.Holes rafters={game.tonight.roof}/>
+  <water.Puddles spots={@spots}/>
+  <Figure person={game.tonight.walker}>
+    if game.tonight.attic.held is some(item) { <crockery.Picture item={item}/> }
+  </Figure>
+  <water.Drops
+    drops={game.tonight.attic.drops}
+    rafters={game.tonight.roof}
+    progress={F64(@now_ms % pulse_ms) / F64(pulse_ms)}
+  />
+  <water.Vessels spots={@spots}/>
+  <water.Sprays events={game.recent} now_ms={@now_ms}/>
 }
 
 fn press(event: PointerEvent) {

@@ -43,6 +43,11 @@ pub fn plan_leaks(weather: Weather, edit rng: Rng) -> List<Leak> {
   }
 
   rng.shuffle(edit slopes)
+
+  // The first leak is out in the dark, beyond the vessels, so that the night begins with listening.
+  far = slopes.find_where(bay => (bay - weather.window).abs() > 2) else panic("the roof is flat")
+  slopes.swap(0, far)
+
   List.filled_by(weather.leak_count, index => {
     bar = 1 + index * (all_open_bar - 1) / weather.leak_count
     Leak { bay: slopes[index], first_pulse: bar * pulses_per_bar, rhythm: rhythms[index] }

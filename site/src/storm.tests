@@ -24,3 +24,8 @@ test "a shower's four leaks open ten bars apart" {
   var rng = random.new(1)
   expect plan_leaks(:shower, edit rng).map(leak => leak.first_pulse / 16) == [1, 11, 21, 31]
 }
+
+test "the first leak is at least three bays from the window" (weather: Weather, seed: u32) {
+  var rng = random.new(seed)
+  expect (plan_leaks(weather, edit rng)[0].bay - weather.window).abs() >= 3
+}
