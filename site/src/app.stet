@@ -1,12 +1,13 @@
 // The page's frame, and its keys.
+import ./controls { Controls }
 import ./evening { Evening }
 import ./game
-import ./ledger { Ledger }
+import ./keys
 import ./scene { Scene }
 import ./tempo
 
 view Page() {
-  <main class="dark" on.keydown={press(event)}>
+  <main class="dark" on.keydown={keys.press(event)}>
     <Scene/>
     if game.phase != :evening {
       <header>
@@ -14,18 +15,7 @@ view Page() {
       </header>
     }
     <footer>
-      if game.phase == :evening { <Evening/> } else { <Ledger water={game.tonight.attic}/> }
+      if game.phase == :evening { <Evening/> } else { <Controls/> }
     </footer>
   </main>
-}
-
-fn press(event: KeyEvent) {
-  if game.phase != :playing or event.ctrl or event.alt or event.meta { return }
-  match event.key {
-    "ArrowLeft" => game.step(-1, event.repeat)
-    "ArrowRight" => game.step(1, event.repeat)
-    else => return
-  }
-
-  event.prevent_default()
 }

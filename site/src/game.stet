@@ -1,7 +1,8 @@
 // The night that's being played, and the loop that moves it on.
-import ./night { Event, Night }
+import ./night { Errand, Event, Night }
 import ./roof { Bay }
 import ./weather { Weather }
+import ./words
 
 // A longer gap between frames counts as this much, so that a stalled page doesn't flood the attic.
 const longest_frame_ms = 250
@@ -14,12 +15,14 @@ pub type Phase = evening | playing | morning
 pub var phase = Phase.evening
 pub var tonight = fresh_night(:shower)
 pub var recent: List<Event> = []
+pub var remark: Text? = none
 
 fn fresh_night(forecast: Weather) -> Night { Night(forecast, Random.below(1_000_000_000)) }
 
 pub fn choose(forecast: Weather) {
   @tonight = fresh_night(forecast)
   @recent = []
+  @remark = none
   @phase = :evening
 }
 
@@ -35,10 +38,29 @@ pub fn step(side: Int, is_repeat: Bool) {
   walk_to(@tonight.walker.beside_goal(side))
 }
 
+pub fn ask(errand: Errand) {
+  if @phase != :playing { return }
+  @tonight.ask(errand)
+
+  // Someone who's already there does it now, so that a quick second press doesn't replace it.
+  advance(0)
+}
+
+action say(sentence: Text) {
+  restart if running
+
+  @remark = sentence
+  await sleep(2500ms)
+  @remark = none
+}
+
 fn advance(ms: Int) {
   events = @tonight.advance(ms)
   now_ms = @tonight.elapsed_ms
   @recent = @recent.filter(event => now_ms - event.at_ms < recent_ms) + events
+  for event in events {
+    if words.remark(event, @tonight.walker.position()) is some(sentence) { say(sentence) }
+  }
 }
 
 fn next_frame_ms() -> Int { (await Window.next_frame()).to_int_clamped() }

@@ -51,7 +51,7 @@ pub view Outside(forecast: Weather) {
   <path class="slates wet" d={@line} transform="translate(0 -3)"/>
   <path class="slates" d={@line}/>
   <path class="slates joints" d={@line}/>
-  <g transform="translate({layout.x_of(forecast.window)} 400)">
+  <g transform="translate({layout.x_of(forecast.window)} {layout.window_y})">
     <circle r="44" fill="#243654"/>
     <path
       class="streaks"

@@ -8,6 +8,7 @@ pub const height = 680.0
 pub const wall_foot = 590.0
 pub const floor_line = 626.0
 pub const floor_edge = 652.0
+pub const window_y = 400.0
 pub const left_wall = 50.0
 pub const right_wall = 1150.0
 

@@ -1,5 +1,5 @@
 // Steps and questions that the page tests share.
-import test_tabs { BrowserTab, css, open_tab, role }
+import test_tabs { BrowserTab, css, open_tab, role, wait }
 
 // Begins a night, at a frame rate that makes a long one quick to test.
 pub fn begin(night: Str = "A passing shower") -> BrowserTab {
@@ -10,8 +10,8 @@ pub fn begin(night: Str = "A passing shower") -> BrowserTab {
   tab
 }
 
-pub fn click_bay(tab: BrowserTab, bay: Int) {
-  tab.point_at(role(:img, "The attic"), 120.0 + 80.0 * F64(bay), 560.0)
+pub fn click_bay(tab: BrowserTab, bay: Int, y: F64 = 480.0) {
+  tab.point_at(role(:img, "The attic"), 120.0 + 80.0 * F64(bay), y)
   tab.pointer_down()
   tab.pointer_up()
 }
@@ -25,3 +25,15 @@ pub fn bay_of(tab: BrowserTab, selector: Str) -> Int {
 
 // The drops of rain, and then those on the roof, in vessels, poured away and on the floor.
 pub fn ledger(tab: BrowserTab) -> Text { tab.texts(css(".ledger dd")).join(" ") }
+
+// Takes the copper pot to the first leak before a drop has landed, and returns the leak's bay. This
+// uses the night's first 2.7 seconds.
+pub fn catch_first_leak(tab: BrowserTab) -> Int {
+  tab.click("Pick up the copper pot")
+  wait(700ms)
+  leak = bay_of(tab, ".hole")
+  click_bay(tab, leak)
+  tab.click("Set down the copper pot")
+  wait(2s)
+  leak
+}

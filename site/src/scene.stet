@@ -4,8 +4,13 @@ import ./figure { Figure }
 import ./game
 import ./house
 import ./layout
+import ./night { Errand }
+import ./roof { Bay }
 import ./tempo { pulse_ms }
 import ./water
+
+// How far the candle shows anything, to each side.
+const lit_bays = 2.5
 
 pub view Scene() {
   live forecast = game.tonight.weather
@@ -48,9 +53,27 @@ view Contents() {
 }
 
 fn press(event: PointerEvent) {
-  if event.button == 0 {
-    game.walk_to(layout.nearest_bay(event.x * layout.width / event.width))
-  }
+  if event.button != 0 { return }
+  scale = layout.width / event.width
+  bay = layout.nearest_bay(event.x * scale)
+  errand = errand_at(bay, event.y * scale)
+  game.walk_to(bay)
+  if errand is some(wanted) { game.ask(wanted) }
+}
+
+// A press on a hole, a patch, the window, a vessel or the floor at one's feet asks for more than a
+// walk. In the dark it's only ever a walk, so that nobody lifts a pot from under its leak by
+// accident.
+fn errand_at(bay: Bay, y: F64) -> Errand? {
+  tonight = game.tonight
+  if (F64(bay) - tonight.walker.position()).abs() > lit_bays { return none }
+  is_on_rafter = (y - layout.rafter_y(tonight.roof, bay)).abs() < 45.0
+  if is_on_rafter and tonight.roof.boards[bay] != :sound { return :mend }
+  is_on_vessel = y > layout.floor_line - 80.0 and tonight.attic.spots[bay].vessel is not none
+  is_at_feet = bay == tonight.walker.goal and tonight.attic.held is not none
+  is_on_window = bay == tonight.weather.window and (y - layout.window_y).abs() < 50.0
+  if is_on_window and tonight.attic.held is not none { return :pour }
+  if is_on_vessel or is_at_feet { :swap } else { none }
 }
 
 // The pool of light is tall, so that it reaches the rafters even under the ridge.

@@ -1,0 +1,21 @@
+// What's under the picture during the night: a line of advice, the errands and the ledger.
+import ./game
+import ./ledger { Ledger }
+import ./night { Errand }
+import ./words
+
+pub view Controls() {
+  <section class="controls">
+    <p role="status">{game.remark else words.advice(game.tonight)}</p>
+    <div class="errands">
+      <ErrandButton errand={:swap} label={words.swap_label(game.tonight)} key_cap="↓"/>
+      <ErrandButton errand={:pour} label="Pour it out" key_cap="P"/>
+      <ErrandButton errand={:mend} label={words.mend_label(game.tonight)} key_cap="↑"/>
+    </div>
+    <Ledger water={game.tonight.attic}/>
+  </section>
+}
+
+view ErrandButton(errand: Errand, label: Str, key_cap: Str) {
+  <button aria-label={label} on.click={game.ask(errand)}><kbd>{key_cap}</kbd>{label}</button>
+}

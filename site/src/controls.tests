@@ -1,0 +1,79 @@
+import test_tabs { css, role, wait }
+import ./playing { bay_of, begin, catch_first_leak, click_bay, ledger }
+
+with test_tabs
+
+test "a pot catches a leak, fills, and is poured out of the window" {
+  tab = begin()
+  leak = catch_first_leak(tab)
+  expect bay_of(tab, ".standing-pot") == leak
+
+  // By 9.5 seconds, the leak has played three bars of three drops.
+  wait(6800ms)
+  expect ledger(tab) == "9 0 9 0 0" and tab.count(css(".puddle")) == 0
+  height = (tab.attribute(css(".pot .water"), "height") else "").to_float() else 0.0
+  expect height.is_near(34.0 * 9.0 / 56.0, 0.01)
+
+  tab.click("Pick up the copper pot")
+  expect tab.texts(role(:status)) == ["The copper pot is 16% full."]
+  tab.click("Pour it out")
+  wait(1500ms)
+  expect tab.texts(role(:status)) == ["You pour 9 drops out of the window."]
+  expect bay_of(tab, ".figure") == 6 and ledger(tab) == "11 0 0 9 2"
+}
+
+test "a vessel can be swapped for another" {
+  tab = begin()
+  tab.press("down")
+  tab.press("right")
+  wait(400ms)
+  tab.click("Swap for the jam jar")
+  expect bay_of(tab, ".standing-pot") == 7 and tab.is_visible("Swap for the copper pot")
+}
+
+test "holding the key picks a vessel up just once" {
+  tab = begin()
+  tab.key_down("down")
+  tab.key_repeat("down")
+  tab.key_up("down")
+  expect tab.is_visible("Set down the copper pot")
+}
+
+test "a click on a vessel fetches it, and a click at your feet sets it down" {
+  tab = begin()
+  click_bay(tab, 8, y: 600.0)
+  wait(700ms)
+  expect tab.is_visible("Set down the tin pail")
+  click_bay(tab, 10, y: 600.0)
+  wait(700ms)
+  expect tab.is_visible("Set down the tin pail")
+  click_bay(tab, 10, y: 600.0)
+  expect bay_of(tab, ".standing-pail") == 10
+}
+
+test "a patch moves the leak down to the eaves, and prying it off brings it back" {
+  tab = begin()
+  wait(700ms)
+  leak = bay_of(tab, ".hole")
+  (eaves, side) = if leak < 6 { (0, "left") } else { (12, "right") }
+  expect tab.texts(role(:status)) == ["A slate gives way, to your {side}."]
+  click_bay(tab, leak)
+  tab.click("Patch (2 left)")
+  wait(3200ms)
+  expect tab.texts(role(:status)) == ["Patched. The water runs down the rafter to your {side}."]
+  expect bay_of(tab, ".patch") == leak and bay_of(tab, ".puddle") == eaves
+  tab.click("Pry off the patch")
+  wait(2s)
+  expect tab.is_visible("Patch (2 left)") and tab.count(css(".puddle")) == 2
+}
+
+test "a mistake is explained, and then the advice comes back" {
+  tab = begin()
+  wait(1s)
+  tab.press("p")
+  expect tab.texts(role(:status)) == ["Pick up something with water in it first."]
+  tab.press("up")
+  expect tab.texts(role(:status)) == ["There’s no hole above you. Stand right under one."]
+  wait(4s)
+  expect tab.texts(role(:status)) == ["Pick up a pot. Click it, or press ↓."]
+}

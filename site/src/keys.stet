@@ -1,0 +1,29 @@
+// The keyboard.
+import widgets/shortcuts { Command }
+import ./game
+
+pub type Key = left | right | swap | pour | mend
+
+pub live commands = [
+  Command { id: Key.left, label: "Walk left", keys: "left" },
+  Command { id: Key.right, label: "Walk right", keys: "right" },
+  Command { id: Key.swap, label: "Pick up, set down or swap", keys: "down" },
+  Command { id: Key.pour, label: "Go to the window and pour", keys: "p" },
+  Command { id: Key.mend, label: "Patch a hole, or pry a patch off", keys: "up" },
+]
+
+var listener = shortcuts.Listener()
+
+pub fn press(event: KeyEvent) {
+  if game.phase != :playing { return }
+  pressed = @listener.press(event, @commands) else return
+  match pressed {
+    :left => game.step(-1, event.repeat)
+    :right => game.step(1, event.repeat)
+    // Holding one of the others would undo and redo its errand.
+    _ if event.repeat => {}
+    :swap => game.ask(:swap)
+    :pour => game.ask(:pour)
+    :mend => game.ask(:mend)
+  }
+}
