@@ -4,7 +4,10 @@ import ./evening { Evening }
 import ./game
 import ./keys
 import ./scene { Scene }
+import ./speaker { Speaker, WebSpeaker }
 import ./tempo
+
+with Speaker = WebSpeaker {}
 
 view Page() {
   <main class="dark" on.keydown={keys.press(event)}>

@@ -1,6 +1,8 @@
 // The night that's being played, and the loop that moves it on.
+import ./mix
 import ./night { Errand, Event, Night }
 import ./roof { Bay }
+import ./speaker { Speaker }
 import ./weather { Weather }
 import ./words
 
@@ -55,12 +57,26 @@ action say(sentence: Text) {
 }
 
 fn advance(ms: Int) {
+  then_ms = @tonight.elapsed_ms
   events = @tonight.advance(ms)
   now_ms = @tonight.elapsed_ms
   @recent = @recent.filter(event => now_ms - event.at_ms < recent_ms) + events
-  for event in events {
-    if words.remark(event, @tonight.walker.position()) is some(sentence) { say(sentence) }
-  }
+  for cue in mix.wind(then_ms, now_ms) { Speaker.play(cue) }
+  for event in events { announce(event) }
+}
+
+fn announce(event: Event) {
+  position = @tonight.walker.position()
+  for cue in mix.cues(event, position) { Speaker.play(cue) }
+  if words.remark(event, position) is some(sentence) { say(sentence) }
+}
+
+live rain_gain = if @phase == :playing { mix.rain_gain(@tonight.elapsed_ms) } else { 0.0 }
+
+task follow_the_rain {
+  restart on @rain_gain
+
+  Speaker.set_rain(@rain_gain)
 }
 
 fn next_frame_ms() -> Int { (await Window.next_frame()).to_int_clamped() }

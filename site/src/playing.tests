@@ -1,5 +1,8 @@
 // Steps and questions that the page tests share.
 import test_tabs { BrowserTab, css, open_tab, role, wait }
+import ./mix { Cue }
+import ./sounds { Sound }
+import ./speaker { Speaker }
 
 // Begins a night, at a frame rate that makes a long one quick to test.
 pub fn begin(night: Str = "A passing shower") -> BrowserTab {
@@ -36,4 +39,16 @@ pub fn catch_first_leak(tab: BrowserTab) -> Int {
   tab.click("Set down the copper pot")
   wait(2s)
   leak
+}
+
+// It stands in for the browser's audio, and the test reads back its calls.
+pub data Ear {}
+
+pub Ear is Speaker {
+  fn play(self, _cue: Cue) {}
+  fn set_rain(self, _gain: F64) {}
+}
+
+pub fn heard(sound: Sound) -> List<Cue> {
+  Speaker.play.calls.map(call => call.args.cue).filter(cue => cue.sound == sound)
 }

@@ -3,6 +3,9 @@ import math { pi }
 import ./synth { Noise, bubble, render, sine, strike }
 import ./vessel { Kind, Vessel }
 
+// The rain loops after this long, just before its samples fade out.
+pub const rain_seconds = 5.0
+
 pub type Sound = ring(Kind) | gulp | splash | tap | hammer | creak | pour | thunder | hum | bird
 
 pub fn Sound.samples(self) -> List<F32> {
@@ -92,7 +95,7 @@ fn swell(time: F64, length: F64) -> F64 { (pi * time / length).sin() }
 // A wash of noise, with the patter of single drops in it. Each ear gets a different seed.
 pub fn rain(seed: u16) -> List<F32> {
   var noise = Noise(seed), patter = 0.0
-  render(5.1, _ => {
+  render(rain_seconds + 0.1, _ => {
     patter = if noise.white() > 0.998 { noise.white().abs() } else { patter * 0.994 }
     noise.below(1500.0 + 2500.0 * patter) * (0.25 + 0.4 * patter)
   })

@@ -1,0 +1,95 @@
+// Plays sounds through Web Audio. It's behind a port, so that tests can listen in its place.
+import browser
+import ./mix { Cue }
+import ./sounds { Sound }
+import ./synth { sample_rate }
+
+// A frame reports a drip a little after its pulse. Playing everything this many seconds late leaves
+// room to put each drip back exactly on the beat.
+const lead = 0.06
+
+pub port Speaker {
+  play(cue: Cue)
+  set_rain(gain: F64)
+}
+
+pub data WebSpeaker {}
+
+pub WebSpeaker is Speaker {
+  fn play(self, cue: Cue) { play_cue(cue) }
+  fn set_rain(self, gain: F64) { fade_rain(gain) }
+}
+
+data Graph { context: AudioContext, room: GainNode, rain: GainNode, output: GainNode }
+
+var graph: Graph? = none
+var buffers = Map<Sound, AudioBuffer>()
+
+// What the audio clock reads at a cue's time 0.
+var origin = 0.0
+
+// A browser allows sound only after a click or a key, so the graph is built when it's first needed.
+fn ready_graph() -> Graph? {
+  if @graph is none and window.supports("AudioContext") { @graph = build_graph() }
+  @graph
+}
+
+fn build_graph() -> Graph {
+  context = AudioContext(sample_rate: sample_rate)
+  output = GainNode(context)
+  output
+    .connect(DynamicsCompressorNode(context, threshold: -14, ratio: 12))
+    .connect(context.destination)
+
+  room = GainNode(context)
+  room.connect(output)
+  echo = ConvolverNode(context, buffer: buffer_of([sounds.echo(1), sounds.echo(2)]))
+  room.connect(echo).connect(GainNode(context, gain: 0.35)).connect(output)
+
+  rain = GainNode(context, gain: 0)
+  patter = AudioBufferSourceNode(
+    context,
+    buffer: buffer_of([sounds.rain(3), sounds.rain(4)]),
+    loop_value: true,
+    loop_end: sounds.rain_seconds,
+  )
+  patter.connect(rain).connect(output)
+  patter.start()
+  Graph { context, room, rain, output }
+}
+
+fn buffer_of(channels: [List<F32>]) -> AudioBuffer {
+  buffer = AudioBuffer(
+    length: channels[0].size,
+    number_of_channels: channels.size,
+    sample_rate: sample_rate,
+  )
+  for index, samples in channels { buffer.copy_to_channel(samples, index) }
+  buffer
+}
+
+fn buffer_for(sound: Sound) -> AudioBuffer {
+  if not @buffers.has(sound) { @buffers[sound] = buffer_of([sound.samples()]) }
+  @buffers[sound]
+}
+
+fn play_cue(cue: Cue) {
+  audio = ready_graph() else return
+  buffer = buffer_for(cue.sound)
+  source = AudioBufferSourceNode(audio.context, buffer: buffer, detune: cue.cents)
+  volume = GainNode(audio.context, gain: cue.gain)
+  source.connect(volume).connect(StereoPannerNode(audio.context, pan: cue.pan)).connect(audio.room)
+  source.start(start_time(F64(cue.at_ms) / 1000.0, audio.context.current_time))
+}
+
+// After a pause, a stall or a jump, the two clocks are lined up afresh.
+fn start_time(seconds: F64, now: F64) -> F64 {
+  if not (now <= @origin + seconds <= now + 2.0 * lead) { @origin = now + lead - seconds }
+  @origin + seconds
+}
+
+fn fade_rain(gain: F64) {
+  if @graph is none and gain == 0.0 { return }
+  audio = ready_graph() else return
+  audio.rain.gain.set_target_at_time(gain, audio.context.current_time, 0.5)
+}
