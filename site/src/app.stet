@@ -3,6 +3,7 @@ import ./controls { Controls }
 import ./evening { Evening }
 import ./game
 import ./keys
+import ./morning { Morning }
 import ./scene { Scene }
 import ./speaker { Speaker, WebSpeaker }
 import ./tempo
@@ -11,14 +12,18 @@ with Speaker = WebSpeaker {}
 
 view Page() {
   <main class="dark" on.keydown={keys.press(event)}>
-    <Scene/>
-    if game.phase != :evening {
-      <header>
-        <p role="timer">"{tempo.clock_time(game.tonight.elapsed_ms)} am"</p>
-      </header>
-    }
-    <footer>
-      if game.phase == :evening { <Evening/> } else { <Controls/> }
-    </footer>
+    if game.phase == :morning { <Morning/> } else { <Upstairs/> }
   </main>
+}
+
+view Upstairs() {
+  <Scene/>
+  if game.phase == :evening {
+    <footer><Evening/></footer>
+  } else {
+    <header>
+      <p role="timer">"{tempo.clock_time(game.tonight.elapsed_ms)} am"</p>
+    </header>
+    <footer><Controls/></footer>
+  }
 }

@@ -67,3 +67,9 @@ pub fn rain_gain(at_ms: Int) -> F64 {
   strength = storm.strength(at_ms / bar_ms)
   if strength == 0 { 0.0 } else { 0.08 + 0.04 * F64(strength) }
 }
+
+// Two birds answer each other.
+pub fn birdsong() -> List<Cue> {
+  calls = [(0, -0.6), (300, 0.5), (0, -0.6), (500, 0.5)]
+  calls.map(((cents, pan)) => Cue { sound: :bird, gain: 0.2, cents, pan })
+}

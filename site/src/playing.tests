@@ -20,8 +20,9 @@ pub fn click_bay(tab: BrowserTab, bay: Int, y: F64 = 480.0) {
 }
 
 // The bay that something is drawn in. Its transform begins "translate(X Y)".
-pub fn bay_of(tab: BrowserTab, selector: Str) -> Int {
-  transform = tab.attribute(css(selector), "transform") else panic("it has no transform")
+pub fn bay_of(tab: BrowserTab, selector: Str, text: Str? = none) -> Int {
+  transform =
+    tab.attribute(css(selector, text: text), "transform") else panic("it has no transform")
   (x, _) = transform["translate(".size..].cut(' ')
   (((x.to_float() else panic("it has no x")) - 120.0) / 80.0).round().to_int_clamped()
 }
@@ -51,4 +52,9 @@ pub Ear is Speaker {
 
 pub fn heard(sound: Sound) -> List<Cue> {
   Speaker.play.calls.map(call => call.args.cue).filter(cue => cue.sound == sound)
+}
+
+pub fn sleep_until_morning(tab: BrowserTab) {
+  tab.set_frame_rate(4)
+  wait(175s)
 }

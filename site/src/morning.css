@@ -1,0 +1,22 @@
+.morning {
+  --water: #23658c;
+  --spill: #a8401f;
+  grid-row: 1 / -1;
+  display: grid;
+  grid-template-columns: minmax(0, 1160px);
+  place-content: start center;
+  gap: 1.2rem;
+  padding: 0 1rem 1rem;
+  background: #f1e7d0;
+  color: #3a2a16;
+  animation: dawn 2s ease-out;
+}
+.verdict { display: grid; grid-template-columns: 1fr 1fr auto; gap: 1rem 2rem; align-items: center }
+h1 { margin: 0; font-size: 2rem; font-style: italic; line-height: 1.15; outline: none }
+p { margin: 0 }
+button { width: 100%; height: 2.8rem }
+
+@media (width < 900px) {
+  .verdict { grid-template-columns: 1fr }
+}
+@keyframes dawn { from { opacity: 0 } }

@@ -1,0 +1,31 @@
+// The last screen: what the night did to the ceiling below.
+import ./bedroom { Bedroom }
+import ./game
+import ./ledger { Ledger }
+import ./mix
+import ./speaker { Speaker }
+import ./verdict
+
+pub view Morning() {
+  live water = game.tonight.attic
+  live percent = verdict.percent_kept_off_floor(@water)
+
+  task sing {
+    for cue in mix.birdsong() {
+      Speaker.play(cue)
+      await sleep(900ms)
+    }
+  }
+
+  <div class="morning light">
+    <Bedroom spots={@water.spots}/>
+    <section class="verdict">
+      <div>
+        <h1 tabindex="-1" autofocus>{verdict.headline(@percent)}</h1>
+        <p>"You kept {@percent}% of the rain off the floor."</p>
+      </div>
+      <Ledger water={@water}/>
+      <button class="primary" on.click={game.choose(game.tonight.weather)}>"Another night"</button>
+    </section>
+  </div>
+}

@@ -1,0 +1,37 @@
+import test_tabs { css, role, wait }
+import ./playing { Ear, bay_of, begin, catch_first_leak, heard, ledger, sleep_until_morning }
+import ./speaker { Speaker }
+
+with test_tabs, Speaker = Ear {}
+
+// Worked out from their rhythms, a shower's four leaks let in 228, 180, 160 and 133 drops.
+test "the ceiling has a stain under each leak, of just the drops that weren't caught" {
+  set_time_limit(120s)
+  tab = begin()
+  leak = catch_first_leak(tab)
+  sleep_until_morning(tab)
+
+  // The pot took 56 of the first leak's drops.
+  expect bay_of(tab, ".stain-count", text: "172") == leak
+  place = tab.attribute(css(".stain-count", text: "172"), "transform") else ""
+  expect tab.count(css(".stain[transform^='{place} scale(104.9']")) == 1
+
+  // The later leaks may have opened over other vessels.
+  on_floor = tab.texts(css(".stain-count")).sum(count => count.to_int() else panic("not a count"))
+  expect ledger(tab) == "701 0 {701 - on_floor} 0 {on_floor}"
+  expect tab.is_visible("You kept {(701 - on_floor) * 100 / 701}% of the rain off the floor.")
+  expect tab.texts(css("h1")) == ["Send for the plasterer"]
+}
+
+test "the rain stops for the birds, and another night starts afresh" {
+  set_time_limit(120s)
+  tab = begin()
+  tab.press("down")
+  sleep_until_morning(tab)
+  expect Speaker.set_rain.calls.last()?.args.gain == 0.0 and not heard(:bird).is_empty()
+  tab.click("Another night")
+  tab.click("Begin the night")
+  wait(1s)
+  expect tab.texts(role(:timer)) == ["12:00 am"] and ledger(tab) == "0 0 0 0 0"
+  expect tab.is_visible("Pick up the copper pot") and tab.count(css(".puddle")) == 0
+}

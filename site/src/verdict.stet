@@ -1,0 +1,23 @@
+// How well a night went.
+import ./attic { Attic }
+
+pub type Percent = Int where 0 <= it <= 100
+
+// It's rounded down, so that only a dry floor scores 100.
+pub fn percent_kept_off_floor(water: Attic) -> Percent {
+  share(water.rained - water.tally().on_floor, water.rained)
+}
+
+fn share(part: Int, whole: Int) -> Percent {
+  if whole == 0 { 100 } else { part * 100 / whole }
+}
+
+pub table headline(percent: Percent) -> Str {
+  100     => "Not a mark on it"
+  92..=99 => "Nobody will ever notice"
+  80..=91 => "A lick of paint will do"
+  55..=79 => "It looks rather like a map"
+  else    => "Send for the plasterer"
+}
+
+expect [share(999, 1000), share(1000, 1000), share(0, 7), share(0, 0)] == [99, 100, 0, 100]
