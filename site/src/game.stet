@@ -1,13 +1,11 @@
 // The night that's being played, and the loop that moves it on.
+import ./frames { Frames }
 import ./mix
 import ./night { Errand, Event, Night }
 import ./roof { Bay }
 import ./speaker { Speaker }
 import ./weather { Weather }
 import ./words
-
-// A longer gap between frames counts as this much, so that a stalled page doesn't flood the attic.
-const longest_frame_ms = 250
 
 // An event leaves a trace in the picture for up to this long.
 const recent_ms = 1000
@@ -16,6 +14,7 @@ pub type Phase = evening | playing | morning
 
 pub var phase = Phase.evening
 pub var tonight = fresh_night(:shower)
+pub var history: List<Event> = []
 pub var recent: List<Event> = []
 pub var remark: Text? = none
 
@@ -23,6 +22,7 @@ fn fresh_night(forecast: Weather) -> Night { Night(forecast, Random.below(1_000_
 
 pub fn choose(forecast: Weather) {
   @tonight = fresh_night(forecast)
+  @history = []
   @recent = []
   @remark = none
   @phase = :evening
@@ -60,6 +60,7 @@ fn advance(ms: Int) {
   then_ms = @tonight.elapsed_ms
   events = @tonight.advance(ms)
   now_ms = @tonight.elapsed_ms
+  @history.extend(events)
   @recent = @recent.filter(event => now_ms - event.at_ms < recent_ms) + events
   for cue in mix.wind(then_ms, now_ms) { Speaker.play(cue) }
   for event in events { announce(event) }
@@ -79,17 +80,11 @@ task follow_the_rain {
   Speaker.set_rain(@rain_gain)
 }
 
-fn next_frame_ms() -> Int { (await Window.next_frame()).to_int_clamped() }
-
 task pass_the_night {
   run while @phase == :playing
 
-  var last_frame = await next_frame_ms()
-  while not @tonight.is_over() {
-    now = await next_frame_ms()
-    advance(min(now - last_frame, longest_frame_ms))
-    last_frame = now
-  }
+  var timer = Frames()
+  while not @tonight.is_over() { advance(await timer.next()) }
 
   @phase = :morning
 }

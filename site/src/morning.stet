@@ -3,6 +3,7 @@ import ./bedroom { Bedroom }
 import ./game
 import ./ledger { Ledger }
 import ./mix
+import ./score { Score }
 import ./speaker { Speaker }
 import ./verdict
 
@@ -27,5 +28,6 @@ pub view Morning() {
       <Ledger water={@water}/>
       <button class="primary" on.click={game.choose(game.tonight.weather)}>"Another night"</button>
     </section>
+    <Score events={game.history}/>
   </div>
 }

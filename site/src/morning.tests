@@ -35,3 +35,25 @@ test "the rain stops for the birds, and another night starts afresh" {
   expect tab.texts(role(:timer)) == ["12:00 am"] and ledger(tab) == "0 0 0 0 0"
   expect tab.is_visible("Pick up the copper pot") and tab.count(css(".puddle")) == 0
 }
+
+test "the score has the pot's notes, and plays them again from wherever it's asked to" {
+  set_time_limit(120s)
+  tab = begin()
+  _ = catch_first_leak(tab)
+  sleep_until_morning(tab)
+  expect (tab.attribute(css(".notes.voice-pot"), "d") else "").bytes.count(byte => byte == 'M')
+    == 56
+
+  earlier = heard(:ring(:pot)).size
+  tab.type("Time of night", "2")
+  tab.click("Play it back")
+  wait(2800ms)
+  tab.click("Pause")
+  wait(3s)
+  expect heard(:ring(:pot))[earlier..].map(cue => cue.cents) == [20, 25, 30]
+
+  tab.type("Time of night", "71")
+  tab.click("Play it back")
+  wait(4s)
+  expect tab.is_visible("Play it back") and tab.value("Time of night") == "72"
+}

@@ -1,0 +1,22 @@
+import ./vessel { Vessel }
+
+fn drips() -> List<Event> {
+  [
+    Event { at_ms: 14_400, bay: 1, what: :landed(:caught(Vessel { kind: :pail, level: 12 })) },
+    Event { at_ms: 28_800, bay: 2, what: :landed(:caught(Vessel { kind: :cup, level: 24 })) },
+    Event { at_ms: 43_200, bay: 2, what: :landed(:overflowed(Vessel { kind: :cup, level: 24 })) },
+    Event { at_ms: 86_400, bay: 9, what: :landed(:missed) },
+  ]
+}
+
+test "each drop is written once, at its time and its pitch" {
+  expect notes(drips(), :pail) == "M100.0 152.8h0"
+  expect notes(drips(), :cup) == "M200.0 12.4h0"
+  expect notes(drips(), :jar) == ""
+  expect spills(drips()) == "M300.0 174v9M600.0 174v9"
+}
+
+test "a drip on the boundary between two frames is played once" {
+  played = cues(drips(), 86_000, 86_400) + cues(drips(), 86_400, 87_000)
+  expect played.count(cue => cue.sound == :tap) == 1
+}
