@@ -1,12 +1,13 @@
-// The page's frame, and its keys.
+// The page's frame, which shows the attic until morning.
 import ./controls { Controls }
 import ./evening { Evening }
 import ./game
 import ./keys
 import ./morning { Morning }
+import ./pause { Pause }
 import ./scene { Scene }
 import ./speaker { Speaker, WebSpeaker }
-import ./tempo
+import ./top_bar { TopBar }
 
 with Speaker = WebSpeaker {}
 
@@ -18,12 +19,9 @@ view Page() {
 
 view Upstairs() {
   <Scene/>
-  if game.phase == :evening {
-    <footer><Evening/></footer>
-  } else {
-    <header>
-      <p role="timer">"{tempo.clock_time(game.tonight.elapsed_ms)} am"</p>
-    </header>
-    <footer><Controls/></footer>
-  }
+  <TopBar/>
+  <footer>
+    if game.phase == :evening { <Evening/> } else { <Controls/> }
+  </footer>
+  if game.phase == :paused { <Pause/> }
 }

@@ -10,7 +10,7 @@ import ./words
 // An event leaves a trace in the picture for up to this long.
 const recent_ms = 1000
 
-pub type Phase = evening | playing | morning
+pub type Phase = evening | playing | paused | morning
 
 pub var phase = Phase.evening
 pub var tonight = fresh_night(:shower)
@@ -29,6 +29,17 @@ pub fn choose(forecast: Weather) {
 }
 
 pub fn play() { @phase = :playing }
+
+pub fn pause() {
+  if @phase == :playing { @phase = :paused }
+}
+
+task pause_when_hidden {
+  loop {
+    await Window.wait_for(["visibilitychange"])
+    if not Window.is_visible() { pause() }
+  }
+}
 
 pub fn walk_to(bay: Bay) {
   if @phase == :playing { @tonight.walk_to(bay) }

@@ -2,7 +2,7 @@
 import widgets/shortcuts { Command }
 import ./game
 
-pub type Key = left | right | swap | pour | mend
+pub type Key = left | right | swap | pour | mend | pause
 
 pub live commands = [
   Command { id: Key.left, label: "Walk left", keys: "left" },
@@ -10,6 +10,7 @@ pub live commands = [
   Command { id: Key.swap, label: "Pick up, set down or swap", keys: "down" },
   Command { id: Key.pour, label: "Go to the window and pour", keys: "p" },
   Command { id: Key.mend, label: "Patch a hole, or pry a patch off", keys: "up" },
+  Command { id: Key.pause, label: "Pause", keys: "escape" },
 ]
 
 var listener = shortcuts.Listener()
@@ -25,5 +26,6 @@ pub fn press(event: KeyEvent) {
     :swap => game.ask(:swap)
     :pour => game.ask(:pour)
     :mend => game.ask(:mend)
+    :pause => game.pause()
   }
 }

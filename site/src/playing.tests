@@ -48,6 +48,7 @@ pub data Ear {}
 pub Ear is Speaker {
   fn play(self, _cue: Cue) {}
   fn set_rain(self, _gain: F64) {}
+  fn set_muted(self, _is_muted: Bool) {}
 }
 
 pub fn heard(sound: Sound) -> List<Cue> {

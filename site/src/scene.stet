@@ -1,5 +1,6 @@
 // The attic at night, from the back wall to the darkness that hides most of it.
 import ./crockery
+import ./echoes { Echoes }
 import ./figure { Figure }
 import ./game
 import ./house
@@ -7,6 +8,7 @@ import ./layout
 import ./night { Errand }
 import ./roof { Bay }
 import ./tempo { pulse_ms }
+import ./top_bar
 import ./water
 
 // How far the candle shows anything, to each side.
@@ -29,6 +31,9 @@ pub view Scene() {
       <Contents/>
       <Darkness outline={layout.interior(@forecast.roof())} candle_x={@candle_x}/>
       <house.Outside forecast={@forecast}/>
+      if top_bar.shows_sounds {
+        <Echoes events={game.recent} now_ms={game.tonight.elapsed_ms}/>
+      }
     </svg>
   </div>
 }

@@ -5,6 +5,7 @@ import ./night { Event }
 import ./piece
 import ./speaker { Speaker }
 import ./tempo { bar_ms, clock_time, hour_ms, night_ms }
+import ./top_bar
 import ./vessel { Kind }
 
 pub view Score(events: [Event]) {
@@ -14,6 +15,8 @@ pub view Score(events: [Event]) {
   task play {
     run while @is_playing
 
+    // Someone who played in silence is now asking to listen.
+    top_bar.set_muted(false)
     if @at_ms >= night_ms { @at_ms = 0 }
     var timer = Frames()
     while @at_ms < night_ms {

@@ -11,6 +11,7 @@ const lead = 0.06
 pub port Speaker {
   play(cue: Cue)
   set_rain(gain: F64)
+  set_muted(is_muted: Bool)
 }
 
 pub data WebSpeaker {}
@@ -18,6 +19,9 @@ pub data WebSpeaker {}
 pub WebSpeaker is Speaker {
   fn play(self, cue: Cue) { play_cue(cue) }
   fn set_rain(self, gain: F64) { fade_rain(gain) }
+  fn set_muted(self, is_muted: Bool) {
+    fade_output(if is_muted { 0.0 } else { 1.0 })
+  }
 }
 
 data Graph { context: AudioContext, room: GainNode, rain: GainNode, output: GainNode }
@@ -92,4 +96,9 @@ fn fade_rain(gain: F64) {
   if @graph is none and gain == 0.0 { return }
   audio = ready_graph() else return
   audio.rain.gain.set_target_at_time(gain, audio.context.current_time, 0.5)
+}
+
+fn fade_output(gain: F64) {
+  audio = ready_graph() else return
+  audio.output.gain.set_target_at_time(gain, audio.context.current_time, 0.02)
 }
