@@ -56,3 +56,11 @@ test "a leak that's left alone makes a puddle below it, and every drop is in the
   leak = bay_of(tab, ".hole")
   expect bay_of(tab, ".puddle") == leak and bay_of(tab, ".drop") == leak
 }
+
+test "lightning lifts the darkness for a moment when the roof cracks" {
+  tab = begin()
+  wait(800ms)
+  expect tab.attribute(css(".darkness"), "fill-opacity") != "1"
+  wait(1s)
+  expect tab.attribute(css(".darkness"), "fill-opacity") == "1"
+}

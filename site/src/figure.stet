@@ -14,7 +14,7 @@ pub view Figure(person: Walker, children: view()) {
     class.walking={not person.has_arrived()}
     transform="translate({layout.x_at(person.position())} {layout.floor_line - 12.0}) scale({@facing} 1)"
   >
-    <g transform="translate(-44 0)">
+    <g transform="translate(-48 0)">
       <ellipse rx="32" ry="5" fill="#1d1007" opacity="0.4"/>
       <path class="slipper back" d="M -12 -16 h 7 v 9 q 13 0 13 7 h -20 Z"/>
       <path class="slipper" d="M 3 -16 h 7 v 9 q 13 0 13 7 h -20 Z"/>
@@ -25,8 +25,8 @@ pub view Figure(person: Walker, children: view()) {
           d="M -6 -100 q -9 30 -11 86 M 0 -100 q -3 40 -4 87 M 5 -100 q 4 40 4 87 M 10 -96 q 8 40 10 81"
         />
         <Head/>
-        <path class="sleeve" d="M 0 -92 q 16 14 33 0"/>
-        <g transform="translate(42 -96)"><Candle/></g>
+        <path class="sleeve" d="M 0 -92 q 13 15 26 2"/>
+        <g transform="translate(35 -94)"><Candle/></g>
         <path class="sleeve" d="M -6 -88 q -2 22 16 28"/>
         <g transform="translate(34 -26) scale(0.8)">children()</g>
         <circle cx="14" cy="-59" r="5.5" fill="#eab88c"/>

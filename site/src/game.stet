@@ -8,7 +8,7 @@ import ./weather { Weather }
 import ./words
 
 // An event leaves a trace in the picture for up to this long.
-const recent_ms = 1000
+pub const recent_ms = 1000
 
 pub type Phase = evening | playing | paused | morning
 

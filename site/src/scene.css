@@ -38,3 +38,10 @@ svg {
 }
 
 @keyframes rain { to { transform: skewX(-10deg) translateY(240px) } }
+
+.lightning { position: absolute; inset: 0; background: #b9cff5 }
+.destination { fill: none; stroke: var(--candle); stroke-width: 2; stroke-dasharray: 4 5; opacity: 0.7 }
+
+@media (prefers-reduced-motion: reduce) {
+  .lightning { display: none }
+}

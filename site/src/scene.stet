@@ -1,11 +1,12 @@
 // The attic at night, from the back wall to the darkness that hides most of it.
+import ./clutter
 import ./crockery
 import ./echoes { Echoes }
 import ./figure { Figure }
 import ./game
 import ./house
 import ./layout
-import ./night { Errand }
+import ./night { Errand, Event }
 import ./roof { Bay }
 import ./tempo { pulse_ms }
 import ./top_bar
@@ -17,8 +18,10 @@ const lit_bays = 2.5
 pub view Scene() {
   live forecast = game.tonight.weather
   live candle_x = layout.x_at(game.tonight.walker.position())
+  live flash = lightning(game.recent, game.tonight.elapsed_ms)
 
   <div class="stage" style.--candle-at={@candle_x / layout.width}>
+    <div class="lightning" style.opacity={@flash * 0.45}></div>
     <div class="rain"></div>
     <div class="rain far"></div>
     <svg
@@ -28,14 +31,37 @@ pub view Scene() {
       on.pointerdown={press(event)}
     >
       <house.Inside forecast={@forecast}/>
+      <clutter.Clutter/>
       <Contents/>
-      <Darkness outline={layout.interior(@forecast.roof())} candle_x={@candle_x}/>
+      <Darkness outline={layout.interior(@forecast.roof())} candle_x={@candle_x} flash={@flash}/>
       <house.Outside forecast={@forecast}/>
+      <clutter.CatsEyes/>
+      <water.Pours events={game.recent} now_ms={game.tonight.elapsed_ms}/>
+      <Destination/>
       if top_bar.shows_sounds {
         <Echoes events={game.recent} now_ms={game.tonight.elapsed_ms}/>
       }
     </svg>
   </div>
+}
+
+// Each new leak comes with one flash, which shows the whole attic and fades from 1 to 0.
+fn lightning(events: [Event], now_ms: Int) -> F64 {
+  crack = events.last_where(event => event.what == :cracked) else return 0.0
+  (1.0 - F64(now_ms - crack.at_ms) / F64(game.recent_ms)).powi(2)
+}
+
+// A mark on the floor, so that a click in the dark is seen to have worked.
+view Destination() {
+  if not game.tonight.walker.has_arrived() {
+    <ellipse
+      class="destination"
+      cx={layout.x_of(game.tonight.walker.goal)}
+      cy={layout.floor_line}
+      rx="26"
+      ry="7"
+    />
+  }
 }
 
 view Contents() {
@@ -82,7 +108,7 @@ fn errand_at(bay: Bay, y: F64) -> Errand? {
 }
 
 // The pool of light is tall, so that it reaches the rafters even under the ridge.
-view Darkness(outline: Str, candle_x: F64) {
+view Darkness(outline: Str, candle_x: F64, flash: F64) {
   <defs>
     <radialGradient
       id="candlelight"
@@ -100,5 +126,8 @@ view Darkness(outline: Str, candle_x: F64) {
       <stop offset="1" stop-color="#06070c"/>
     </radialGradient>
   </defs>
-  <path class="darkness" d={outline} fill="url(#candlelight)"/>
+  <path class="darkness" d={outline} fill="url(#candlelight)" fill-opacity={1.0 - flash * 0.6}/>
+  if flash > 0.0 {
+    <path d={outline} fill="#8fb4ff" fill-opacity={flash * 0.18}/>
+  }
 }

@@ -7,6 +7,7 @@ import ./night { Event }
 import ./roof { Bay, Roof, bay_count }
 
 const spray_ms = 320
+const pour_ms = 700
 
 pub view Holes(rafters: Roof) {
   for bay in 0..bay_count {
@@ -99,5 +100,18 @@ pub view Sprays(events: [Event], now_ms: Int) {
         />
       }
     </g>
+  }
+}
+
+// An arc of water, thrown from the hand through the window.
+pub view Pours(events: [Event], now_ms: Int) {
+  pour = events.last_where(event => event.what is :poured(_)) else return
+
+  for bead in 0..10 {
+    along = 1.6 * F64(now_ms - pour.at_ms) / F64(pour_ms) - F64(bead) * 0.06
+    if not (0.0 < along < 1.0) { continue }
+    x = x_of(pour.bay) + (110.0 + F64(bead % 3) * 24.0) * along * (1.0 - along)
+    y = layout.window_y + 150.0 * (1.0 - along).powi(2)
+    <circle class="thrown" cx={x} cy={y} r={8.0 - 5.0 * along}/>
   }
 }
