@@ -1,5 +1,6 @@
 // The first screen: what the game is, and which night to play.
 import ./game
+import ./records
 import ./weather { Weather }
 
 pub view Evening() {
@@ -18,7 +19,10 @@ pub view Evening() {
           on.click={game.choose(forecast)}
         >
           <strong>{forecast.title}</strong>
-          <small>"{forecast.house}, {forecast.leak_count} leaks"</small>
+          <small>"{forecast.leak_count} leaks"</small>
+          if records.best(forecast) is some(percent) {
+            <small class="best">"Best: {percent}% dry"</small>
+          }
         </button>
       }
     </div>

@@ -2,8 +2,10 @@
 import ./frames { Frames }
 import ./mix
 import ./night { Errand, Event, Night }
+import ./records
 import ./roof { Bay }
 import ./speaker { Speaker }
+import ./verdict
 import ./weather { Weather }
 import ./words
 
@@ -97,5 +99,6 @@ task pass_the_night {
   var timer = Frames()
   while not @tonight.is_over() { advance(await timer.next()) }
 
+  records.enter(@tonight.weather, verdict.percent_kept_off_floor(@tonight.attic))
   @phase = :morning
 }

@@ -21,6 +21,8 @@ test "the ceiling has a stain under each leak, of just the drops that weren't ca
   expect ledger(tab) == "701 0 {701 - on_floor} 0 {on_floor}"
   expect tab.is_visible("You kept {(701 - on_floor) * 100 / 701}% of the rain off the floor.")
   expect tab.texts(css("h1")) == ["Send for the plasterer"]
+  tab.reload()
+  expect tab.texts(css(".best")) == ["Best: {(701 - on_floor) * 100 / 701}% dry"]
 }
 
 test "the rain stops for the birds, and another night starts afresh" {

@@ -1,10 +1,10 @@
 // The three nights to choose from, and the house that each one falls on.
 import ./roof { Bay, Roof }
 
-pub table Weather | title: Str         | house: Str     | leak_count: Int | window: Bay {
-  shower          | "A passing shower" | "One gable"    | 4               | 6
-  downpour        | "A downpour"       | "Twin gables"  | 7               | 9
-  gale            | "The great gale"   | "Crooked roof" | 9               | 4
+pub table Weather | title: Str         | leak_count: Int | window: Bay {
+  shower          | "A passing shower" | 4               | 6
+  downpour        | "A downpour"       | 7               | 9
+  gale            | "The great gale"   | 9               | 4
 }
 
 // The bays are evenly spaced, and each height is in hands above the lowest eaves.
