@@ -64,3 +64,12 @@ test "lightning lifts the darkness for a moment when the roof cracks" {
   wait(1s)
   expect tab.attribute(css(".darkness"), "fill-opacity") == "1"
 }
+
+test "the other arrow turns a long walk round at once" {
+  tab = begin()
+  click_bay(tab, 12)
+  wait(700ms)
+  tab.press("left")
+  wait(2s)
+  expect bay_of(tab, ".figure") == 8
+}

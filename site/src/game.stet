@@ -50,7 +50,7 @@ pub fn walk_to(bay: Bay) {
 // A held key repeats faster than anyone walks, so it adds a step only as the last one ends.
 pub fn step(side: Int, is_repeat: Bool) {
   if is_repeat and not @tonight.walker.is_about_to_arrive() { return }
-  walk_to(@tonight.walker.beside_goal(side))
+  walk_to(@tonight.walker.after_step(side))
 }
 
 pub fn ask(errand: Errand) {

@@ -23,8 +23,13 @@ pub fn Walker.head_for(edit self, bay: Bay) {
   if not @has_arrived() { @faces_left = @way_left() < 0 }
 }
 
-// The bay beside the goal, on the left for -1 or the right for 1, unless a wall is in the way.
-pub fn Walker.beside_goal(self, side: Int) -> Bay { (@goal + side).clamp(0, bay_count - 1) }
+// Where one more step leads, to the left for -1 or the right for 1. A step against the way that
+// they're going turns them round, however far they had meant to go.
+pub fn Walker.after_step(self, side: Int) -> Bay {
+  last_passed = if side < 0 { @along / stride_ms } else { @along.ceil_div(stride_ms) }
+  bay = if side * @way_left() < 0 { last_passed } else { @goal + side }
+  bay.clamp(0, bay_count - 1)
+}
 
 pub fn Walker.walk(edit self, ms: Int) {
   require ms >= 0
