@@ -73,3 +73,24 @@ test "the other arrow turns a long walk round at once" {
   wait(2s)
   expect bay_of(tab, ".figure") == 8
 }
+
+test "a phone's picture follows the candle, and a strip shows the sounds that it crops" {
+  tab = begin()
+  tab.resize(360, 740)
+  tab.click("Show sounds")
+  tab.finger_down(role(:img, "The attic"), 760.0, 480.0)
+  tab.finger_up()
+  wait(1s)
+  expect bay_of(tab, ".figure") == 8
+  for _ in 0..4 { tab.press("right") }
+  wait(2100ms)
+  figure = tab.bounding_box(css(".figure"))
+  expect 0.0 < figure.x and figure.x + figure.width < 360.0
+  expect bay_of(tab, ".overview .echo") == bay_of(tab, ".hole")
+  expect not tab.overflows_horizontally(css("html"))
+}
+
+test "random clicks and keys break nothing" {
+  set_time_limit(120s)
+  begin().run_random_steps(40)
+}

@@ -8,7 +8,7 @@
     linear-gradient(#0d1322, #1b2740 70%, #111829);
 }
 
-svg {
+.attic {
   --width: min(100cqw, 100cqh * 1200 / 680);
   position: absolute;
   bottom: 0;
@@ -21,9 +21,12 @@ svg {
   -webkit-tap-highlight-color: transparent;
 }
 
+.overview { display: none; position: absolute; top: 3.4rem; width: 100%; background: #06070cc0; pointer-events: none }
+
 /* A narrow screen shows part of the attic, and follows the candle. */
 @container (aspect-ratio < 1.2) {
-  svg {
+  .overview { display: block }
+  .attic {
     --width: min(220cqw, 100cqh * 1200 / 680);
     left: clamp(100cqw - var(--width), 50cqw - var(--candle-at) * var(--width), 0px);
   }

@@ -24,8 +24,7 @@ pub view Scene() {
     <div class="lightning" style.opacity={@flash * 0.45}></div>
     <div class="rain"></div>
     <div class="rain far"></div>
-    <svg
-      viewBox="0 0 {layout.width} {layout.height}"
+    <svg class="attic" viewBox="0 0 {layout.width} {layout.height}"
       role="img"
       aria-label="The attic"
       on.pointerdown={press(event)}
@@ -42,7 +41,16 @@ pub view Scene() {
         <Echoes events={game.recent} now_ms={game.tonight.elapsed_ms}/>
       }
     </svg>
+    if top_bar.shows_sounds and game.phase != :evening { <Overview candle_x={@candle_x}/> }
   </div>
+}
+
+// A narrow screen crops the attic, so it gets a strip that shows the sounds from end to end.
+view Overview(candle_x: F64) {
+  <svg class="overview" viewBox="0 460 {layout.width} 190" aria-hidden="true">
+    <circle cx={candle_x} cy="560" r="12" fill="#ffc94d"/>
+    <Echoes events={game.recent} now_ms={game.tonight.elapsed_ms}/>
+  </svg>
 }
 
 // Each new leak comes with one flash, which shows the whole attic and fades from 1 to 0.

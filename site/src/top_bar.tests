@@ -40,12 +40,12 @@ test "giving up halfway through an errand leaves nothing of it for the next nigh
 test "muting shows each sound where it's made" {
   tab = begin()
   wait(3100ms)
-  expect tab.count(css(".echo")) == 0
+  expect tab.count(css(".attic .echo")) == 0
   tab.click("Mute")
-  expect bay_of(tab, ".echo") == bay_of(tab, ".hole") and tab.count(css(".echo .voice-floor")) == 1
+  expect bay_of(tab, ".attic .echo") == bay_of(tab, ".hole") and tab.count(css(".attic .echo .voice-floor")) == 1
   tab.click("Mute")
   tab.click("Show sounds")
-  expect tab.count(css(".echo")) == 0
+  expect tab.count(css(".attic .echo")) == 0
   expect Speaker.set_muted.calls.map(call => call.args.is_muted) == [true, false]
 }
 
@@ -56,5 +56,5 @@ test "a shown note is as far up as its pot is full" {
   wait(5300ms)
 
   // Seven drops fill an eighth of the pot.
-  expect tab.count(css(".voice-pot .note[transform='translate(0 -33.75)']")) == 1
+  expect tab.count(css(".attic .voice-pot .note[transform='translate(0 -33.75)']")) == 1
 }
