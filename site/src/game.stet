@@ -30,7 +30,10 @@ pub fn choose(forecast: Weather) {
   @phase = :evening
 }
 
-pub fn play() { @phase = :playing }
+pub fn play() {
+  Speaker.wake()
+  @phase = :playing
+}
 
 pub fn pause() {
   if @phase == :playing { @phase = :paused }

@@ -46,6 +46,7 @@ pub fn catch_first_leak(tab: BrowserTab) -> Int {
 pub data Ear {}
 
 pub Ear is Speaker {
+  fn wake(self) {}
   fn play(self, _cue: Cue) {}
   fn set_rain(self, _gain: F64) {}
   fn set_muted(self, _is_muted: Bool) {}

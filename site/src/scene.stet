@@ -24,7 +24,9 @@ pub view Scene() {
     <div class="lightning" style.opacity={@flash * 0.45}></div>
     <div class="rain"></div>
     <div class="rain far"></div>
-    <svg class="attic" viewBox="0 0 {layout.width} {layout.height}"
+    <svg
+      class="attic"
+      viewBox="0 0 {layout.width} {layout.height}"
       role="img"
       aria-label="The attic"
       on.pointerdown={press(event)}

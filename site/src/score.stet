@@ -12,11 +12,17 @@ pub view Score(events: [Event]) {
   var is_playing = false
   var at_ms = 0
 
-  task play {
-    run while @is_playing
+  fn toggle() {
+    Speaker.wake()
 
     // Someone who played in silence is now asking to listen.
     top_bar.set_muted(false)
+    @is_playing = not @is_playing
+  }
+
+  task play {
+    run while @is_playing
+
     if @at_ms >= night_ms { @at_ms = 0 }
     var timer = Frames()
     while @at_ms < night_ms {
@@ -31,7 +37,7 @@ pub view Score(events: [Event]) {
 
   <section class="score dark">
     <header>
-      <button on.click={@is_playing = not @is_playing}>
+      <button on.click={toggle()}>
         if @is_playing {
           <Icon name={icons.pause}/> "Pause"
         } else {

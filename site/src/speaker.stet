@@ -8,7 +8,12 @@ import ./synth { sample_rate }
 // room to put each drip back exactly on the beat.
 const lead = 0.06
 
+// This leaves room for the peaks that get past the limiter when several drips land together.
+const full_volume = 0.75
+
 pub port Speaker {
+  // Call this from a click or a key, which is the only time that some browsers will start sound.
+  wake()
   play(cue: Cue)
   set_rain(gain: F64)
   set_muted(is_muted: Bool)
@@ -17,10 +22,11 @@ pub port Speaker {
 pub data WebSpeaker {}
 
 pub WebSpeaker is Speaker {
+  fn wake(self) { resume() }
   fn play(self, cue: Cue) { play_cue(cue) }
   fn set_rain(self, gain: F64) { fade_rain(gain) }
   fn set_muted(self, is_muted: Bool) {
-    fade_output(if is_muted { 0.0 } else { 1.0 })
+    fade_output(if is_muted { 0.0 } else { full_volume })
   }
 }
 
@@ -38,17 +44,25 @@ fn ready_graph() -> Graph? {
   @graph
 }
 
+action resume() {
+  overlap if running
+
+  audio = ready_graph() else return
+
+  // If the browser refuses, the night can still be played with its sounds shown.
+  await audio.context.resume() catch _ {}
+}
+
 fn build_graph() -> Graph {
   context = AudioContext(sample_rate: sample_rate)
-  output = GainNode(context)
-  output
-    .connect(DynamicsCompressorNode(context, threshold: -14, ratio: 12))
-    .connect(context.destination)
+  output = GainNode(context, gain: full_volume)
+  limiter = DynamicsCompressorNode(context, threshold: -14, ratio: 12)
+  limiter.connect(output).connect(context.destination)
 
   room = GainNode(context)
-  room.connect(output)
+  room.connect(limiter)
   echo = ConvolverNode(context, buffer: buffer_of([sounds.echo(1), sounds.echo(2)]))
-  room.connect(echo).connect(GainNode(context, gain: 0.35)).connect(output)
+  room.connect(echo).connect(GainNode(context, gain: 0.35)).connect(limiter)
 
   rain = GainNode(context, gain: 0)
   patter = AudioBufferSourceNode(
@@ -57,7 +71,7 @@ fn build_graph() -> Graph {
     loop_value: true,
     loop_end: sounds.rain_seconds,
   )
-  patter.connect(rain).connect(output)
+  patter.connect(rain).connect(limiter)
   patter.start()
   Graph { context, room, rain, output }
 }

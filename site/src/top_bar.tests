@@ -23,7 +23,7 @@ test "leaving the tab pauses the night, and Escape carries on" {
   tab.show()
   expect tab.is_visible("The rain can wait")
   tab.press("escape")
-  expect not tab.is_visible("The rain can wait")
+  expect not tab.is_visible("The rain can wait") and Speaker.wake.calls.size == 2
 }
 
 test "giving up halfway through an errand leaves nothing of it for the next night" {
@@ -42,7 +42,8 @@ test "muting shows each sound where it's made" {
   wait(3100ms)
   expect tab.count(css(".attic .echo")) == 0
   tab.click("Mute")
-  expect bay_of(tab, ".attic .echo") == bay_of(tab, ".hole") and tab.count(css(".attic .echo .voice-floor")) == 1
+  expect bay_of(tab, ".attic .echo") == bay_of(tab, ".hole")
+    and tab.count(css(".attic .echo .voice-floor")) == 1
   tab.click("Mute")
   tab.click("Show sounds")
   expect tab.count(css(".attic .echo")) == 0
