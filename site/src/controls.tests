@@ -77,3 +77,27 @@ test "a mistake is explained, and then the advice comes back" {
   wait(4s)
   expect tab.texts(role(:status)) == ["Pick up a pot. Click it, or press ↓."]
 }
+
+test "a click on a lit hole patches it, and a click on the window pours" {
+  tab = begin()
+  leak = catch_first_leak(tab)
+  wait(1400ms)
+  tab.press("down")
+  click_bay(tab, leak, y: 60.0 + 60.0 * F64((leak - 6).abs()))
+  expect bay_of(tab, ".patch") == leak
+  click_bay(tab, 5)
+  wait(1700ms)
+  click_bay(tab, 6, y: 400.0)
+  wait(400ms)
+  expect tab.texts(role(:status)) == ["You pour 2 drops out of the window."]
+  expect tab.is_visible("Patch (1 left)")
+}
+
+test "a click on a vessel in the dark only walks there" {
+  tab = begin()
+  click_bay(tab, 0)
+  wait(2s)
+  click_bay(tab, 8, y: 600.0)
+  wait(2500ms)
+  expect tab.is_visible("Pick up the tin pail")
+}
