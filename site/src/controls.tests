@@ -85,10 +85,8 @@ test "a click on a lit hole patches it, and a click on the window pours" {
   tab.press("down")
   click_bay(tab, leak, y: 60.0 + 60.0 * F64((leak - 6).abs()))
   expect bay_of(tab, ".patch") == leak
-  click_bay(tab, 5)
-  wait(1700ms)
   click_bay(tab, 6, y: 400.0)
-  wait(400ms)
+  wait(1500ms)
   expect tab.texts(role(:status)) == ["You pour 2 drops out of the window."]
   expect tab.is_visible("Patch (1 left)")
 }

@@ -11,7 +11,7 @@ pub view Pause() {
       "Sounds come from left or right of your candle. A dull tap is a drip on the floor, a gulp is a vessel that’s nearly full, and a splash is one that’s running over."
     </p>
     <p>
-      "Click to walk. In the light, click a vessel to pick it up, your own spot to set it down, the window to pour, or a hole to patch it."
+      "Click to walk. In the light, click a vessel to pick it up, your own spot to set it down, or a hole to patch it. Click the window to pour."
     </p>
     <shortcuts.Sheet commands={keys.commands}/>
     <footer>

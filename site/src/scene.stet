@@ -6,14 +6,11 @@ import ./figure { Figure }
 import ./game
 import ./house
 import ./layout
-import ./night { Errand, Event }
-import ./roof { Bay }
+import ./night { Event }
+import ./pointer
 import ./tempo { pulse_ms }
 import ./top_bar
 import ./water
-
-// How far the candle shows anything, to each side.
-const lit_bays = 2.5
 
 pub view Scene() {
   live forecast = game.tonight.weather
@@ -29,7 +26,7 @@ pub view Scene() {
       viewBox="0 0 {layout.width} {layout.height}"
       role="img"
       aria-label="The attic"
-      on.pointerdown={press(event)}
+      on.pointerdown={pointer.press(event)}
     >
       <house.Inside forecast={@forecast}/>
       <clutter.Clutter/>
@@ -91,30 +88,6 @@ view Contents() {
   />
   <water.Vessels spots={@spots}/>
   <water.Sprays events={game.recent} now_ms={@now_ms}/>
-}
-
-fn press(event: PointerEvent) {
-  if event.button != 0 { return }
-  scale = layout.width / event.width
-  bay = layout.nearest_bay(event.x * scale)
-  errand = errand_at(bay, event.y * scale)
-  game.walk_to(bay)
-  if errand is some(wanted) { game.ask(wanted) }
-}
-
-// A press on a hole, a patch, the window, a vessel or the floor at one's feet asks for more than a
-// walk. In the dark it's only ever a walk, so that nobody lifts a pot from under its leak by
-// accident.
-fn errand_at(bay: Bay, y: F64) -> Errand? {
-  tonight = game.tonight
-  if (F64(bay) - tonight.walker.position()).abs() > lit_bays { return none }
-  is_on_rafter = (y - layout.rafter_y(tonight.roof, bay)).abs() < 45.0
-  if is_on_rafter and tonight.roof.boards[bay] != :sound { return :mend }
-  is_on_vessel = y > layout.floor_line - 80.0 and tonight.attic.spots[bay].vessel is not none
-  is_at_feet = bay == tonight.walker.goal and tonight.attic.held is not none
-  is_on_window = bay == tonight.weather.window and (y - layout.window_y).abs() < 50.0
-  if is_on_window and tonight.attic.held is not none { return :pour }
-  if is_on_vessel or is_at_feet { :swap } else { none }
 }
 
 // The pool of light is tall, so that it reaches the rafters even under the ridge.
