@@ -21,6 +21,8 @@ test "a click sends the candle to that bay, at a walk" {
   expect 1 < bay_of(tab, ".figure") < 6
   wait(1s)
   expect bay_of(tab, ".figure") == 1
+  light = tab.attribute(css("#candlelight"), "gradientTransform") else ""
+  expect light.starts_with("translate(200 ")
 }
 
 test "each press of an arrow is one bay, as far as the wall" {

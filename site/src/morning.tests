@@ -59,3 +59,16 @@ test "the score has the pot's notes, and plays them again from wherever it's ask
   wait(4s)
   expect tab.is_visible("Play it back") and tab.value("Time of night") == "72"
 }
+
+test "the score has no notes from a night that was given up" {
+  set_time_limit(120s)
+  tab = begin()
+  _ = catch_first_leak(tab)
+  wait(2s)
+  for label in ["Pause", "Give up the night", "Begin the night", "Pick up the copper pot"] {
+    tab.click(label)
+  }
+
+  sleep_until_morning(tab)
+  expect tab.attribute(css(".notes.voice-pot"), "d") == ""
+}
