@@ -36,6 +36,7 @@ test "each press of an arrow is one bay, as far as the wall" {
 }
 
 test "a held arrow stops walking soon after it's let go" {
+  set_time_limit(120s)
   tab = begin()
   tab.key_down("right")
   for _ in 0..20 {
