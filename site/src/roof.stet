@@ -15,8 +15,15 @@ pub type Roof {
 }
   // Patches can be moved, but there are never more of them than the night began with.
   claim @boards.count(boards => boards == :patched) <= @patch_supply
+  // What's downhill once is downhill all night.
+  claim every method {
+    @heights == old @heights and @patch_supply == old @patch_supply
+  }
 
 pub fn Roof.new(heights: [u8; bay_count], patch_supply: u8) -> Roof {
+  claim result.heights == heights and result.patch_supply == patch_supply
+  claim every boards in result.boards { boards == :sound }
+
   Roof { heights, boards: [Boards.sound; bay_count], patch_supply }
 }
 
@@ -28,6 +35,8 @@ pub fn Roof.downhill(self, bay: Bay) -> Bay? {
     if (other - bay).abs() == 1 { @heights[result else bay] <= @heights[other] }
   }
 
+  claim if bay > 0 and result is some(next) and next > bay { @heights[next] < @heights[bay - 1] }
+
   here = @heights[bay]
   left = if bay > 0 { @heights[bay - 1] } else { here }
   right = if bay < bay_count - 1 { @heights[bay + 1] } else { here }
@@ -37,7 +46,15 @@ pub fn Roof.downhill(self, bay: Bay) -> Bay? {
 }
 
 // Water comes in at a hole, and at any low point, where the rafters can carry it no further.
-pub fn Roof.is_open(self, bay: Bay) -> Bool { @boards[bay] == :holed or @downhill(bay) is none }
+pub fn Roof.is_open(self, bay: Bay) -> Bool {
+  spec is_low_point = every other in 0..bay_count {
+    if (other - bay).abs() == 1 { @heights[bay] <= @heights[other] }
+  }
+
+  claim result == (@boards[bay] == :holed or is_low_point)
+
+  @boards[bay] == :holed or @downhill(bay) is none
+}
 
 // The opening that water at this bay will fall from.
 pub fn Roof.outlet(self, from: Bay) -> Bay {
@@ -55,6 +72,7 @@ pub fn Roof.outlet(self, from: Bay) -> Bay {
 
 pub fn Roof.spare_patches(self) -> Int {
   claim result >= 0
+  claim result + @boards.count(boards => boards == :patched) == @patch_supply
 
   @patch_supply - @boards.count(boards => boards == :patched)
 }
@@ -64,7 +82,14 @@ pub fn Roof.can_patch(self, bay: Bay) -> Bool {
   @boards[bay] == :holed and @downhill(bay) is not none and @spare_patches() > 0
 }
 
+pub spec fn differ_only_at(bay: Int, before: Roof, after: Roof) -> Bool {
+  every other in 0..bay_count { other == bay or after.boards[other] == before.boards[other] }
+}
+
 pub fn Roof.crack(edit self, bay: Bay) {
+  claim @boards[bay] == if old @boards[bay] == :patched { Boards.patched } else { Boards.holed }
+  claim differ_only_at(bay, old self, self)
+
   if @boards[bay] == :sound { @boards[bay] = :holed }
 }
 
@@ -72,6 +97,7 @@ pub fn Roof.patch(edit self, bay: Bay) {
   require @can_patch(bay)
   claim not @is_open(bay)
   claim every other in 0..bay_count { other == bay or @is_open(other) == old @is_open(other) }
+  claim @boards[bay] == :patched and differ_only_at(bay, old self, self)
 
   @boards[bay] = :patched
 }
@@ -79,6 +105,7 @@ pub fn Roof.patch(edit self, bay: Bay) {
 pub fn Roof.pry_off(edit self, bay: Bay) {
   require @boards[bay] == :patched
   claim @is_open(bay) and @spare_patches() == old @spare_patches() + 1
+  claim @boards[bay] == :holed and differ_only_at(bay, old self, self)
 
   @boards[bay] = :holed
 }
