@@ -21,8 +21,23 @@ pub type Attic {
 }
   // Every drop is counted on the roof, in a vessel, on the floor or poured away.
   claim @rained == @drops.size + @spots.sum(Spot.water) + level_of(@held) + @poured
+  // No place balances the sum by owing water.
+  claim @poured >= 0 and every spot in @spots { spot.spilled >= 0 }
+  // Water that has reached the floor stays where it fell.
+  claim every method {
+    every bay in 0..bay_count { @spots[bay].spilled >= old @spots[bay].spilled }
+  }
+  // Water comes in, moves and goes out in one way each.
+  claim every method except [rain] { @rained == old @rained }
+  claim every method except [rain, flow] { @drops == old @drops }
+  claim every method except [pour] { @poured == old @poured }
 
-fn level_of(vessel: Vessel?) -> Int { vessel?.level else 0 }
+fn level_of(vessel: Vessel?) -> Int {
+  claim result == if vessel is some(item) { item.level } else { 0 }
+
+  vessel?.level else 0
+}
+
 spec fn Spot.water(self) -> Int { level_of(@vessel) + @spilled }
 
 // The same four figures that the page shows.
@@ -30,6 +45,10 @@ pub data Tally { on_roof: Int, in_vessels: Int, on_floor: Int, poured: Int }
 
 pub fn Attic.tally(self) -> Tally {
   claim result.on_roof + result.in_vessels + result.on_floor + result.poured == @rained
+  claim result.on_roof == @drops.size and result.poured == @poured
+  claim result.on_floor == @spots.sum(spot => spot.spilled)
+  claim result.in_vessels == @spots.sum(spot => level_of(spot.vessel)) + level_of(@held)
+  claim result.in_vessels >= 0 and 0 <= result.on_floor <= @rained
 
   Tally {
     on_roof: @drops.size,
@@ -44,6 +63,9 @@ pub fn Attic.new() -> Attic { Attic {} }
 // Stands an empty vessel on a bare spot.
 pub fn Attic.furnish(edit self, bay: Bay, kind: Kind) {
   require @spots[bay].vessel is none
+  claim @spots[bay] == Spot { vessel: Vessel { kind }, spilled: old @spots[bay].spilled }
+  claim every other in 0..bay_count { other == bay or @spots[other] == old @spots[other] }
+  claim @held == old @held
 
   @spots[bay].vessel = Vessel { kind }
 }

@@ -5,6 +5,14 @@ pub type Percent = Int where 0 <= it <= 100
 
 // It's rounded down, so that only a dry floor scores 100.
 pub fn percent_kept_off_floor(water: Attic) -> Percent {
+  spec kept = water.rained - water.spots.sum(spot => spot.spilled)
+  claim if water.rained > 0 {
+    result * water.rained <= 100 * kept < (result + 1) * water.rained
+  }
+
+  // Nobody is told that there's not a mark on a ceiling that has a stain.
+  claim (result == 100) == every spot in water.spots { spot.spilled == 0 }
+
   share(water.rained - water.tally().on_floor, water.rained)
 }
 
