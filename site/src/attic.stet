@@ -88,6 +88,13 @@ pub fn Attic.flow(edit self, roof: Roof) -> List<Landing> {
     has_gained(old @spots[bay], @spots[bay], landed_in(bay, moved))
   }
 
+  // Each of those is reported once, in order, with what it met.
+  claim result.map(landing => landing.bay)
+    == moved.filter(drop => drop.has_landed()).map(drop => drop.bay)
+  claim every at, landing in result {
+    is_true_of(landing.splash, old @spots[landing.bay], reported_in(landing.bay, result[..at]))
+  }
+
   claim @rained == old @rained and @poured == old @poured and @held == old @held
 
   var landings = List<Landing>()
@@ -97,6 +104,16 @@ pub fn Attic.flow(edit self, roof: Roof) -> List<Landing> {
     invariant @drops.size + @spots.sum(Spot.water) == (old @spots).sum(Spot.water) + at
     invariant every bay in 0..bay_count {
       has_gained(old @spots[bay], @spots[bay], landed_in(bay, drops[..at]))
+    }
+
+    invariant landings.map(landing => landing.bay)
+      == drops[..at].filter(other => other.has_landed()).map(other => other.bay)
+    invariant every bay in 0..bay_count {
+      reported_in(bay, landings) == landed_in(bay, drops[..at])
+    }
+
+    invariant every i, landing in landings {
+      is_true_of(landing.splash, old @spots[landing.bay], reported_in(landing.bay, landings[..i]))
     }
 
     if drop.has_landed() {
@@ -111,6 +128,22 @@ pub fn Attic.flow(edit self, roof: Roof) -> List<Landing> {
 
 spec fn landed_in(bay: Int, drops: [Drop]) -> Int {
   drops.count(drop => drop.has_landed() and drop.bay == bay)
+}
+
+spec fn reported_in(bay: Int, landings: [Landing]) -> Int {
+  landings.count(landing => landing.bay == bay)
+}
+
+// Whether a drop makes this splash on a spot, after `earlier` others have landed there.
+spec fn is_true_of(splash: Splash, spot: Spot, earlier: Int) -> Bool {
+  before = spot.vessel else return splash == :missed
+  level = before.level + earlier + 1
+  match splash {
+    :caught(after) => after.kind == before.kind and after.level == level
+    :overflowed(after) =>
+      after.kind == before.kind and after.level == after.kind.capacity() and level > after.level
+    :missed => false
+  }
 }
 
 // The vessel takes all the drops that it has room for, and only the rest reach the floor.

@@ -27,6 +27,15 @@ test "a teacup holds 24 drops, and the rest run over onto its own bay" {
   expect attic.spots[2] == Spot { vessel: full, spilled: 3 }
 }
 
+test "of three drops that land together in room for two, each is reported as it fell" {
+  var attic = Attic()
+  attic.furnish(2, :cup)
+  _ = soak(edit attic, twin_gables([2]), 2, 22)
+  full = Vessel { kind: :cup, level: 24 }
+  expect soak(edit attic, twin_gables([2]), 2, 3).map(landing => landing.splash)
+    == [:caught(Vessel { kind: :cup, level: 23 }), :caught(full), :overflowed(full)]
+}
+
 test "a vessel that's carried keeps its water, and catches no more" {
   var attic = Attic()
   attic.furnish(2, :jar)
