@@ -15,12 +15,69 @@ pub data Cue { sound: Sound, gain: F64, cents: Int = 0, pan: F64 = 0.0, at_ms: I
 
 // How an event sounds to someone at `position`, which is in bays.
 pub fn cues(event: Event, position: F64) -> List<Cue> {
+  // A vessel that's struck rings once, in its own voice, at the pitch of its level. Its samples are
+  // made at the empty one's pitch.
+  claim result.count(cue => cue.sound is :ring(_)) == if struck(event) is none { 0 } else { 1 }
+  claim every cue in result {
+    if cue.sound is :ring(kind) {
+      struck(event) is some(item)
+        and item.kind == kind
+        and Vessel { kind }.pitch() + cue.cents == item.pitch()
+    }
+  }
+
+  // Each warning is given when it's true, and only then.
+  claim has_sound(result, :gulp)
+    == (event.what is :landed(:caught(item)) and 4 * item.level >= 3 * item.kind.capacity())
+  claim has_sound(result, :splash) == (event.what is :landed(:overflowed(_)))
+  claim if event.what is :landed(splash) { has_sound(result, :tap) == (splash == :missed) }
+
+  // From anywhere in the attic, every sound can be heard, on its own side and at its own time.
+  claim every cue in result { cue.at_ms == event.at_ms }
+  claim if 0.0 <= position <= 12.0 {
+    every cue in result {
+      0.05 <= cue.gain <= 1.0 and points_to(cue.pan, F64(event.bay) - position)
+    }
+  }
+
   offset = F64(event.bay) - position
 
   // The pan changes fastest near the listener, so that even one bay's distance can be heard.
   pan = offset / (offset.abs() + 1.5)
   nearness = 1.0 / (1.0 + 0.14 * offset.abs())
   sources(event).map(cue => Cue { ..cue, gain: cue.gain * nearness, pan, at_ms: event.at_ms })
+}
+
+spec fn struck(event: Event) -> Vessel? {
+  match event.what {
+    :landed(:caught(item) | :overflowed(item)) | :lifted(item) | :set_down(item) => item
+    else => none
+  }
+}
+
+spec fn has_sound(heard: [Cue], sound: Sound) -> Bool {
+  any cue in heard { cue.sound == sound }
+}
+
+spec fn points_to(pan: F64, offset: F64) -> Bool {
+  if offset <= -0.5 { return -1.0 <= pan <= -0.2 }
+  if offset >= 0.5 { return 0.2 <= pan <= 1.0 }
+  pan.abs() <= 0.35
+}
+
+// Whatever strikes a vessel, and wherever it's heard from, the fuller it is the higher it rings.
+pub proof fn fuller_rings_higher(first: Event, second: Event, here: F64, there: F64) {
+  require struck(first) is some(lower)
+    and struck(second) is some(higher)
+    and lower.kind == higher.kind
+    and lower.level < higher.level
+  claim every low in cues(first, here) {
+    every high in cues(second, there) {
+      if low.sound is :ring(_) and high.sound is :ring(_) {
+        low.sound == high.sound and low.cents < high.cents
+      }
+    }
+  }
 }
 
 fn sources(event: Event) -> List<Cue> {
@@ -44,12 +101,6 @@ fn effect(sound: Sound, gain: F64) -> Cue { Cue { sound, gain } }
 
 fn ring(item: Vessel, gain: F64) -> Cue {
   Cue { sound: :ring(item.kind), gain, cents: item.pitch() - Vessel { kind: item.kind }.pitch() }
-}
-
-pub proof fn fuller_rings_higher(lower: Vessel, higher: Vessel, gain: F64, other_gain: F64) {
-  require lower.kind == higher.kind and lower.level < higher.level
-  claim ring(lower, gain).sound == ring(higher, other_gain).sound
-  claim ring(lower, gain).cents < ring(higher, other_gain).cents
 }
 
 // The wind's notes that begin at `from_ms` or later, and before `to_ms`.
