@@ -1,5 +1,6 @@
 // Which sounds an event makes, and how high, how loud and from which side they're heard.
 import ./night { Event }
+import ./roof { bay_count }
 import ./sounds { Sound }
 import ./storm
 import ./tempo { bar_ms, night_ms }
@@ -34,7 +35,7 @@ pub fn cues(event: Event, position: F64) -> List<Cue> {
 
   // From anywhere in the attic, every sound can be heard, on its own side and at its own time.
   claim every cue in result { cue.at_ms == event.at_ms }
-  claim if 0.0 <= position <= 12.0 {
+  claim if 0.0 <= position <= F64(bay_count) {
     every cue in result {
       0.05 <= cue.gain <= 1.0 and points_to(cue.pan, F64(event.bay) - position)
     }

@@ -1,7 +1,8 @@
 // One night, from midnight to morning: the storm, the water and what the player does about them.
 import random
 import ./attic { Attic, Splash }
-import ./roof { Bay, Roof }
+import ./drop { Drop }
+import ./roof { Bay, Roof, bay_count }
 import ./storm { Leak }
 import ./tempo { night_ms, pulse_ms }
 import ./vessel { Kind, Vessel }
@@ -40,6 +41,18 @@ pub type Night {
   // What the walker will do on arriving.
   errand: Errand? = none,
 }
+  claim 0 <= @elapsed_ms <= night_ms
+  // The water runs on the same roof that's drawn.
+  claim @roof.heights == @weather.roof().heights
+  // Whoever means to pour is on the way to the window.
+  claim if @errand == :pour and @attic.held is some(vessel) and vessel.level > 0 {
+    @walker.goal == @weather.window
+  }
+  // Nothing happens to the water or the roof unless `advance` reports it.
+  claim every pub method except [advance] {
+    identical(@attic, old @attic) and identical(@roof, old @roof) and @elapsed_ms == old @elapsed_ms
+  }
+  claim every method { @weather == old @weather and @leaks == old @leaks }
 
 pub fn Night.new(weather: Weather, seed: Int) -> Night {
   var rng = random.new(seed), attic = Attic()
@@ -69,10 +82,30 @@ pub fn Night.held_water(self) -> Vessel? {
 // Lets time pass, up to morning, and returns what happened. It stops at each pulse, so a slow
 // screen gets the same night as a fast one.
 pub fn Night.advance(edit self, ms: Int) -> List<Event> {
+  claim @elapsed_ms == min(old @elapsed_ms + max(ms, 0), night_ms)
+  claim terminates
+
+  // A patch goes on or comes off only when the player has asked, and right above them.
+  claim every bay in 0..bay_count {
+    keeps_patch(bay, old @roof, @roof) or (old @errand == :mend and @has_done_errand_at(bay))
+  }
+
+  // Water is poured away only when the player has asked, and is at the window.
+  claim @attic.poured == old @attic.poured
+    or (old @errand == :pour and @has_done_errand_at(@weather.window))
+
   if @is_over() { return [] }
   end = min(@elapsed_ms + ms, night_ms)
   var events = @run_errand()
   while @elapsed_ms < end {
+    invariant @errand is none or @errand == old @errand
+    invariant every bay in 0..bay_count {
+      keeps_patch(bay, old @roof, @roof) or (old @errand == :mend and @has_done_errand_at(bay))
+    }
+
+    invariant @attic.poured == old @attic.poured
+      or (old @errand == :pour and @has_done_errand_at(@weather.window))
+
     step = min(end - @elapsed_ms, pulse_ms - @elapsed_ms % pulse_ms)
     @elapsed_ms += step
     @walker.walk(step)
@@ -83,9 +116,33 @@ pub fn Night.advance(edit self, ms: Int) -> List<Event> {
   events
 }
 
+spec fn keeps_patch(bay: Bay, before: Roof, after: Roof) -> Bool {
+  (after.boards[bay] == :patched) == (before.boards[bay] == :patched)
+}
+
+spec fn Night.has_done_errand_at(self, bay: Bay) -> Bool {
+  @errand is none and @walker.has_arrived() and @walker.goal == bay
+}
+
 fn Night.event(self, bay: Bay, what: Happening) -> Event { Event { at_ms: @elapsed_ms, bay, what } }
 
 fn Night.run_pulse(edit self, pulse: Int) -> List<Event> {
+  // The storm holes the boards whose time has come, and does nothing else to the roof.
+  claim every bay in 0..bay_count {
+    is_due = any leak in @leaks {
+      leak.bay == bay and leak.first_pulse == pulse + warning_pulses
+    }
+
+    @roof.boards[bay]
+      == if is_due and old @roof.boards[bay] == :sound { :holed } else { old @roof.boards[bay] }
+  }
+
+  // Every drop takes one step on tonight's roof, and each leak that's due lets in a new one.
+  spec moved = (old @attic.drops).map(drop => drop.moved(old @roof))
+  spec fresh = (old @leaks).filter(leak => leak.drips_on(pulse)).map(leak => Drop { bay: leak.bay })
+  claim @attic.drops == moved.filter(drop => not drop.has_landed()) + fresh
+  claim @attic.rained == old @attic.rained + fresh.size
+
   landings = @attic.flow(@roof)
   var events = landings.map(landing => @event(landing.bay, :landed(landing.splash)))
   for leak in @leaks {
@@ -100,6 +157,21 @@ fn Night.run_pulse(edit self, pulse: Int) -> List<Event> {
 }
 
 fn Night.run_errand(edit self) -> List<Event> {
+  // An errand is done once, as soon as the walker is there.
+  spec is_due = old @walker.has_arrived() and old @errand is not none
+  claim if is_due {
+    result.size == 1 and @errand is none
+  } else {
+    result.is_empty() and identical(self, old self)
+  }
+
+  claim identical(@walker, old @walker) and @elapsed_ms == old @elapsed_ms
+  claim old @errand == :mend or identical(@roof, old @roof)
+  claim roof.differ_only_at(@walker.goal, old @roof, @roof)
+  claim @attic.poured == old @attic.poured
+    or (old @errand == :pour and @walker.goal == @weather.window)
+  claim @attic.drops == old @attic.drops and @attic.rained == old @attic.rained
+
   if not @walker.has_arrived() { return [] }
   errand = @errand.take() else return []
   bay = @walker.goal
@@ -113,6 +185,8 @@ fn Night.run_errand(edit self) -> List<Event> {
 }
 
 fn Night.swap(edit self, bay: Bay) -> Happening {
+  proved require @errand is none
+
   @attic.swap(bay)
   if @attic.held is some(vessel) { return :lifted(vessel) }
   :set_down(@attic.spots[bay].vessel else return :refused(:nothing_to_lift))

@@ -6,11 +6,16 @@ const stride_ms = 260
 
 // `along` is how many milliseconds' walk they are from the first bay.
 pub type Walker { along: Int, pub readonly goal: Bay, pub readonly faces_left: Bool = false }
+  claim 0 <= @along <= (bay_count - 1) * stride_ms
 
 pub fn Walker.new(bay: Bay) -> Walker { Walker { along: bay * stride_ms, goal: bay } }
 
 // In bays, so 2.5 is halfway between two of them.
-pub fn Walker.position(self) -> F64 { F64(@along) / F64(stride_ms) }
+pub fn Walker.position(self) -> F64 {
+  claim 0.0 <= result <= F64(bay_count)
+
+  F64(@along) / F64(stride_ms)
+}
 
 pub fn Walker.has_arrived(self) -> Bool { @way_left() == 0 }
 
