@@ -31,6 +31,10 @@ pub type Attic {
   claim every method except [rain] { @rained == old @rained }
   claim every method except [rain, flow] { @drops == old @drops }
   claim every method except [pour] { @poured == old @poured }
+  // No vessel is lost or doubled.
+  claim every method except [furnish] {
+    every kind: Kind { @number_of(kind) == (old self).number_of(kind) }
+  }
 
 fn level_of(vessel: Vessel?) -> Int {
   claim result == if vessel is some(item) { item.level } else { 0 }
@@ -39,6 +43,15 @@ fn level_of(vessel: Vessel?) -> Int {
 }
 
 spec fn Spot.water(self) -> Int { level_of(@vessel) + @spilled }
+
+spec fn one_if(kind: Kind, vessel: Vessel?) -> Int {
+  if vessel?.kind == kind { 1 } else { 0 }
+}
+
+// How many vessels of a kind there are, standing or held.
+pub spec fn Attic.number_of(self, kind: Kind) -> Int {
+  @spots.sum(spot => one_if(kind, spot.vessel)) + one_if(kind, @held)
+}
 
 // The same four figures that the page shows.
 pub data Tally { on_roof: Int, in_vessels: Int, on_floor: Int, poured: Int }
@@ -58,7 +71,11 @@ pub fn Attic.tally(self) -> Tally {
   }
 }
 
-pub fn Attic.new() -> Attic { Attic {} }
+pub fn Attic.new() -> Attic {
+  claim result.rained == 0 and every kind: Kind { result.number_of(kind) == 0 }
+
+  Attic {}
+}
 
 // Stands an empty vessel on a bare spot.
 pub fn Attic.furnish(edit self, bay: Bay, kind: Kind) {
@@ -66,6 +83,9 @@ pub fn Attic.furnish(edit self, bay: Bay, kind: Kind) {
   claim @spots[bay] == Spot { vessel: Vessel { kind }, spilled: old @spots[bay].spilled }
   claim every other in 0..bay_count { other == bay or @spots[other] == old @spots[other] }
   claim @held == old @held
+  claim every other: Kind {
+    @number_of(other) == (old self).number_of(other) + if other == kind { 1 } else { 0 }
+  }
 
   @spots[bay].vessel = Vessel { kind }
 }

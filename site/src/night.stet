@@ -42,6 +42,7 @@ pub type Night {
   errand: Errand? = none,
 }
   claim 0 <= @elapsed_ms <= night_ms
+  claim every kind: Kind { @attic.number_of(kind) == 1 }
   // The water runs on the same roof that's drawn.
   claim @roof.heights == @weather.roof().heights
   // Whoever means to pour is on the way to the window.
@@ -55,6 +56,9 @@ pub type Night {
   claim every method { @weather == old @weather and @leaks == old @leaks }
 
 pub fn Night.new(weather: Weather, seed: Int) -> Night {
+  claim result.weather == weather and result.elapsed_ms == 0 and result.attic.rained == 0
+  claim result.roof == weather.roof()
+
   var rng = random.new(seed), attic = Attic()
   for index, kind in row { attic.furnish(weather.window - 2 + index, kind) }
   leaks = storm.plan_leaks(weather, edit rng)
