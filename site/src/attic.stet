@@ -53,6 +53,28 @@ pub spec fn Attic.number_of(self, kind: Kind) -> Int {
   @spots.sum(spot => one_if(kind, spot.vessel)) + one_if(kind, @held)
 }
 
+spec fn level_if(kind: Kind, vessel: Vessel?) -> Int {
+  if vessel?.kind == kind { level_of(vessel) } else { 0 }
+}
+
+// How many drops those hold.
+pub spec fn Attic.water_in(self, kind: Kind) -> Int {
+  @spots.sum(spot => level_if(kind, spot.vessel)) + level_if(kind, @held)
+}
+
+// A vessel that's the only one of its kind has all of that kind's water.
+pub proof fn only_one_holds_it_all(spots: [Spot], held: Vessel?, kind: Kind) {
+  spec number = spots.sum(spot => one_if(kind, spot.vessel)) + one_if(kind, held)
+  spec water = spots.sum(spot => level_if(kind, spot.vessel)) + level_if(kind, held)
+  claim if number == 0 { water == 0 }
+  claim if number == 1 and held?.kind == kind { water == level_of(held) }
+  claim every spot in spots {
+    if number == 1 and spot.vessel?.kind == kind { water == level_of(spot.vessel) }
+  }
+
+  if spots.size > 0 { only_one_holds_it_all(spots[..spots.size - 1], none, kind) }
+}
+
 // The same four figures that the page shows.
 pub data Tally { on_roof: Int, in_vessels: Int, on_floor: Int, poured: Int }
 
@@ -115,6 +137,22 @@ pub fn Attic.flow(edit self, roof: Roof) -> List<Landing> {
     is_true_of(landing.splash, old @spots[landing.bay], reported_in(landing.bay, result[..at]))
   }
 
+  // The same, by floor and by kind of vessel, which is how a night keeps its account.
+  claim every bay in 0..bay_count {
+    @spots[bay].spilled == old @spots[bay].spilled + spilled_in(bay, result)
+  }
+
+  claim every kind: Kind {
+    @water_in(kind) == (old self).water_in(kind) + caught_by(kind, result)
+  }
+
+  claim every at, landing in result {
+    if landing.splash is :caught(item) | :overflowed(item)
+        and (old self).number_of(item.kind) == 1 {
+      item.level == (old self).water_in(item.kind) + caught_by(item.kind, result[..at + 1])
+    }
+  }
+
   claim @rained == old @rained and @poured == old @poured and @held == old @held
 
   var landings = List<Landing>()
@@ -136,7 +174,31 @@ pub fn Attic.flow(edit self, roof: Roof) -> List<Landing> {
       is_true_of(landing.splash, old @spots[landing.bay], reported_in(landing.bay, landings[..i]))
     }
 
+    invariant every bay in 0..bay_count {
+      @spots[bay].spilled == old @spots[bay].spilled + spilled_in(bay, landings)
+    }
+
+    invariant every kind: Kind { @number_of(kind) == (old self).number_of(kind) }
+    invariant every kind: Kind {
+      @water_in(kind) == (old self).water_in(kind) + caught_by(kind, landings)
+    }
+
+    invariant every i, landing in landings {
+      if landing.splash is :caught(item) | :overflowed(item)
+          and (old self).number_of(item.kind) == 1 {
+        item.level == (old self).water_in(item.kind) + caught_by(item.kind, landings[..i + 1])
+      }
+    }
+
     if drop.has_landed() {
+      prove every kind: Kind {
+        if @spots[drop.bay].vessel?.kind == kind and @number_of(kind) == 1 {
+          level_of(@spots[drop.bay].vessel) == @water_in(kind)
+        }
+      } by {
+        only_one_holds_it_all(@spots, @held, kind)
+      }
+
       landings.push(Landing { bay: drop.bay, splash: @spots[drop.bay].receive() })
     } else {
       @drops.push(drop)
@@ -152,6 +214,14 @@ spec fn landed_in(bay: Int, drops: [Drop]) -> Int {
 
 spec fn reported_in(bay: Int, landings: [Landing]) -> Int {
   landings.count(landing => landing.bay == bay)
+}
+
+pub spec fn spilled_in(bay: Int, landings: [Landing]) -> Int {
+  landings.count(landing => landing.bay == bay and landing.splash is not :caught(_))
+}
+
+pub spec fn caught_by(kind: Kind, landings: [Landing]) -> Int {
+  landings.count(landing => landing.splash is :caught(item) and item.kind == kind)
 }
 
 // Whether a drop makes this splash on a spot, after `earlier` others have landed there.

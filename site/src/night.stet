@@ -1,5 +1,6 @@
 // One night, from midnight to morning: the storm, the water and what the player does about them.
 import random
+import ./account
 import ./attic { Attic, Splash }
 import ./drop { Drop }
 import ./roof { Bay, Roof, bay_count }
@@ -89,6 +90,10 @@ pub fn Night.advance(edit self, ms: Int) -> List<Event> {
   claim @elapsed_ms == min(old @elapsed_ms + max(ms, 0), night_ms)
   claim terminates
 
+  // What's heard is what happened to the water.
+  claim account.explain(result, old @attic, @attic)
+  claim account.give_true_levels(result, old @attic)
+
   // A patch goes on or comes off only when the player has asked, and right above them.
   claim every bay in 0..bay_count {
     keeps_patch(bay, old @roof, @roof) or (old @errand == :mend and @has_done_errand_at(bay))
@@ -102,6 +107,8 @@ pub fn Night.advance(edit self, ms: Int) -> List<Event> {
   end = min(@elapsed_ms + ms, night_ms)
   var events = @run_errand()
   while @elapsed_ms < end {
+    invariant account.explain(events, old @attic, @attic)
+    invariant account.give_true_levels(events, old @attic)
     invariant @errand is none or @errand == old @errand
     invariant every bay in 0..bay_count {
       keeps_patch(bay, old @roof, @roof) or (old @errand == :mend and @has_done_errand_at(bay))
@@ -113,8 +120,16 @@ pub fn Night.advance(edit self, ms: Int) -> List<Event> {
     step = min(end - @elapsed_ms, pulse_ms - @elapsed_ms % pulse_ms)
     @elapsed_ms += step
     @walker.walk(step)
-    events.append(@run_errand())
-    if @elapsed_ms % pulse_ms == 0 { events.append(@run_pulse(@elapsed_ms / pulse_ms)) }
+    spec before_errand = @attic
+    done = @run_errand()
+    proof account.join(events, done, old @attic, before_errand)
+    events.append(done)
+    if @elapsed_ms % pulse_ms == 0 {
+      spec before_pulse = @attic
+      heard = @run_pulse(@elapsed_ms / pulse_ms)
+      proof account.join(events, heard, old @attic, before_pulse)
+      events.append(heard)
+    }
   }
 
   events
@@ -143,13 +158,27 @@ fn Night.run_pulse(edit self, pulse: Int) -> List<Event> {
 
   // Every drop takes one step on tonight's roof, and each leak that's due lets in a new one.
   spec moved = (old @attic.drops).map(drop => drop.moved(old @roof))
-  spec fresh = (old @leaks).filter(leak => leak.drips_on(pulse)).map(leak => Drop { bay: leak.bay })
+  spec fresh = let_in(old @leaks, pulse)
   claim @attic.drops == moved.filter(drop => not drop.has_landed()) + fresh
   claim @attic.rained == old @attic.rained + fresh.size
+  claim account.explain(result, old @attic, @attic)
+  claim account.give_true_levels(result, old @attic)
 
   landings = @attic.flow(@roof)
   var events = landings.map(landing => @event(landing.bay, :landed(landing.splash)))
-  for leak in @leaks {
+  prove every at in 0..=landings.size {
+    every kind: Kind {
+      account.added_to(kind, events[..at]) == attic.caught_by(kind, landings[..at])
+    }
+  }
+
+  for at, leak in @leaks {
+    invariant @attic.drops
+      == moved.filter(drop => not drop.has_landed()) + let_in(@leaks[..at], pulse)
+    invariant @attic.rained == old @attic.rained + let_in(@leaks[..at], pulse).size
+    invariant account.explain(events, old @attic, @attic)
+    invariant account.give_true_levels(events, old @attic)
+
     if leak.drips_on(pulse) { @attic.rain(leak.bay) }
     if pulse == leak.first_pulse - warning_pulses {
       @roof.crack(leak.bay)
@@ -158,6 +187,10 @@ fn Night.run_pulse(edit self, pulse: Int) -> List<Event> {
   }
 
   events
+}
+
+spec fn let_in(leaks: [Leak], pulse: Int) -> [Drop] {
+  leaks.filter(leak => leak.drips_on(pulse)).map(leak => Drop { bay: leak.bay })
 }
 
 fn Night.run_errand(edit self) -> List<Event> {
@@ -175,10 +208,21 @@ fn Night.run_errand(edit self) -> List<Event> {
   claim @attic.poured == old @attic.poured
     or (old @errand == :pour and @walker.goal == @weather.window)
   claim @attic.drops == old @attic.drops and @attic.rained == old @attic.rained
+  claim account.explain(result, old @attic, @attic)
+  claim account.give_true_levels(result, old @attic)
 
   if not @walker.has_arrived() { return [] }
   errand = @errand.take() else return []
   bay = @walker.goal
+  prove every kind: Kind {
+    (if @attic.held is some(item) and item.kind == kind { item.level == @attic.water_in(kind) })
+      and (if @attic.spots[bay].vessel is some(item) and item.kind == kind {
+        item.level == @attic.water_in(kind)
+      })
+  } by {
+    attic.only_one_holds_it_all(@attic.spots, @attic.held, kind)
+  }
+
   what = match errand {
     :swap => @swap(bay)
     :mend => @mend(bay)

@@ -1,0 +1,68 @@
+// What it means for a list of events to be the truth about the water. The sounds and the score are
+// made from the events, and the ledger and the stains from the attic, so the two have to agree.
+// Only claims use this file.
+import ./attic { Attic }
+import ./night { Event }
+import ./roof { bay_count }
+import ./vessel { Kind }
+
+// The events leave out no drop that reached the floor, a vessel or the window, and make none up.
+pub spec fn explain(events: [Event], before: Attic, after: Attic) -> Bool {
+  floors_agree = every bay in 0..bay_count {
+    after.spots[bay].spilled == before.spots[bay].spilled + spilled_in(bay, events)
+  }
+
+  vessels_agree = every kind: Kind {
+    after.water_in(kind) == before.water_in(kind) + added_to(kind, events)
+  }
+
+  floors_agree and vessels_agree and after.poured == before.poured + poured_away(events)
+}
+
+// An event that names a vessel gives the level that the events before it have led to.
+pub spec fn give_true_levels(events: [Event], before: Attic) -> Bool {
+  every at, event in events {
+    every kind: Kind {
+      fits(event, kind, before.water_in(kind) + added_to(kind, events[..at]))
+    }
+  }
+}
+
+// Whether this event can happen while that kind of vessel is at this level.
+pub spec fn fits(event: Event, kind: Kind, level: Int) -> Bool {
+  match event.what {
+    :landed(:caught(item)) => item.kind != kind or item.level == level + 1
+    :landed(:overflowed(item)) =>
+      item.kind != kind or (item.level == level and level == kind.capacity())
+    :lifted(item) | :set_down(item) | :poured(item) => item.kind != kind or item.level == level
+    else => true
+  }
+}
+
+pub spec fn spilled_in(bay: Int, events: [Event]) -> Int {
+  events.count(event => event.bay == bay and event.what is :landed(:missed | :overflowed(_)))
+}
+
+pub spec fn added_to(kind: Kind, events: [Event]) -> Int {
+  events.sum(event => match event.what {
+    :landed(:caught(item)) if item.kind == kind => 1
+    :poured(item) if item.kind == kind => -item.level
+    else => 0
+  })
+}
+
+pub spec fn poured_away(events: [Event]) -> Int {
+  events.sum(event => if event.what is :poured(item) { item.level } else { 0 })
+}
+
+// One true account, and another that begins where it ends, make a true account.
+pub proof fn join(first: [Event], second: [Event], start: Attic, middle: Attic) {
+  require explain(first, start, middle)
+  require give_true_levels(first, start) and give_true_levels(second, middle)
+  claim give_true_levels(first + second, start)
+
+  prove every at in 0..first.size { (first + second)[..at] == first[..at] }
+  prove every at in first.size..first.size + second.size {
+    (first + second)[..at] == first + second[..at - first.size]
+  }
+}
