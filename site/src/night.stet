@@ -202,6 +202,22 @@ fn Night.run_errand(edit self) -> List<Event> {
     result.is_empty() and identical(self, old self)
   }
 
+  // It's done whenever it can be.
+  spec here = old @walker.goal
+  claim if is_due and old @errand == :swap {
+    @attic.held == old @attic.spots[here].vessel and @attic.spots[here].vessel == old @attic.held
+  }
+
+  claim if is_due and old @errand == :mend {
+    (@roof.boards[here] == :patched) == old @roof.can_patch(here)
+  }
+
+  claim if is_due and old @errand == :pour and @attic.held is some(vessel) { vessel.level == 0 }
+  claim every event in result {
+    event.bay == here and if event.what is :patched(outlet) { outlet == @roof.outlet(here) }
+  }
+
+  // Nothing else is.
   claim identical(@walker, old @walker) and @elapsed_ms == old @elapsed_ms
   claim old @errand == :mend or identical(@roof, old @roof)
   claim roof.differ_only_at(@walker.goal, old @roof, @roof)

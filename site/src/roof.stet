@@ -15,10 +15,19 @@ pub type Roof {
 }
   // Patches can be moved, but there are never more of them than the night began with.
   claim @boards.count(boards => boards == :patched) <= @patch_supply
+  // The eaves and the valleys are never patched.
+  claim every bay in 0..bay_count {
+    if @boards[bay] == :patched { not is_low_point(bay, @heights) }
+  }
   // What's downhill once is downhill all night.
   claim every method {
     @heights == old @heights and @patch_supply == old @patch_supply
   }
+
+spec fn is_low_point(bay: Bay, heights: [u8; bay_count]) -> Bool {
+  (bay == 0 or heights[bay] <= heights[bay - 1])
+    and (bay == bay_count - 1 or heights[bay] <= heights[bay + 1])
+}
 
 pub fn Roof.new(heights: [u8; bay_count], patch_supply: u8) -> Roof {
   claim result.heights == heights and result.patch_supply == patch_supply
@@ -47,11 +56,7 @@ pub fn Roof.downhill(self, bay: Bay) -> Bay? {
 
 // Water comes in at a hole, and at any low point, where the rafters can carry it no further.
 pub fn Roof.is_open(self, bay: Bay) -> Bool {
-  spec is_low_point = every other in 0..bay_count {
-    if (other - bay).abs() == 1 { @heights[bay] <= @heights[other] }
-  }
-
-  claim result == (@boards[bay] == :holed or is_low_point)
+  claim result == (@boards[bay] == :holed or is_low_point(bay, @heights))
 
   @boards[bay] == :holed or @downhill(bay) is none
 }
@@ -79,6 +84,9 @@ pub fn Roof.spare_patches(self) -> Int {
 
 // A patch at a low point would have nowhere to send its water.
 pub fn Roof.can_patch(self, bay: Bay) -> Bool {
+  claim result
+    == (@boards[bay] == :holed and not is_low_point(bay, @heights) and @spare_patches() >= 1)
+
   @boards[bay] == :holed and @downhill(bay) is not none and @spare_patches() > 0
 }
 
