@@ -1,0 +1,87 @@
+#!/usr/bin/env node
+// Plays the built page in Chromium, and measures what comes out of Web Audio. The page tests put a
+// fake in the speaker's place, so this is the only check on speaker.stet.
+import assert from "node:assert/strict"
+import { test } from "node:test"
+import { record } from "./support/recording.mjs"
+
+// When the first leak's drops land, counting from 0. It plays three to a bar.
+const dripTime = index => 2850 + Math.floor(index / 3) * 2400 + (index % 3) * 900
+
+const heardAt = (sound, index) => sound.both.onset(dripTime(index), dripTime(index) + 300)
+
+// How loud a drip is in the left ear, and in the right.
+function ears(sound, index) {
+  const start = heardAt(sound, index)
+  return [sound.left, sound.right].map(ear => ear.loudness(start, start + 50))
+}
+
+// The teacup stands under the first leak until it has run over three times.
+const filling = await record(async studio => {
+  await studio.click("Begin the night")
+  await studio.walkTo(studio.bayOf(".standing-cup"))
+  await studio.press("ArrowDown")
+  await studio.waitUntil(700)
+  await studio.walkTo(studio.bayOf(".hole"))
+  await studio.press("ArrowDown")
+  await studio.waitUntil(24_400)
+})
+
+// The same leak drips on the floor. Once the thunder has gone, each bar is heard in another way.
+const wandering = await record(async studio => {
+  await studio.click("Begin the night")
+  await studio.waitUntil(700)
+  const leak = studio.bayOf(".hole")
+  for (const [bay, until] of [[leak - 1, 7400], [leak, 9700], [leak + 1, 12_200]]) {
+    await studio.walkTo(bay)
+    await studio.waitUntil(until)
+  }
+
+  await studio.walkTo(leak < 6 ? 12 : 0)
+  await studio.waitUntil(17_000)
+  await studio.click("Mute")
+  await studio.waitUntil(19_400)
+  await studio.click("Mute")
+  await studio.waitUntil(21_800)
+})
+
+test("the teacup's note climbs with every drop, and stays at the top when it runs over", () => {
+  const expected = [
+    3112, 3124, 3400, 3412, 3424, 3600, 3612, 3624, 3900, 3912, 3924, 4100,
+    4112, 4124, 4300, 4312, 4324, 4600, 4612, 4624, 4800, 4812, 4824, 5100,
+    5100, 5100, 5100,
+  ]
+  for (const [index, cents] of expected.entries()) {
+    const start = heardAt(filling, index)
+    const heard = filling.both.pitch(start + 10, start + 130)
+
+    // This is under half of the smallest step, so two notes that pass are in the right order.
+    assert(Math.abs(heard - cents) <= 5, `drip ${index} rang at ${heard} cents, and not ${cents}`)
+  }
+})
+
+test("every drip is on the beat, wherever the frames fall", () => {
+  const delays = Array.from({ length: 27 }, (_, index) => heardAt(filling, index) - dripTime(index))
+  const [least, most] = [Math.min(...delays), Math.max(...delays)]
+  assert(most - least <= 2 && most <= 150, `the drips were late by ${delays} ms`)
+})
+
+test("a leak one bay away is heard on its own side, and one overhead in the middle", () => {
+  const balance = index => ears(wandering, index).reduce((left, right) => right / left)
+  const told = index => `drip ${index} was ${balance(index)} times as loud on the right`
+  for (const index of [3, 4, 5]) assert(balance(index) > 1.5, told(index))
+  for (const index of [6, 7, 8]) assert(Math.abs(balance(index) - 1) < 0.1, told(index))
+  for (const index of [9, 10, 11]) assert(balance(index) < 1 / 1.5, told(index))
+})
+
+test("a leak across the attic is quieter, but still stands out from the rain", () => {
+  const [near, far] = [8, 17].map(index => Math.hypot(...ears(wandering, index)))
+  const rain = wandering.both.loudness(dripTime(17) - 200, dripTime(17))
+  assert(2 * rain < far && far < 0.7 * near, `near ${near}, far ${far}, rain ${rain}`)
+})
+
+test("muting silences everything, until it's undone", () => {
+  assert(wandering.both.loudness(17_300, 19_400) < 1e-6)
+  const [before, after] = [17, 23].map(index => Math.hypot(...ears(wandering, index)))
+  assert(Math.abs(after / before - 1) < 0.2, `a drip went from ${before} to ${after}`)
+})
