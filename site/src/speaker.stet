@@ -1,12 +1,9 @@
 // Plays sounds through Web Audio. It's behind a port, so that tests can listen in its place.
 import browser
 import ./mix { Cue }
+import ./schedule { Schedule }
 import ./sounds { Sound }
 import ./synth { sample_rate }
-
-// A frame reports a drip a little after its pulse. Playing everything this many seconds late leaves
-// room to put each drip back exactly on the beat.
-const lead = 0.06
 
 // This leaves room for the peaks that get past the limiter when several drips land together.
 const full_volume = 0.75
@@ -34,9 +31,7 @@ data Graph { context: AudioContext, room: GainNode, rain: GainNode, output: Gain
 
 var graph: Graph? = none
 var buffers = Map<Sound, AudioBuffer>()
-
-// What the audio clock reads at a cue's time 0.
-var origin = 0.0
+var timing = Schedule()
 
 // A browser allows sound only after a click or a key, so the graph is built when it's first needed.
 fn ready_graph() -> Graph? {
@@ -97,13 +92,7 @@ fn play_cue(cue: Cue) {
   source = AudioBufferSourceNode(audio.context, buffer: buffer, detune: cue.cents)
   volume = GainNode(audio.context, gain: cue.gain)
   source.connect(volume).connect(StereoPannerNode(audio.context, pan: cue.pan)).connect(audio.room)
-  source.start(start_time(F64(cue.at_ms) / 1000.0, audio.context.current_time))
-}
-
-// After a pause, a stall or a jump, the two clocks are lined up afresh.
-fn start_time(seconds: F64, now: F64) -> F64 {
-  if not (now <= @origin + seconds <= now + 2.0 * lead) { @origin = now + lead - seconds }
-  @origin + seconds
+  source.start(@timing.start_time(cue.at_ms, audio.context.current_time))
 }
 
 fn fade_rain(gain: F64) {

@@ -1,0 +1,20 @@
+// Each pair is a cue's time, and the audio clock's when it's played. All are in milliseconds.
+fn starts(played: [(Int, Int)]) -> List<Int> {
+  var schedule = Schedule()
+  played.map(((at_ms, now_ms)) => {
+    (1000.0 * schedule.start_time(at_ms, F64(now_ms) / 1000.0)).round().to_int_clamped()
+  })
+}
+
+test "drips that are reported unevenly are played evenly" {
+  expect starts([(0, 1000), (150, 1165), (300, 1302)]) == [1060, 1210, 1360]
+}
+
+test "the beat is found again after a pause, and after a jump either way in the score" {
+  expect starts([(0, 1000), (150, 9000), (300, 9160)]) == [1060, 9060, 9210]
+  expect starts([(0, 1000), (50_000, 1100), (150, 1200), (300, 1360)]) == [1060, 1160, 1260, 1410]
+}
+
+test "two drips in one slow frame aren't played backward" {
+  expect starts([(0, 240), (300, 490), (450, 490)]) == [300, 600, 600]
+}
