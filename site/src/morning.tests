@@ -42,6 +42,7 @@ test "the score has the pot's notes, and plays them again from wherever it's ask
   set_time_limit(120s)
   tab = begin()
   _ = catch_first_leak(tab)
+  tab.click("Mute")
   sleep_until_morning(tab)
   expect (tab.attribute(css(".notes.voice-pot"), "d") else "").bytes.count(byte => byte == 'M')
     == 56
@@ -53,6 +54,7 @@ test "the score has the pot's notes, and plays them again from wherever it's ask
   tab.click("Pause")
   wait(3s)
   expect heard(:ring(:pot))[earlier..].map(cue => cue.cents) == [20, 25, 30]
+  expect Speaker.set_muted.calls.last()?.args.is_muted == false
 
   tab.type("Time of night", "71")
   tab.click("Play it back")

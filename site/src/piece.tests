@@ -20,3 +20,10 @@ test "a drip on the boundary between two frames is played once" {
   played = cues(drips(), 86_000, 86_400) + cues(drips(), 86_400, 87_000)
   expect played.count(cue => cue.sound == :tap) == 1
 }
+
+test "the score is played with the night's own notes, from the middle of the attic" {
+  played = cues(drips(), 0, night_ms).filter(cue => cue.sound is :ring(_) | :tap)
+  expect played.map(cue => cue.sound) == [:ring(:pail), :ring(:cup), :ring(:cup), :tap]
+  expect played[..3].map(cue => cue.cents) == [200, 2000, 2000]
+  expect played.map(cue => cue.pan.to_fixed(2)) == ["-0.77", "-0.73", "-0.73", "0.67"]
+}

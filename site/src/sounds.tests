@@ -19,7 +19,8 @@ fn loudest_note(samples: [F32]) -> Int? {
 }
 
 test "the loudest tone in each vessel's voice is its note" {
-  expect Kind.all.map(kind => loudest_note(ring(kind)) else -1) == [31, 27, 19, 15, 10]
+  expect Kind.all.map(kind => loudest_note(Sound.ring(kind).samples()) else -1)
+    == [31, 27, 19, 15, 10]
 }
 
 test "every sound can be heard, doesn't clip, and begins and ends in silence" {

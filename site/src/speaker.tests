@@ -1,5 +1,5 @@
 import test_tabs { wait }
-import ./playing { Ear, bay_of, begin, catch_first_leak, click_bay, heard }
+import ./playing { Ear, bay_of, begin, catch_first_leak, click_bay, heard, ledger }
 
 with test_tabs, Speaker = Ear {}
 
@@ -20,4 +20,20 @@ test "a leak is heard from its own side, until you stand under it" {
   click_bay(tab, leak)
   wait(3s)
   expect heard(:tap).last()?.pan == 0.0
+}
+
+test "every drop in the ledger was heard, even when several land in one frame" {
+  set_time_limit(120s)
+  tab = begin(night: "The great gale")
+  _ = catch_first_leak(tab)
+  tab.set_frame_rate(4)
+  wait(55s)
+  tab.click("Pause")
+
+  // Lifting the pot and setting it down rang it twice, and knocked once.
+  played = Speaker.play.calls.map(call => call.args.cue.sound)
+  run_over = heard(:splash).size
+  in_vessels = played.count(sound => sound is :ring(_)) - 2 - run_over
+  on_floor = heard(:tap).size - 1 + run_over
+  expect run_over > 0 and ledger(tab).ends_with(" {in_vessels} 0 {on_floor}")
 }
