@@ -1,7 +1,47 @@
+import test_tabs { BrowserTab, css, wait }
 import ./helpers { twin_gables }
+import ./playing { Ear, bay_of, begin, click_bay, ledger }
+import ./speaker { Speaker }
 
 // Bay 4 is at (440, 390) on this roof, and bay 5 at (520, 400).
 test "a blocked drop is drawn along the rafter, and a falling one straight below its hole" {
   expect position(Drop { bay: 4 }, twin_gables([]), 0.5) == (480.0, 395.0)
   expect position(Drop { bay: 4, fallen: 1 }, twin_gables([4]), 0.5) == (440.0, 446.0)
+}
+
+// Where the night's first drop is drawn, on each frame until it lands.
+fn follow_first_drop(tab: BrowserTab) -> List<(F64, F64)> {
+  var points = List<(F64, F64)>()
+  for _ in 0..35 {
+    wait(100ms)
+    if not ledger(tab).starts_with("1 1 ") { continue }
+    transform = tab.attribute(css(".drop"), "transform") else panic("it has no transform")
+    numbers = transform["translate(".size..transform.size - 1].words().list()
+    [x, y] = numbers.filter_map(number => number.to_float()) else panic("it isn't a point")
+    points.push((x, y))
+  }
+
+  points
+}
+
+fn only_descends(points: [(F64, F64)]) -> Bool {
+  points.size >= 4 and every at in 1..points.size { points[at].1 > points[at - 1].1 }
+}
+
+test "a drop is seen to fall straight from an open hole" with test_tabs, Speaker = Ear {} {
+  tab = begin()
+  points = follow_first_drop(tab)
+  hole_x = x_of(bay_of(tab, ".hole"))
+  expect only_descends(points) and points.all(point => point.0 == hole_x)
+}
+
+test "a drop is seen to run down from a patch to the eaves" with test_tabs, Speaker = Ear {} {
+  tab = begin()
+  wait(700ms)
+  leak = bay_of(tab, ".hole")
+  click_bay(tab, leak)
+  tab.press("up")
+  points = follow_first_drop(tab)
+  eaves_x = x_of(if leak < 6 { 0 } else { 12 })
+  expect only_descends(points) and points[0].0 != eaves_x and points[points.size - 1].0 == eaves_x
 }
