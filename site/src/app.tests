@@ -60,6 +60,13 @@ test "a leak that's left alone makes a puddle below it, and every drop is in the
   expect bay_of(tab, ".puddle") == leak and bay_of(tab, ".drop") == leak
 }
 
+test "a page that stalls slows the night down, and doesn't flood the attic" {
+  tab = begin()
+  tab.set_frame_rate(1)
+  wait(13s)
+  expect ledger(tab) == "1 0 0 0 1"
+}
+
 test "lightning lifts the darkness for a moment when the roof cracks" {
   tab = begin()
   wait(800ms)

@@ -94,3 +94,14 @@ test "however it's played, the tally matches what was heard" (
   expect night.attic.spots.count(spot => spot.vessel is not none)
     == (if night.attic.held is none { 5 } else { 4 })
 }
+
+// The totals were worked out from the rhythms, apart from this code.
+test "each storm lets in its own number of drops, wherever its leaks are" (seed: u16) {
+  totals = Weather.all.map(forecast => {
+    var night = Night(forecast, seed)
+    _ = night.advance(night_ms)
+    night.attic.rained
+  })
+
+  expect totals == [701, 1163, 1464]
+}

@@ -1,5 +1,5 @@
 import test_tabs { css, open_tab }
-import ./playing { Ear, begin, sleep_until_morning }
+import ./playing { Ear, begin, catch_first_leak, ledger, sleep_until_morning }
 import ./speaker { Speaker }
 
 with test_tabs, Speaker = Ear {}
@@ -11,6 +11,18 @@ test "a worse night doesn't replace the best" {
   sleep_until_morning(tab)
   tab.click("Another night")
   expect tab.texts(css(".best")) == ["Best: 97% dry"]
+}
+
+test "a better night replaces its own storm's best, and no other's" {
+  set_time_limit(120s)
+  tab = begin(night: "The great gale")
+  tab.store(:local, "records", `{"best":{"shower":1,"gale":2}}`)
+  _ = catch_first_leak(tab)
+  sleep_until_morning(tab)
+  expect ledger(tab).starts_with("1,464 0 ")
+  in_vessels = tab.texts(css(".ledger dd"))[2].to_int() else panic("not a count")
+  tab.click("Another night")
+  expect tab.texts(css(".best")) == ["Best: 1% dry", "Best: {in_vessels * 100 / 1464}% dry"]
 }
 
 test "a record that makes no sense is ignored" {
