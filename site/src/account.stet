@@ -60,9 +60,4 @@ pub proof fn join(first: [Event], second: [Event], start: Attic, middle: Attic) 
   require explain(first, start, middle)
   require give_true_levels(first, start) and give_true_levels(second, middle)
   claim give_true_levels(first + second, start)
-
-  prove every at in 0..first.size { (first + second)[..at] == first[..at] }
-  prove every at in first.size..first.size + second.size {
-    (first + second)[..at] == first + second[..at - first.size]
-  }
 }

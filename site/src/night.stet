@@ -108,6 +108,8 @@ pub fn Night.advance(edit self, ms: Int) -> List<Event> {
   var events = @run_errand()
   while @elapsed_ms < end {
     invariant account.explain(events, old @attic, @attic)
+
+    // Each pulse's account is joined to this one, below.
     invariant account.give_true_levels(events, old @attic)
     invariant @errand is none or @errand == old @errand
     invariant every bay in 0..bay_count {
@@ -120,10 +122,7 @@ pub fn Night.advance(edit self, ms: Int) -> List<Event> {
     step = min(end - @elapsed_ms, pulse_ms - @elapsed_ms % pulse_ms)
     @elapsed_ms += step
     @walker.walk(step)
-    spec before_errand = @attic
-    done = @run_errand()
-    proof account.join(events, done, old @attic, before_errand)
-    events.append(done)
+    events.append(@run_errand())
     if @elapsed_ms % pulse_ms == 0 {
       spec before_pulse = @attic
       heard = @run_pulse(@elapsed_ms / pulse_ms)
@@ -230,6 +229,8 @@ fn Night.run_errand(edit self) -> List<Event> {
   if not @walker.has_arrived() { return [] }
   errand = @errand.take() else return []
   bay = @walker.goal
+
+  // Either vessel that the errand can name is the only one of its kind.
   prove every kind: Kind {
     (if @attic.held is some(item) and item.kind == kind { item.level == @attic.water_in(kind) })
       and (if @attic.spots[bay].vessel is some(item) and item.kind == kind {
