@@ -4,10 +4,10 @@ A three-minute game that you play by ear. The power is out, the roof is leaking,
 
 It's written in Stet, whose pages are experimental. It needs Node 22.15 or later, and its tests need Chromium.
 
-    stet run --watch    # serves the page, and prints its address
-    stet test           # runs the tests
-    stet prove          # proves the claims
-    stet release        # writes the site to site/dist
+    stet run --watch      # serves the page, and prints its address
+    stet test --scripts   # runs the tests, and the script that records the sound
+    stet prove            # proves the claims
+    stet release          # writes the site to site/dist
 
 ## How to play
 
@@ -27,15 +27,51 @@ The worse storms have more leaks than you have vessels. A patch doesn't stop any
 
 ## The rules, and what's proved
 
-**Every drop is counted on the roof, in a vessel, on the floor or poured away.** It's proved that those four always add up to the rain so far. A drop that lands goes into the vessel on that spot if there's room, and otherwise onto the floor there. Carrying spills nothing, and pouring moves just what the vessel held (attic.stet).
+### Every drop is counted on the roof, in a vessel, on the floor or poured away
 
-**A vessel's pitch always rises with its level.** It's proved that any fuller level has a strictly higher pitch, and that a drop that's caught reports the new one (vessel.stet, attic.stet). The note that's made for a fuller vessel is the same sound, tuned higher (mix.stet). That the page sends those notes to the speaker is only tested.
+Proved (attic, night, account, verdict):
 
-**Blocked water moves to the next opening downhill, and never runs uphill.** For a roof of any shape, it's proved that on each pulse a blocked drop moves to a lower place beside it, on its way to the first opening down the slope, and that all other drops fall straight down. A patch closes its own hole, and no other (roof.stet, drop.stet, attic.stet).
+- Those four always add up to the rain so far. None is negative, and each figure of the tally is the one that it's named for.
+- A drop that lands goes into the vessel on that spot if there's room, and otherwise onto the floor there, where it stays.
+- There's always one vessel of each kind. Picking one up or setting it down spills nothing.
+- Pouring moves just what the vessel held, and happens only when you've asked for it and are at the window.
+- The night's events, from which the sounds and the score are made, report every drop that's caught, spilled or poured, and no others.
+- The morning's percentage is the share of the rain that's off the floor, rounded down, and is 100 only if the floor is dry.
 
-**Only tested:** the rhythms, walking and errands, the controls, pausing, the figures and drawings on the page, the score and its playback, the saved records, the stereo positions, and that each voice's samples are loudest at its note. A simple simulated player checks that each storm is harder than the last.
+Only tested: which pulses a leak drips on, that the rafters have drained by morning, and that the ledger, the puddles and the stains show these figures.
 
-**Neither:** no test hears what Web Audio finally plays. Its level and timing were measured over one whole night in Chromium, but nobody has listened to it, and it hasn't been tried in another browser.
+### A vessel's pitch always rises with its level
+
+Proved (vessel, attic, night, account, mix, schedule):
+
+- Any fuller level has a strictly higher pitch.
+- An event that names a vessel gives its true level, which for a caught drop is the new one.
+- When a vessel catches a drop, runs over, is lifted or is set down, the event's sounds have just one note, in that vessel's voice and at that level's pitch. A swap rings only the vessel that's lifted.
+- A drip has a gulp just when it's caught at three quarters full or more, a splash just when it runs over, and a tap just when there's no vessel.
+- An event's sounds are never given zero volume, and from half a bay away or more they're panned to its side.
+- The schedule never starts a sound before an earlier one. After a slow frame, two may start together.
+
+The proofs stop at those lists of sounds and times. Only tested: that a caught drop's event has the right bay, that the page sends every sound to the speaker, that each voice's samples are loudest at its note, and what Web Audio makes of them. For that, site/test/listen.mjs plays the built page in Chromium and records it. It measures each of a teacup's notes until it runs over, the beat, the loudness in each ear, and muting.
+
+### Blocked water moves to the next opening downhill, and never runs uphill
+
+Proved (roof, drop, attic, night):
+
+- For a roof of any shape, a pulse moves each blocked drop to a lower place beside it, on its way to the first opening down the slope. All other drops fall straight down.
+- The openings are just the unpatched holes and the low points, and the roof never changes shape.
+- A crack, a patch or a pry changes its own bay, and no other.
+- A patch goes on or comes off only when you've asked for it, right above you. The storm never moves one.
+- Once you're under a hole on a slope with a patch to spare, asking does patch it. There are never more patches than the night began with.
+
+Only tested: that a night runs each of its pulses once, and that a drop is drawn going down. There's one exception in the drawing. A drop is drawn on its way to its next place, so if you patch or pry its bay in the middle of a pulse, it jumps to its new path, which may be higher up.
+
+### The rest
+
+**Only tested:** how long walks take and which errands they call off, the controls, pausing, the other drawings, the score and its playback, and the saved records. model.tests plays whole nights at random beside a slow, plain version of the rules, and compares every event. A simple simulated player checks that each storm is harder than the last.
+
+**Checked as it runs:** any index, sum or `require` that the compiler hasn't proved safe. No claim says that the page never panics.
+
+**Neither:** nobody has listened to it, so the timbres and the mix haven't been judged. It hasn't been tried in any browser but Chromium.
 
 ## Where the brief was silent
 
@@ -49,12 +85,12 @@ The worse storms have more leaks than you have vessels. A patch doesn't stop any
 
 ## The code
 
-It's all in site/src.
+It's all in site/src, apart from the script in site/test.
 
 | | |
 |-|-|
-| The rules, with no vars or views | vessel, roof, drop, attic, tempo, weather, storm, walker, night, verdict |
-| The sound | synth and sounds make samples, mix and piece choose what's heard, and speaker plays it |
+| The rules, with no vars or views | vessel, roof, drop, attic, tempo, weather, storm, walker, night, account, verdict |
+| The sound | synth and sounds make samples, mix and piece choose what's heard, schedule times it, and speaker plays it |
 | The state and the input | game, frames, records, keys, pointer |
 | The attic | scene, layout, house, clutter, figure, crockery, water, echoes |
 | The rest of the page | app, evening, top_bar, controls, words, ledger, pause, morning, bedroom, score |
