@@ -38,7 +38,7 @@ Proved (attic, night, account, verdict):
 - The night's events, from which the sounds and the score are made, report every drop that's caught, spilled or poured, and no others.
 - The morning's percentage is the share of the rain that's off the floor, rounded down, and is 100 only if the floor is dry.
 
-Only tested: which pulses a leak drips on, that the rafters have drained by morning, and that the ledger, the puddles and the stains show these figures.
+Only tested: which pulses a leak drips on, that the rafters have drained by morning, that a vessel stays where it's put, and that the ledger, the puddles and the stains show these figures.
 
 ### A vessel's pitch always rises with its level
 
@@ -46,12 +46,12 @@ Proved (vessel, attic, night, account, mix, schedule):
 
 - Any fuller level has a strictly higher pitch.
 - An event that names a vessel gives its true level, which for a caught drop is the new one.
-- When a vessel catches a drop, runs over, is lifted or is set down, the event's sounds have just one note, in that vessel's voice and at that level's pitch. A swap rings only the vessel that's lifted.
+- An event in which a vessel catches a drop, runs over, is lifted or is set down has just one note, in that vessel's voice and at that level's pitch.
 - A drip has a gulp just when it's caught at three quarters full or more, a splash just when it runs over, and a tap just when there's no vessel.
 - An event's sounds are never given zero volume, and from half a bay away or more they're panned to its side.
 - The schedule never starts a sound before an earlier one. After a slow frame, two may start together.
 
-The proofs stop at those lists of sounds and times. Only tested: that a caught drop's event has the right bay, that the page sends every sound to the speaker, that each voice's samples are loudest at its note, and what Web Audio makes of them. For that, site/test/listen.mjs plays the built page in Chromium and records it. It measures each of a teacup's notes until it runs over, the beat, the loudness in each ear, and muting.
+The proofs stop at those lists of sounds and times. Only tested: that a caught drop's event has the right bay, that lifting and setting down are reported, that the page sends every sound to the speaker, that each voice's samples are loudest at its note, and what Web Audio makes of them. For that, site/test/listen.mjs plays the built page in Chromium and records it. It measures each of a teacup's notes until it runs over, the beat, the loudness in each ear, and muting.
 
 ### Blocked water moves to the next opening downhill, and never runs uphill
 
@@ -79,6 +79,7 @@ Only tested: that a night runs each of its pulses once, and that a drop is drawn
 - The eaves and the valleys are always open, and can't be patched. So blocked water always comes out somewhere indoors.
 - From a ridge, water takes the steeper side, or the left if they're alike.
 - Pitch climbs a pentatonic scale, and bends up a few cents for each drop between its notes. A full vessel stays at its top note.
+- Swapping two vessels rings only the one that's lifted.
 - Water that has reached the floor stays there.
 - Leaving the tab pauses the night. Only each storm's best result outlasts a reload.
 - Muting turns on Show sounds, and playing the score back turns the sound on again.

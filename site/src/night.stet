@@ -46,6 +46,7 @@ pub type Night {
   claim every kind: Kind { @attic.number_of(kind) == 1 }
   // The water runs on the same roof that's drawn.
   claim @roof.heights == @weather.roof().heights
+  claim @roof.patch_supply == @weather.roof().patch_supply
   // Whoever means to pour is on the way to the window.
   claim if @errand == :pour and @attic.held is some(vessel) and vessel.level > 0 {
     @walker.goal == @weather.window
