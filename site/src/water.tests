@@ -9,16 +9,19 @@ test "a blocked drop is drawn along the rafter, and a falling one straight below
   expect position(Drop { bay: 4, fallen: 1 }, twin_gables([4]), 0.5) == (440.0, 446.0)
 }
 
+fn drawn_drop(tab: BrowserTab) -> (F64, F64) {
+  transform = tab.attribute(css(".drop"), "transform") else panic("it has no transform")
+  numbers = transform["translate(".size..transform.size - 1].words().list()
+  [x, y] = numbers.filter_map(number => number.to_float()) else panic("it isn't a point")
+  (x, y)
+}
+
 // Where the night's first drop is drawn, on each frame until it lands.
 fn follow_first_drop(tab: BrowserTab) -> List<(F64, F64)> {
   var points = List<(F64, F64)>()
   for _ in 0..35 {
     wait(100ms)
-    if not ledger(tab).starts_with("1 1 ") { continue }
-    transform = tab.attribute(css(".drop"), "transform") else panic("it has no transform")
-    numbers = transform["translate(".size..transform.size - 1].words().list()
-    [x, y] = numbers.filter_map(number => number.to_float()) else panic("it isn't a point")
-    points.push((x, y))
+    if ledger(tab).starts_with("1 1 ") { points.push(drawn_drop(tab)) }
   }
 
   points
@@ -44,4 +47,18 @@ test "a drop is seen to run down from a patch to the eaves" with test_tabs, Spea
   points = follow_first_drop(tab)
   eaves_x = x_of(if leak < 6 { 0 } else { 12 })
   expect only_descends(points) and points[0].0 != eaves_x and points[points.size - 1].0 == eaves_x
+}
+
+test "prying a patch off doesn't pull a drop back up" with test_tabs, Speaker = Ear {} {
+  tab = begin()
+  wait(700ms)
+  click_bay(tab, bay_of(tab, ".hole"))
+  tab.press("up")
+
+  // One frame after it's let in, the first drop is partway through its first pulse.
+  while tab.count(css(".drop")) == 0 { wait(100ms) }
+  wait(100ms)
+  before = drawn_drop(tab)
+  tab.click("Pry off the patch")
+  expect drawn_drop(tab) == before
 }
