@@ -76,6 +76,12 @@ fn position(bead: Drop, rafters: Roof, progress: F64) -> (F64, F64) {
   (x, y + (floor_line - 12.0 - y) * time * time)
 }
 
+// A patch can go on or come off between two pulses, and mustn't move a drop that's on its way.
+pub proof fn mending_moves_no_drop(bead: Drop, before: Roof, after: Roof, progress: F64) {
+  require before.heights == after.heights
+  claim identical(position(bead, before, progress), position(bead, after, progress))
+}
+
 // The droplets that leap up where each drop lands.
 pub view Sprays(events: [Event], now_ms: Int) {
   for index, landing in events key index {

@@ -2,11 +2,43 @@ import test_tabs { BrowserTab, css, wait }
 import ./helpers { twin_gables }
 import ./playing { Ear, bay_of, begin, click_bay, ledger }
 import ./speaker { Speaker }
+import ./weather { Weather }
 
 // Bay 4 is at (440, 390) on this roof, and bay 5 at (520, 400).
 test "a blocked drop is drawn along the rafter, and a falling one straight below its hole" {
   expect position(Drop { bay: 4 }, twin_gables([]), 0.5) == (480.0, 395.0)
   expect position(Drop { bay: 4, fallen: 1 }, twin_gables([4]), 0.5) == (440.0, 446.0)
+}
+
+// On each of `mends`, which count frames of 10 ms, the drop's bay is patched or pried open.
+test "a drop is drawn lower on every frame, and never jumps, whenever the roof is mended" (
+  forecast: Weather,
+  holes: List<Bay>,
+  leak: Bay,
+  mends: List<u8>,
+) {
+  var rafters = forecast.roof(), bead = Drop { bay: leak }, frame = 0
+  for bay in holes + [leak] { rafters.crack(bay) }
+  var (last_x, last_y) = position(bead, rafters, 0.0)
+  loop {
+    frame += 1
+    if mends.any(at => at % 64 == frame) { mend(edit rafters, bead.bay) }
+    if frame % 15 == 0 { bead = bead.moved(rafters) }
+    if bead.has_landed() { break }
+    (x, y) = position(bead, rafters, F64(frame % 15) / 15.0)
+    expect last_y < y < last_y + 40.0 and (x - last_x).abs() < 6.0
+    (last_x, last_y) = (x, y)
+  }
+
+  expect last_x == x_of(bead.bay) and floor_line - 52.0 < last_y < floor_line
+}
+
+fn mend(edit rafters: Roof, bay: Bay) {
+  if rafters.boards[bay] == :patched {
+    rafters.pry_off(bay)
+  } else if rafters.can_patch(bay) {
+    rafters.patch(bay)
+  }
 }
 
 fn drawn_drop(tab: BrowserTab) -> (F64, F64) {
