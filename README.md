@@ -55,15 +55,16 @@ The proofs stop at those lists of sounds and times. Only tested: that a caught d
 
 ### Blocked water moves to the next opening downhill, and never runs uphill
 
-Proved (roof, drop, attic, night):
+Proved (roof, drop, attic, night, water):
 
 - For a roof of any shape, a pulse moves each blocked drop to a lower place beside it, on its way to the first opening down the slope. All other drops fall straight down.
 - The openings are just the unpatched holes and the low points, and the roof never changes shape.
 - A crack, a patch or a pry changes its own bay, and no other.
 - A patch goes on or comes off only when you've asked for it, right above you. The storm never moves one.
 - Once you're under a hole on a slope with a patch to spare, asking does patch it. There are never more patches than the night began with.
+- Patching or prying never shifts a drop in the picture.
 
-Only tested: that a night runs each of its pulses once, and that a drop is drawn going down. There's one exception in the drawing. A drop is drawn on its way to its next place, so if you patch or pry its bay in the middle of a pulse, it jumps to its new path, which may be higher up.
+Only tested: that a night runs each of its pulses once, and that a drop is drawn going down.
 
 ### The rest
 

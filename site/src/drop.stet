@@ -5,8 +5,10 @@ import ./roof { Bay, Roof }
 // every drip lands in time.
 pub const pulses_to_fall = 3
 
-// `fallen` counts the pulses since it left the rafters.
-pub data Drop { bay: Bay, fallen: Int = 0 } where 0 <= fallen <= pulses_to_fall
+// `fallen` counts the pulses since it left the rafters. `ran_from` is the bay that it has just
+// left, if the last pulse moved it along them.
+pub data Drop { bay: Bay, fallen: Int = 0, ran_from: Bay? = none }
+  where 0 <= fallen <= pulses_to_fall
 
 pub fn Drop.has_landed(self) -> Bool { @fallen == pulses_to_fall }
 
@@ -28,9 +30,10 @@ pub fn Drop.moved(self, roof: Roof) -> Drop {
 
   // No water runs uphill, or even along the level.
   claim result.bay == @bay or roof.heights[result.bay] < roof.heights[@bay]
+  claim result.ran_from == if is_blocked { some(@bay) } else { none }
 
   if @fallen == 0 and roof.boards[@bay] != :holed and roof.downhill(@bay) is some(next) {
-    return Drop { bay: next }
+    return Drop { bay: next, ran_from: @bay }
   }
 
   Drop { bay: @bay, fallen: min(@fallen + 1, pulses_to_fall) }

@@ -65,15 +65,21 @@ pub view Drops(drops: [Drop], rafters: Roof, progress: F64) {
   }
 }
 
+// A drop is drawn taking the step that the last pulse gave it, since its next one isn't settled.
 fn position(bead: Drop, rafters: Roof, progress: F64) -> (F64, F64) {
   (x, y) = (x_of(bead.bay), rafter_y(rafters, bead.bay))
-  next = bead.moved(rafters)
-  if next.fallen == 0 {
-    return (x + (x_of(next.bay) - x) * progress, y + (rafter_y(rafters, next.bay) - y) * progress)
+  if bead.fallen > 0 {
+    time = (F64(bead.fallen - 1) + progress) / F64(pulses_to_fall - 1)
+    return (x, y + (floor_line - 12.0 - y) * time * time)
   }
 
-  time = (F64(bead.fallen) + progress) / F64(pulses_to_fall)
-  (x, y + (floor_line - 12.0 - y) * time * time)
+  (from_x, from_y) = match bead.ran_from {
+    some(bay) => (x_of(bay), rafter_y(rafters, bay))
+    // A new drop seeps down through the boards.
+    none => (x, y - 12.0)
+  }
+
+  (from_x + (x - from_x) * progress, from_y + (y - from_y) * progress)
 }
 
 // A patch can go on or come off between two pulses, and mustn't move a drop that's on its way.
