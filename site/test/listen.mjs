@@ -45,6 +45,17 @@ const wandering = await record(async studio => {
   await studio.waitUntil(21_800)
 })
 
+// The browser holds the sound back for five whole bars, so the recording leaves those out.
+const interrupted = await record(async studio => {
+  await studio.click("Begin the night")
+  await studio.waitUntil(7000)
+  studio.suspendSound()
+  await studio.waitUntil(19_000)
+  await studio.click("Pause")
+  await studio.click("Carry on")
+  await studio.waitUntil(21_000)
+})
+
 test("the teacup's note climbs with every drop, and stays at the top when it runs over", () => {
   const expected = [
     3112, 3124, 3400, 3412, 3424, 3600, 3612, 3624, 3900, 3912, 3924, 4100,
@@ -83,5 +94,12 @@ test("a leak across the attic is quieter, but still stands out from the rain", (
 test("muting silences everything, until it's undone", () => {
   assert(wandering.both.loudness(17_300, 19_400) < 1e-6)
   const [before, after] = [17, 23].map(index => Math.hypot(...ears(wandering, index)))
+  assert(Math.abs(after / before - 1) < 0.2, `a drip went from ${before} to ${after}`)
+})
+
+test("when the sound comes back, the drips that were missed aren't played, and the next one is", () => {
+  const [before, after] = [4, 5].map(index => Math.hypot(...ears(interrupted, index)))
+  const [rain, back] = [6800, 7000].map(ms => interrupted.both.loudness(ms, ms + 100))
+  assert(back < 2 * rain, `the sound stopped at ${rain}, and came back at ${back}`)
   assert(Math.abs(after / before - 1) < 0.2, `a drip went from ${before} to ${after}`)
 })

@@ -3,6 +3,7 @@
 globalThis.studio = (() => {
   const tapeSeconds = 26
   let recorder, tape, nowMs = 0, lastFrameId = 0, frameCallbacks = new Map()
+  let tapeMs = 0, isSuspended = false
 
   window.AudioContext = class extends OfflineAudioContext {
     constructor({ sampleRate }) {
@@ -11,7 +12,13 @@ globalThis.studio = (() => {
     }
 
     // Only the studio moves the clock.
-    async resume() {}
+    async resume() {
+      isSuspended = false
+    }
+
+    get state() {
+      return isSuspended ? "suspended" : "running"
+    }
 
     roll() {
       if (tape) super.resume()
@@ -37,9 +44,12 @@ globalThis.studio = (() => {
 
   async function frame(ms) {
     nowMs += ms
-    const reached = recorder.suspend(nowMs / 1000)
-    recorder.roll()
-    await reached
+    if (!isSuspended) {
+      tapeMs += ms
+      const reached = recorder.suspend(tapeMs / 1000)
+      recorder.roll()
+      await reached
+    }
     const due = frameCallbacks
     frameCallbacks = new Map()
     for (const callback of due.values()) callback(nowMs)
@@ -81,11 +91,16 @@ globalThis.studio = (() => {
       while (nowMs < ms) await frame(35)
     },
 
+    // Stops the audio clock and the recording, as a browser may, until the page resumes them.
+    suspendSound() {
+      isSuspended = true
+    },
+
     // Ends the recording, and returns each ear's samples in base64.
     async finish() {
       recorder.roll()
       const sound = await tape
-      const length = nowMs * sound.sampleRate / 1000
+      const length = tapeMs * sound.sampleRate / 1000
       const ears = await Promise.all([0, 1].map(ear => new Promise(resolve => {
         const reader = new FileReader()
         reader.onload = () => resolve(reader.result.split(",")[1])
