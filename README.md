@@ -51,7 +51,7 @@ Proved (vessel, attic, night, account, mix, schedule):
 - An event's sounds are never given zero volume, and from half a bay away or more they're panned to its side.
 - The schedule never starts a sound before an earlier one. After a slow frame, two may start together.
 
-The proofs stop at those lists of sounds and times. Only tested: that a caught drop's event has the right bay, that lifting and setting down are reported, that the page sends every sound to the speaker, that each voice's samples are loudest at its note, and what Web Audio makes of them. For that, site/test/listen.mjs plays the built page in Chromium and records it. It measures each of a teacup's notes until it runs over, the beat, the loudness in each ear, and muting.
+The proofs stop at those lists of sounds and times. Only tested: that a caught drop's event has the right bay, that lifting and setting down are reported, that the page sends every sound to the speaker, that each voice's samples are loudest at its note, and what Web Audio makes of them. For that, site/test/listen.mjs plays the built page in Chromium and records it. It measures each of a teacup's notes until it runs over, the beat, the loudness in each ear, muting, and an interruption.
 
 ### Blocked water moves to the next opening downhill, and never runs uphill
 
@@ -83,6 +83,7 @@ Only tested: that a night runs each of its pulses once, and that a drop is drawn
 - Swapping two vessels rings only the one that's lifted.
 - Water that has reached the floor stays there.
 - Leaving the tab pauses the night. Only each storm's best result outlasts a reload.
+- If the browser stops the sound, the night goes on in silence. Pausing and carrying on asks for it back.
 - Muting turns on Show sounds, and playing the score back turns the sound on again.
 
 ## The code

@@ -14,7 +14,7 @@ pub fn Schedule.start_time(edit self, at_ms: Int, now: F64) -> F64 {
   // No sound overtakes an earlier one, or a filling vessel's note would be heard to fall.
   claim result >= old @last_start and @last_start == result
 
-  // None is lost in the past, and no backlog builds up.
+  // None is lost in the past, or put off for long.
   claim if 0.0 <= now <= 1e9 {
     now <= result and (result <= now + 0.13 or result == old @last_start)
   }

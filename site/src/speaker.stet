@@ -88,6 +88,9 @@ fn buffer_for(sound: Sound) -> AudioBuffer {
 
 fn play_cue(cue: Cue) {
   audio = ready_graph() else return
+
+  // While the audio clock is stopped, sounds would pile up, and then all play at once.
+  if audio.context.state != :running { return }
   buffer = buffer_for(cue.sound)
   source = AudioBufferSourceNode(audio.context, buffer: buffer, detune: cue.cents)
   volume = GainNode(audio.context, gain: cue.gain)
