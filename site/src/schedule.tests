@@ -18,3 +18,8 @@ test "the beat is found again after a pause, and after a jump either way in the 
 test "two drips in one slow frame aren't played backward" {
   expect starts([(0, 240), (300, 490), (450, 490)]) == [300, 600, 600]
 }
+
+// At 12 frames a second, the second drip is noticed 70 ms after its pulse, and the others at once.
+test "a drip that just misses its time is played at once, and sets the beat for the rest" {
+  expect starts([(0, 1000), (750, 1820), (1500, 2500)]) == [1060, 1820, 2570]
+}
