@@ -19,6 +19,12 @@ pub fn Schedule.start_time(edit self, at_ms: Int, now: F64) -> F64 {
     now <= result and (result <= now + 0.13 or result == old @last_start)
   }
 
+  // The beat is never moved for a sound that can be played on it.
+  spec on_beat = old @origin + F64(at_ms) / 1000.0
+  claim if now <= on_beat <= now + 0.12 and on_beat >= old @last_start {
+    result == on_beat and identical(@origin, old @origin)
+  }
+
   // After a pause, a stall or a jump, the two clocks are lined up afresh.
   seconds = F64(at_ms) / 1000.0
   var start = @origin + seconds

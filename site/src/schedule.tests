@@ -23,3 +23,14 @@ test "two drips in one slow frame aren't played backward" {
 test "a drip that just misses its time is played at once, and sets the beat for the rest" {
   expect starts([(0, 1000), (750, 1820), (1500, 2500)]) == [1060, 1820, 2570]
 }
+
+type FrameMs = Int where 0 <= it <= 120
+
+test "however late in its frame each drip is noticed, the beat slips by 60 ms at most, in all" (
+  delays: List<FrameMs>,
+) {
+  played = starts(List.filled_by(delays.size, at => (at * 150, 1000 + at * 150 + delays[at])))
+  var slip_ms = 0
+  for at in 1..played.size { slip_ms += (played[at] - played[at - 1] - 150).abs() }
+  expect slip_ms <= 60
+}
