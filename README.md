@@ -49,9 +49,9 @@ Proved (vessel, attic, night, account, mix, schedule):
 - An event in which a vessel catches a drop, runs over, is lifted or is set down has just one note, in that vessel's voice and at that level's pitch.
 - A drip has a gulp just when it's caught at three quarters full or more, a splash just when it runs over, and a tap just when there's no vessel.
 - An event's sounds are never given zero volume, and from half a bay away or more they're panned to its side.
-- The schedule never starts a sound before an earlier one. After a slow frame, two may start together.
+- The schedule never starts a sound before an earlier one. After a slow frame, two may start together. It never moves the beat for a sound that's due in the next 120 ms.
 
-The proofs stop at those lists of sounds and times. Only tested: that a caught drop's event has the right bay, that lifting and setting down are reported, that the page sends every sound to the speaker, that each voice's samples are loudest at its note, and what Web Audio makes of them. For that, site/test/listen.mjs plays the built page in Chromium and records it. It measures each of a teacup's notes until it runs over, the beat, the loudness in each ear, muting, and an interruption.
+The proofs stop at those lists of sounds and times. Only tested: that a caught drop's event has the right bay, that lifting and setting down are reported, that the page sends every sound to the speaker, that the beat holds at nine frames a second or more, that each voice's samples are loudest at its note, and what Web Audio makes of them. For that, site/test/listen.mjs plays the built page in Chromium and records it. It measures each of a teacup's notes until it runs over, the beat, the loudness in each ear, muting, and an interruption.
 
 ### Blocked water moves to the next opening downhill, and never runs uphill
 

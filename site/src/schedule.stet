@@ -25,11 +25,14 @@ pub fn Schedule.start_time(edit self, at_ms: Int, now: F64) -> F64 {
     result == on_beat and identical(@origin, old @origin)
   }
 
-  // After a pause, a stall or a jump, the two clocks are lined up afresh.
   seconds = F64(at_ms) / 1000.0
+  latest = now + 2.0 * lead
   var start = @origin + seconds
-  if not (now <= start <= now + 2.0 * lead) {
-    start = now + lead
+  if not (now <= start <= latest) {
+    // A near miss moves the beat no further than it must, or the next sound could miss the other
+    // way. After a pause, a stall or a jump, the two clocks are lined up afresh.
+    nearest = if start < now { now } else { latest }
+    start = if (nearest - start).abs() < 2.0 * lead { nearest } else { now + lead }
     @origin = start - seconds
   }
 
