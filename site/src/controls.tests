@@ -99,3 +99,15 @@ test "a click on a vessel in the dark only walks there" {
   wait(2500ms)
   expect tab.is_visible("Pick up the tin pail")
 }
+
+test "a click on your slippers sets a vessel down, and doesn't walk you back a bay" {
+  tab = begin()
+  tab.press("down")
+  click_bay(tab, 11)
+  wait(2s)
+  tab.point_at(role(:img, "The attic"), 952.0, 610.0)
+  tab.pointer_down()
+  tab.pointer_up()
+  wait(1s)
+  expect bay_of(tab, ".figure") == 11 and bay_of(tab, ".standing-pot") == 11
+}
