@@ -1,5 +1,5 @@
 import test_tabs { css, role, wait }
-import ./playing { bay_of, begin, catch_first_leak, click_bay, ledger }
+import ./playing { bay_of, begin, catch_first_leak, click_bay, click_on, ledger }
 
 with test_tabs
 
@@ -110,4 +110,28 @@ test "a click on your slippers sets a vessel down, and doesn't walk you back a b
   tab.pointer_up()
   wait(1s)
   expect bay_of(tab, ".figure") == 11 and bay_of(tab, ".standing-pot") == 11
+}
+
+test "a click on any part of the figure sets a vessel down there, whichever way it faces" {
+  set_time_limit(120s)
+  tab = begin()
+  tab.press("down")
+  for bay in [11, 1] {
+    click_bay(tab, bay)
+    wait(3s)
+    for part in [".slipper.back", ".stripes", ".face", ".flame", ".wall"] {
+      click_on(tab, ".figure {part}")
+      expect bay_of(tab, ".standing-pot") == bay
+      click_on(tab, ".standing-pot .wall")
+      expect tab.is_visible("Set down the copper pot")
+    }
+  }
+}
+
+test "a vessel that stands in front of the figure can still be clicked" {
+  tab = begin()
+  tab.press("down")
+  click_on(tab, ".standing-crock .wall", across: 0.9)
+  wait(500ms)
+  expect bay_of(tab, ".standing-pot") == 5 and tab.count(css(".figure .crock")) == 1
 }

@@ -36,7 +36,7 @@ pub view Figure(person: Walker, children: view()) {
 }
 
 view Head() {
-  <circle cx="2" cy="-117" r="16" fill="#f2c59a"/>
+  <circle class="face" cx="2" cy="-117" r="16" fill="#f2c59a"/>
   <circle cx="18" cy="-115" r="4" fill="#f2c59a"/>
   <circle cx="6" cy="-111" r="4" fill="#e8927c" opacity="0.6"/>
   <circle cx="11" cy="-119" r="1.8" fill="#33200f"/>

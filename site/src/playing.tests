@@ -19,6 +19,15 @@ pub fn click_bay(tab: BrowserTab, bay: Int, y: F64 = 480.0) {
   tab.pointer_up()
 }
 
+// Clicks something in the picture where it's really drawn, this far across it and halfway down.
+pub fn click_on(tab: BrowserTab, selector: Str, across: F64 = 0.5) {
+  (box, stage) = (tab.bounding_box(css(selector)), tab.bounding_box(css(".stage")))
+  (x, y) = (box.x + box.width * across, box.y + box.height / 2.0)
+  tab.point_at(css(".stage"), x - stage.x, y - stage.y)
+  tab.pointer_down()
+  tab.pointer_up()
+}
+
 // The bay that something is drawn in. Its transform begins "translate(X Y)".
 pub fn bay_of(tab: BrowserTab, selector: Str, text: Str? = none) -> Int {
   transform =
