@@ -6,6 +6,14 @@ import ./walker { Walker }
 pub const candle_height = 128.0
 
 // They stand a little short of their bay, so that they don't hide what's in it.
+const setback = 48.0
+
+// Whether a point in the picture is on the person, or on the floor in front of them.
+pub fn covers(person: Walker, x: F64, y: F64) -> Bool {
+  middle = layout.x_at(person.position()) + if person.faces_left { setback } else { -setback }
+  (x - middle).abs() < 27.0 and y > layout.floor_line - 160.0
+}
+
 pub view Figure(person: Walker, children: view()) {
   live facing = if person.faces_left { -1 } else { 1 }
 
@@ -14,7 +22,7 @@ pub view Figure(person: Walker, children: view()) {
     class.walking={not person.has_arrived()}
     transform="translate({layout.x_at(person.position())} {layout.floor_line - 12.0}) scale({@facing} 1)"
   >
-    <g transform="translate(-48 0)">
+    <g transform="translate({-setback} 0)">
       <ellipse rx="32" ry="5" fill="#1d1007" opacity="0.4"/>
       <path class="slipper back" d="M -12 -16 h 7 v 9 q 13 0 13 7 h -20 Z"/>
       <path class="slipper" d="M 3 -16 h 7 v 9 q 13 0 13 7 h -20 Z"/>

@@ -1,4 +1,5 @@
 // What a click or a tap on the picture of the attic does.
+import ./figure
 import ./game
 import ./layout
 import ./night { Errand, Night }
@@ -10,10 +11,22 @@ const lit_bays = 2.5
 pub fn press(event: PointerEvent) {
   if event.button != 0 { return }
   scale = layout.width / event.width
-  bay = layout.nearest_bay(event.x * scale)
-  errand = errand_at(game.tonight, bay, event.y * scale)
+  (x, y) = (event.x * scale, event.y * scale)
+  bay = bay_at(game.tonight, x, y)
+  errand = errand_at(game.tonight, bay, y)
   game.walk_to(bay)
   if errand is some(wanted) { game.ask(wanted) }
+}
+
+// The figure stands partly in the next bay, behind any vessel that's there.
+fn bay_at(tonight: Night, x: F64, y: F64) -> Bay {
+  nearest = layout.nearest_bay(x)
+  is_on_figure = tonight.walker.has_arrived() and figure.covers(tonight.walker, x, y)
+  if is_on_figure and not is_on_vessel(tonight, nearest, y) { tonight.walker.goal } else { nearest }
+}
+
+fn is_on_vessel(tonight: Night, bay: Bay, y: F64) -> Bool {
+  y > layout.floor_line - 80.0 and tonight.attic.spots[bay].vessel is not none
 }
 
 // A press on the window, a hole, a patch, a vessel or one's own spot asks for more than a walk.
@@ -26,6 +39,6 @@ fn errand_at(tonight: Night, bay: Bay, y: F64) -> Errand? {
   if (F64(bay) - tonight.walker.position()).abs() > lit_bays { return none }
   is_on_rafter = (y - layout.rafter_y(tonight.roof, bay)).abs() < 45.0
   if is_on_rafter and tonight.roof.boards[bay] != :sound { return :mend }
-  is_on_vessel = y > layout.floor_line - 80.0 and tonight.attic.spots[bay].vessel is not none
-  if is_on_vessel or (is_carrying and bay == tonight.walker.goal) { :swap } else { none }
+  is_setting_down = is_carrying and bay == tonight.walker.goal
+  if is_on_vessel(tonight, bay, y) or is_setting_down { :swap } else { none }
 }
