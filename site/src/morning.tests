@@ -1,5 +1,7 @@
-import test_tabs { css, role, wait }
-import ./playing { Ear, bay_of, begin, catch_first_leak, heard, ledger, sleep_until_morning }
+import test_tabs { becomes_true, css, role, wait }
+import ./playing {
+  Ear, bay_of, begin, catch_first_leak, click_on, heard, ledger, sleep_until_morning,
+}
 import ./speaker { Speaker }
 
 with test_tabs, Speaker = Ear {}
@@ -73,4 +75,16 @@ test "the score has no notes from a night that was given up" {
 
   sleep_until_morning(tab)
   expect tab.attribute(css(".notes.voice-pot"), "d") == ""
+}
+
+test "a click that was meant for the attic doesn't throw the morning away" {
+  set_time_limit(120s)
+  tab = begin()
+  tab.resize(390, 740)
+  tab.set_frame_rate(4)
+  wait(172s)
+  expect becomes_true(2s, () => tab.count(css(".morning")) == 1)
+  wait(300ms)
+  click_on(tab, ".verdict button")
+  expect tab.is_visible("Your night, as music")
 }

@@ -19,11 +19,11 @@ pub fn click_bay(tab: BrowserTab, bay: Int, y: F64 = 480.0) {
   tab.pointer_up()
 }
 
-// Clicks something in the picture where it's really drawn, this far across it and halfway down.
+// Clicks something where it's really drawn, this far across it and halfway down.
 pub fn click_on(tab: BrowserTab, selector: Str, across: F64 = 0.5) {
-  (box, stage) = (tab.bounding_box(css(selector)), tab.bounding_box(css(".stage")))
+  (box, whole) = (tab.bounding_box(css(selector)), tab.bounding_box(css("main")))
   (x, y) = (box.x + box.width * across, box.y + box.height / 2.0)
-  tab.point_at(css(".stage"), x - stage.x, y - stage.y)
+  tab.point_at(css("main"), x - whole.x, y - whole.y)
   tab.pointer_down()
   tab.pointer_up()
 }
