@@ -1,6 +1,6 @@
 import test_tabs { becomes_true, css, role, wait }
 import ./playing {
-  Ear, bay_of, begin, catch_first_leak, click_on, heard, ledger, sleep_until_morning,
+  Ear, bay_of, begin, catch_first_leak, click_in, heard, ledger, sleep_until_morning,
 }
 import ./speaker { Speaker }
 
@@ -77,7 +77,7 @@ test "the score has no notes from a night that was given up" {
   expect tab.attribute(css(".notes.voice-pot"), "d") == ""
 }
 
-test "a click that was meant for the attic doesn't throw the morning away" {
+test "a click that was meant for the attic works none of the morning's controls" {
   set_time_limit(120s)
   tab = begin()
   tab.resize(390, 740)
@@ -85,6 +85,14 @@ test "a click that was meant for the attic doesn't throw the morning away" {
   wait(172s)
   expect becomes_true(2s, () => tab.count(css(".morning")) == 1)
   wait(300ms)
-  click_on(tab, ".verdict button")
-  expect tab.is_visible("Your night, as music")
+  (untouched, boxes) = (tab.screen(), tab.bounding_boxes(css(".morning :is(a, button, input)")))
+  for box in boxes {
+    click_in(tab, box)
+    expect tab.screen() == untouched
+  }
+
+  // Once it can be seen, the same click starts another night.
+  wait(1500ms)
+  click_in(tab, boxes[0])
+  expect tab.is_visible("Begin the night")
 }

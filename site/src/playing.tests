@@ -1,5 +1,5 @@
 // Steps and questions that the page tests share.
-import test_tabs { BrowserTab, css, open_tab, role, wait }
+import test_tabs { BoundingBox, BrowserTab, css, open_tab, role, wait }
 import ./mix { Cue }
 import ./sounds { Sound }
 import ./speaker { Speaker }
@@ -21,7 +21,11 @@ pub fn click_bay(tab: BrowserTab, bay: Int, y: F64 = 480.0) {
 
 // Clicks something where it's really drawn, this far across it and halfway down.
 pub fn click_on(tab: BrowserTab, selector: Str, across: F64 = 0.5) {
-  (box, whole) = (tab.bounding_box(css(selector)), tab.bounding_box(css("main")))
+  click_in(tab, tab.bounding_box(css(selector)), across: across)
+}
+
+pub fn click_in(tab: BrowserTab, box: BoundingBox, across: F64 = 0.5) {
+  whole = tab.bounding_box(css("main"))
   (x, y) = (box.x + box.width * across, box.y + box.height / 2.0)
   tab.point_at(css("main"), x - whole.x, y - whole.y)
   tab.pointer_down()
