@@ -83,6 +83,7 @@ Only tested: that a night runs each of its pulses once, and that a drop is drawn
 - Swapping two vessels rings only the one that's lifted.
 - Water that has reached the floor stays there.
 - Leaving the tab pauses the night. Only each storm's best result outlasts a reload.
+- The morning ignores clicks for a second and a half, while it fades in.
 - If the browser stops the sound, the night goes on in silence. Pausing and carrying on asks for it back.
 - Muting turns on Show sounds, and playing the score back turns the sound on again.
 

@@ -11,6 +11,7 @@
   color: #3a2a16;
   animation: dawn 2s ease-out;
 }
+.dawning { pointer-events: none }
 .verdict { display: grid; grid-template-columns: 1fr 1fr auto; gap: 1rem 2rem; align-items: center }
 h1 { margin: 0; font-size: 2rem; font-style: italic; line-height: 1.15; outline: none }
 p { margin: 0 }

@@ -11,6 +11,14 @@ pub view Morning() {
   live water = game.tonight.attic
   live percent = verdict.percent_kept_off_floor(@water)
 
+  // The player may still be clicking at the attic, so clicks are ignored as the morning fades in.
+  var is_dawning = true
+
+  task dawn {
+    await sleep(1500ms)
+    @is_dawning = false
+  }
+
   task sing {
     for cue in mix.birdsong() {
       Speaker.play(cue)
@@ -18,7 +26,7 @@ pub view Morning() {
     }
   }
 
-  <div class="morning light">
+  <div class="morning light" class.dawning={@is_dawning}>
     <Bedroom spots={@water.spots}/>
     <section class="verdict">
       <div>
