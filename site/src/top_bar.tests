@@ -59,3 +59,11 @@ test "a shown note is as far up as its pot is full" {
   // Seven drops fill an eighth of the pot.
   expect tab.count(css(".attic .voice-pot .note[transform='translate(0 -33.75)']")) == 1
 }
+
+test "holding Escape leaves the night paused" {
+  tab = begin()
+  tab.key_down("escape")
+  tab.key_repeat("escape")
+  tab.key_up("escape")
+  expect tab.is_visible("The rain can wait")
+}
