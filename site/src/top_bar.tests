@@ -67,3 +67,16 @@ test "holding Escape leaves the night paused" {
   tab.key_up("escape")
   expect tab.is_visible("The rain can wait")
 }
+
+test "a held key does just what one press does, whichever button has the focus" {
+  name = each("escape", "enter", "space", "down", "up", "p")
+  tab = begin()
+  tab.focus(each("Pause", "Mute", "Show sounds", "Pick up the copper pot"))
+  if each(false, true) { tab.press("escape") }
+  tab.key_down(name)
+  pressed = tab.screen()
+  for _ in 0..2 {
+    tab.key_repeat(name)
+    expect tab.screen() == pressed
+  }
+}
