@@ -5,7 +5,7 @@ import ./game
 import ./keys
 
 pub view Pause() {
-  <dialog.Dialog aria-label="Paused" on.close={game.play()}>
+  <dialog.Dialog aria-label="Paused" on.close={game.play()} on.keydown={ignore_held_escape(event)}>
     <h2>"The rain can wait"</h2>
     <p>
       "Sounds come from left or right of your candle. A dull tap is a drip on the floor, a gulp is a vessel that’s nearly full, and a splash is one that’s running over."
@@ -19,4 +19,9 @@ pub view Pause() {
       <button class="primary" autofocus on.click={game.play()}>"Carry on"</button>
     </footer>
   </dialog.Dialog>
+}
+
+// The browser would close the dialog on a repeat of the very press that opened it.
+fn ignore_held_escape(event: KeyEvent) {
+  if event.repeat and event.key == "Escape" { event.prevent_default() }
 }

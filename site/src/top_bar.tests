@@ -69,14 +69,22 @@ test "holding Escape leaves the night paused" {
 }
 
 test "a held key does just what one press does, whichever button has the focus" {
+  set_time_limit(120s)
   name = each("escape", "enter", "space", "down", "up", "p")
   tab = begin()
-  tab.focus(each("Pause", "Mute", "Show sounds", "Pick up the copper pot"))
-  if each(false, true) { tab.press("escape") }
-  tab.key_down(name)
-  pressed = tab.screen()
-  for _ in 0..2 {
-    tab.key_repeat(name)
-    expect tab.screen() == pressed
+  for button in ["Pause", "Mute", "Show sounds", css(".errands button:first-child")] {
+    for is_paused in [false, true] {
+      tab.focus(button)
+      if is_paused { tab.press("escape") }
+      tab.key_down(name)
+      pressed = tab.screen()
+      for _ in 0..2 {
+        tab.key_repeat(name)
+        expect tab.screen() == pressed
+      }
+
+      tab.key_up(name)
+      if tab.is_visible("Carry on") { tab.click("Carry on") }
+    }
   }
 }
