@@ -55,11 +55,13 @@ pub type Night {
   claim every pub method except [advance] {
     identical(@attic, old @attic) and identical(@roof, old @roof) and @elapsed_ms == old @elapsed_ms
   }
+  // Only the player thinks of an errand.
+  claim every method except [ask] { @errand is none or @errand == old @errand }
   claim every method { @weather == old @weather and @leaks == old @leaks }
 
 pub fn Night.new(weather: Weather, seed: Int) -> Night {
   claim result.weather == weather and result.elapsed_ms == 0 and result.attic.rained == 0
-  claim result.roof == weather.roof()
+  claim result.roof == weather.roof() and result.errand is none
 
   var rng = random.new(seed), attic = Attic()
   for index, kind in row { attic.furnish(weather.window - 2 + index, kind) }
@@ -71,12 +73,16 @@ pub fn Night.is_over(self) -> Bool { @elapsed_ms >= night_ms }
 
 // Going somewhere else calls off the errand.
 pub fn Night.walk_to(edit self, bay: Bay) {
+  claim @walker.goal == bay and @errand == if bay == old @walker.goal { old @errand } else { none }
+
   if bay != @walker.goal { @errand = none }
   @walker.head_for(bay)
 }
 
 // Water can only be poured out of the window, so that errand begins with a walk.
 pub fn Night.ask(edit self, errand: Errand) {
+  claim @errand == errand and (errand == :pour or identical(@walker, old @walker))
+
   if errand == :pour and @held_water() is not none { @walk_to(@weather.window) }
   @errand = errand
 }
@@ -104,6 +110,20 @@ pub fn Night.advance(edit self, ms: Int) -> List<Event> {
   claim @attic.poured == old @attic.poured
     or (old @errand == :pour and @has_done_errand_at(@weather.window))
 
+  // A vessel stays where it's put, until the player asks for it there.
+  claim every bay in 0..bay_count {
+    keeps_vessel(bay, old @attic, @attic) or (old @errand == :swap and @has_done_errand_at(bay))
+  }
+
+  // An errand waits for the walker to arrive, and no longer. If it's to patch a hole, that's done.
+  claim @walker.goal == old @walker.goal
+  claim if old @elapsed_ms < night_ms {
+    @errand == if @walker.has_arrived() { none } else { old @errand }
+  }
+
+  spec means_to_patch = old @errand == :mend and old @roof.can_patch(@walker.goal)
+  claim if means_to_patch and @errand is none { @roof.boards[@walker.goal] == :patched }
+
   if @is_over() { return [] }
   end = min(@elapsed_ms + ms, night_ms)
   var events = @run_errand()
@@ -112,7 +132,14 @@ pub fn Night.advance(edit self, ms: Int) -> List<Event> {
 
     // Each pulse's account is joined to this one, below.
     invariant account.give_true_levels(events, old @attic)
-    invariant @errand is none or @errand == old @errand
+    invariant @walker.goal == old @walker.goal
+    invariant @errand == if @walker.has_arrived() { none } else { old @errand }
+    invariant if means_to_patch and @errand is none { @roof.boards[@walker.goal] == :patched }
+    invariant if means_to_patch and @errand is not none { @roof.can_patch(@walker.goal) }
+    invariant every bay in 0..bay_count {
+      keeps_vessel(bay, old @attic, @attic) or (old @errand == :swap and @has_done_errand_at(bay))
+    }
+
     invariant every bay in 0..bay_count {
       keeps_patch(bay, old @roof, @roof) or (old @errand == :mend and @has_done_errand_at(bay))
     }
@@ -139,6 +166,10 @@ spec fn keeps_patch(bay: Bay, before: Roof, after: Roof) -> Bool {
   (after.boards[bay] == :patched) == (before.boards[bay] == :patched)
 }
 
+spec fn keeps_vessel(bay: Bay, before: Attic, after: Attic) -> Bool {
+  after.spots[bay].vessel?.kind == before.spots[bay].vessel?.kind
+}
+
 spec fn Night.has_done_errand_at(self, bay: Bay) -> Bool {
   @errand is none and @walker.has_arrived() and @walker.goal == bay
 }
@@ -155,6 +186,8 @@ fn Night.run_pulse(edit self, pulse: Int) -> List<Event> {
     @roof.boards[bay]
       == if is_due and old @roof.boards[bay] == :sound { :holed } else { old @roof.boards[bay] }
   }
+
+  claim every bay in 0..bay_count { keeps_vessel(bay, old @attic, @attic) }
 
   // Every drop takes one step on tonight's roof, and each leak that's due lets in a new one.
   spec moved = (old @attic.drops).map(drop => drop.moved(old @roof))
@@ -221,6 +254,10 @@ fn Night.run_errand(edit self) -> List<Event> {
   claim identical(@walker, old @walker) and @elapsed_ms == old @elapsed_ms
   claim old @errand == :mend or identical(@roof, old @roof)
   claim roof.differ_only_at(@walker.goal, old @roof, @roof)
+  claim every bay in 0..bay_count {
+    keeps_vessel(bay, old @attic, @attic) or (old @errand == :swap and bay == here)
+  }
+
   claim @attic.poured == old @attic.poured
     or (old @errand == :pour and @walker.goal == @weather.window)
   claim @attic.drops == old @attic.drops and @attic.rained == old @attic.rained

@@ -17,7 +17,14 @@ pub fn Walker.position(self) -> F64 {
   F64(@along) / F64(stride_ms)
 }
 
-pub fn Walker.has_arrived(self) -> Bool { @way_left() == 0 }
+pub fn Walker.has_arrived(self) -> Bool {
+  claim result == (@along == @goal * stride_ms)
+
+  // No errand is done at a distance from where the walker is drawn.
+  claim if result { (@position() - F64(@goal)).abs() < 0.01 }
+
+  @way_left() == 0
+}
 
 pub fn Walker.is_about_to_arrive(self) -> Bool { @way_left().abs() <= stride_ms / 3 }
 
