@@ -39,6 +39,15 @@ pub spec fn fits(event: Event, kind: Kind, level: Int) -> Bool {
   }
 }
 
+pub spec fn names_what_it_hit(event: Event, water: Attic) -> Bool {
+  standing = water.spots[event.bay].vessel
+  match event.what {
+    :landed(:caught(item) | :overflowed(item)) => standing?.kind == item.kind
+    :landed(:missed) => standing is none
+    else => true
+  }
+}
+
 pub spec fn spilled_in(bay: Int, events: [Event]) -> Int {
   events.count(event => event.bay == bay and event.what is :landed(:missed | :overflowed(_)))
 }

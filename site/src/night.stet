@@ -187,7 +187,9 @@ fn Night.run_pulse(edit self, pulse: Int) -> List<Event> {
       == if is_due and old @roof.boards[bay] == :sound { :holed } else { old @roof.boards[bay] }
   }
 
+  // No vessel moves, and a drip is heard to strike whichever one is in its bay, or else the floor.
   claim every bay in 0..bay_count { keeps_vessel(bay, old @attic, @attic) }
+  claim every event in result { account.names_what_it_hit(event, old @attic) }
 
   // Every drop takes one step on tonight's roof, and each leak that's due lets in a new one.
   spec moved = (old @attic.drops).map(drop => drop.moved(old @roof))
@@ -208,6 +210,7 @@ fn Night.run_pulse(edit self, pulse: Int) -> List<Event> {
   for at, leak in @leaks {
     invariant @attic.drops
       == moved.filter(drop => not drop.has_landed()) + let_in(@leaks[..at], pulse)
+    invariant every event in events { account.names_what_it_hit(event, old @attic) }
     invariant @attic.rained == old @attic.rained + let_in(@leaks[..at], pulse).size
     invariant account.explain(events, old @attic, @attic)
     invariant account.give_true_levels(events, old @attic)
