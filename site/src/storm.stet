@@ -21,7 +21,7 @@ const rhythms: List<Text> = [
 // The leaks open one by one, evenly, and all before this bar.
 const all_open_bar = 42
 
-pub data Leak { bay: Bay, first_pulse: Int, rhythm: Text }
+pub data Leak { bay: Bay, first_pulse: Int, rhythm: Text } where rhythm.size > 0
 
 // The storm builds until half past three, and eases after five. The last bar is dry, so that the
 // rafters have drained by morning.
@@ -55,6 +55,8 @@ pub fn plan_leaks(weather: Weather, edit rng: Rng) -> List<Leak> {
 }
 
 pub fn Leak.drips_on(self, pulse: Int) -> Bool {
-  needed = @rhythm[pulse % @rhythm.size].to_digit(10) else return false
+  claim never panics
+
+  needed = @rhythm[pulse.floor_mod(@rhythm.size)].to_digit(10) else return false
   pulse >= @first_pulse and strength(pulse / pulses_per_bar) >= needed
 }
