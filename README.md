@@ -9,6 +9,12 @@ It's written in Stet, whose pages are experimental. It needs Node 22.15 or later
     stet prove            # proves the claims
     stet release          # writes the site to site/dist
 
+## Questions for the owner
+
+- **Should every drop's rise be heard?** Pitch holds near a pentatonic scale, so that the vessels stay in tune. Between its notes a drop adds only 3 to 12 cents, and the pail takes a clear step only at every twelfth drop. An even climb would add 20 cents or more with each, but the storm would be out of tune.
+- **Should a night's score be kept?** A reload or "Another night" discards it without asking, and a reload or "Give up the night" discards a night that's under way. The last score could be saved, or offered as a download.
+- **Should errands queue up?** On a walk, only the last one that you ask for is done. So a quick →, ↓, P doesn't pick the vessel up, and says that there's nothing to pour. A queue would do both, but a second key could no longer correct the first.
+
 ## How to play
 
 Choose one of three storms. The leaks are in new places each time.
@@ -29,16 +35,16 @@ The worse storms have more leaks than you have vessels. A patch doesn't stop any
 
 ### Every drop is counted on the roof, in a vessel, on the floor or poured away
 
-Proved (attic, night, account, verdict):
+Proved (attic, night, walker, account, verdict):
 
 - Those four always add up to the rain so far. None is negative, and each figure of the tally is the one that it's named for.
 - A drop that lands goes into the vessel on that spot if there's room, and otherwise onto the floor there, where it stays.
-- There's always one vessel of each kind. Picking one up or setting it down spills nothing.
+- There's always one vessel of each kind, and it stays where it's put until you ask for it there. Picking one up or setting it down spills nothing.
 - Pouring moves just what the vessel held, and happens only when you've asked for it and are at the window.
 - The night's events, from which the sounds and the score are made, report every drop that's caught, spilled or poured, and no others.
 - The morning's percentage is the share of the rain that's off the floor, rounded down, and is 100 only if the floor is dry.
 
-Only tested: which pulses a leak drips on, that the rafters have drained by morning, that a vessel stays where it's put, and that the ledger, the puddles and the stains show these figures.
+Only tested: which pulses a leak drips on, that the rafters have drained by morning, and that the ledger, the puddles and the stains show these figures.
 
 ### A vessel's pitch always rises with its level
 
@@ -46,16 +52,17 @@ Proved (vessel, attic, night, account, mix, schedule):
 
 - Any fuller level has a strictly higher pitch.
 - An event that names a vessel gives its true level, which for a caught drop is the new one.
+- A pulse reports each drip as striking the vessel in its bay, or the floor if there's none.
 - An event in which a vessel catches a drop, runs over, is lifted or is set down has just one note, in that vessel's voice and at that level's pitch.
 - A drip has a gulp just when it's caught at three quarters full or more, a splash just when it runs over, and a tap just when there's no vessel.
 - An event's sounds are never given zero volume, and from half a bay away or more they're panned to its side.
-- The schedule never starts a sound before an earlier one. After a slow frame, two may start together. It never moves the beat for a sound that's due in the next 120 ms.
+- The schedule never starts a sound before an earlier one. After a slow frame, two may start together. Otherwise, a sound that's due in the next 120 ms starts right on the beat.
 
-The proofs stop at those lists of sounds and times. Only tested: that a caught drop's event has the right bay, that lifting and setting down are reported, that the page sends every sound to the speaker, that the beat holds at nine frames a second or more, that each voice's samples are loudest at its note, and what Web Audio makes of them. For that, site/test/listen.mjs plays the built page in Chromium and records it. It measures each of a teacup's notes until it runs over, the beat, the loudness in each ear, muting, and an interruption.
+The proofs stop at those lists of sounds and times. Only tested: that the night passes each pulse's events on unchanged, that lifting and setting down are reported, that the page sends every sound to the speaker, that the beat slips by 60 ms at most, in all, at nine frames a second or more, that each voice's samples are loudest at its note, and what Web Audio makes of them. For that, site/test/listen.mjs plays the built page in Chromium and records it. It measures each of a teacup's notes until it runs over, the beat, the loudness in each ear, muting, and an interruption.
 
 ### Blocked water moves to the next opening downhill, and never runs uphill
 
-Proved (roof, drop, attic, night, water):
+Proved (roof, drop, attic, night, walker, water):
 
 - For a roof of any shape, a pulse moves each blocked drop to a lower place beside it, on its way to the first opening down the slope. All other drops fall straight down.
 - The openings are just the unpatched holes and the low points, and the roof never changes shape.
@@ -68,7 +75,7 @@ Only tested: that a night runs each of its pulses once, and that a drop is drawn
 
 ### The rest
 
-**Only tested:** how long walks take and which errands they call off, the controls, pausing, the other drawings, the score and its playback, and the saved records. model.tests plays whole nights at random beside a slow, plain version of the rules, and compares every event. A simple simulated player checks that each storm is harder than the last.
+**Only tested:** that walks end and how long they take, which errand each key or click asks for, pausing, the other drawings, the score and its playback, and the saved records. model.tests plays whole nights at random beside a slow, plain version of the rules, and compares every event. A simple simulated player checks that each storm is harder than the last.
 
 **Checked as it runs:** any index, sum or `require` that the compiler hasn't proved safe. No claim says that the page never panics.
 
