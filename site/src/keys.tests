@@ -1,0 +1,74 @@
+import test_tabs { BrowserTab, css, role, wait }
+import ./playing { Ear, bay_of, begin }
+import ./speaker { Speaker }
+
+with test_tabs, Speaker = Ear {}
+
+// Presses each of these keys, with no gap between them.
+fn rush(tab: BrowserTab, names: Str) {
+  for name in names.words() { tab.press(name) }
+}
+
+fn walk(tab: BrowserTab, bay: Int) {
+  steps = bay - bay_of(tab, ".figure")
+  for _ in 0..steps.abs() {
+    tab.press(if steps < 0 { "left" } else { "right" })
+  }
+}
+
+fn stands_holding(tab: BrowserTab, bay: Int, vessel: Str) -> Bool {
+  bay_of(tab, ".figure") == bay and tab.count(css(".figure:not(.walking) .{vessel}")) == 1
+}
+
+fn has_poured(tab: BrowserTab, drops: Int) -> Bool {
+  tab.texts(css(".ledger div")).has("poured away {drops}")
+}
+
+// Waits by the copper pot until it has nine drops of the first leak, and returns the leak's bay.
+// The tenth lands half a second later.
+fn catch_nine_drops(tab: BrowserTab) -> Int {
+  tab.press("down")
+  wait(700ms)
+  leak = bay_of(tab, ".hole")
+  walk(tab, leak)
+  tab.press("down")
+  wait(8850ms)
+  leak
+}
+
+fn carry_nine_drops_to_bay_nine() -> BrowserTab {
+  tab = begin()
+  _ = catch_nine_drops(tab)
+  tab.press("down")
+  walk(tab, 9)
+  wait(3s)
+  tab
+}
+
+test "a step after a pick-up doesn't lose it" {
+  tab = begin()
+  rush(tab, "right down right")
+  wait(3s)
+  expect stands_holding(tab, 8, "jar") and tab.count(css(".standing-jar")) == 0
+  expect bay_of(tab, ".standing-pot") == 6 and bay_of(tab, ".standing-pail") == 8
+}
+
+test "a pot is fetched, poured and set down by four quick keys" {
+  tab = begin()
+  _ = catch_nine_drops(tab)
+  tab.press("left")
+  wait(700ms)
+  rush(tab, "right down p down")
+  wait(3s)
+  expect bay_of(tab, ".standing-pot") == 6 and has_poured(tab, 10)
+  tab.press("down")
+  expect tab.texts(role(:status)) == ["The copper pot is empty."]
+}
+
+test "keys pressed on the way to the window wait for the pour" {
+  tab = carry_nine_drops_to_bay_nine()
+  rush(tab, "p right right right down")
+  wait(3s)
+  expect has_poured(tab, 9)
+  expect bay_of(tab, ".figure") == 9 and bay_of(tab, ".standing-pot") == 9
+}
