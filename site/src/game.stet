@@ -6,6 +6,7 @@ import ./records
 import ./roof { Bay }
 import ./speaker { Speaker }
 import ./verdict
+import ./walker { Side }
 import ./weather { Weather }
 import ./words
 
@@ -51,9 +52,10 @@ pub fn walk_to(bay: Bay) {
 }
 
 // A held key repeats faster than anyone walks, so it adds a step only as the last one ends.
-pub fn step(side: Int, is_repeat: Bool) {
+pub fn step(side: Side, is_repeat: Bool) {
+  if @phase != :playing { return }
   if is_repeat and not @tonight.walker.is_about_to_arrive() { return }
-  walk_to(@tonight.walker.after_step(side))
+  @tonight.step(side)
 }
 
 pub fn ask(errand: Errand) {

@@ -7,7 +7,7 @@ import ./roof { Bay, Roof, bay_count }
 import ./storm { Leak }
 import ./tempo { night_ms, pulse_ms }
 import ./vessel { Kind, Vessel }
-import ./walker { Walker }
+import ./walker { Side, Walker }
 import ./weather { Weather }
 
 // Thunder gives this many pulses' warning between the roof cracking and the first drop.
@@ -17,6 +17,9 @@ const warning_pulses = 12
 const row: [Kind; 5] = [:cup, :crock, :pot, :jar, :pail]
 
 pub type Errand = swap | mend | pour
+
+// What a key or a button asks for.
+pub type Press = step(Side) | errand(Errand)
 
 pub type Refusal = nothing_to_lift | nothing_to_pour | no_hole | low_point | no_patches
 
@@ -78,6 +81,8 @@ pub fn Night.walk_to(edit self, bay: Bay) {
   if bay != @walker.goal { @errand = none }
   @walker.head_for(bay)
 }
+
+pub fn Night.step(edit self, side: Side) { @walk_to(@walker.after_step(side)) }
 
 // Water can only be poured out of the window, so that errand begins with a walk.
 pub fn Night.ask(edit self, errand: Errand) {

@@ -105,3 +105,49 @@ test "each storm lets in its own number of drops, wherever its leaks are" (seed:
 
   expect totals == [701, 1163, 1464]
 }
+
+fn make(edit night: Night, press: Press) -> List<Event> {
+  match press {
+    :step(side) => night.step(side)
+    :errand(errand) => night.ask(errand)
+  }
+
+  night.advance(0)
+}
+
+// Someone has just lifted the pot, with water in it, from under a leak that's still dripping.
+fn carrying_water() -> Night {
+  var (night, leak) = first_crack()
+  _ = go(edit night, 6, :swap)
+  _ = go(edit night, leak, :swap)
+  _ = night.advance(5000)
+  _ = go(edit night, leak, :swap)
+  night
+}
+
+type Presses = List<Press> where it.size <= 30
+
+// The patient player makes each press in the very millisecond that the last one is finished.
+test "presses made in a rush do just what they would if each had waited for the last" (
+  bay: Bay,
+  first: Errand,
+  rest: Presses,
+  frame_ms: u8,
+) {
+  var hasty = carrying_water()
+  hasty.walk_to(if bay == hasty.walker.goal { bay + 1 } else { bay })
+  var patient = copy hasty, rushed = List<Event>(), waited = List<Event>()
+  for press in [Press.errand(first)] + rest {
+    rushed.append(make(edit hasty, press))
+    while not patient.walker.has_arrived() { waited.append(patient.advance(1)) }
+    waited.append(make(edit patient, press))
+  }
+
+  waited.append(patient.advance(2000))
+  while hasty.elapsed_ms < patient.elapsed_ms {
+    rushed.append(hasty.advance(min(Int(frame_ms) + 1, patient.elapsed_ms - hasty.elapsed_ms)))
+  }
+
+  expect rushed == waited
+  expect hasty == patient
+}

@@ -4,6 +4,9 @@ import ./roof { Bay, bay_count }
 // How long it takes to cross a bay.
 const stride_ms = 260
 
+// To the left, or to the right.
+pub type Side = Int where it == -1 or it == 1
+
 // `along` is how many milliseconds' walk they are from the first bay.
 pub type Walker { along: Int, pub readonly goal: Bay, pub readonly faces_left: Bool = false }
   claim 0 <= @along <= (bay_count - 1) * stride_ms
@@ -35,9 +38,9 @@ pub fn Walker.head_for(edit self, bay: Bay) {
   if not @has_arrived() { @faces_left = @way_left() < 0 }
 }
 
-// Where one more step leads, to the left for -1 or the right for 1. A step against the way that
-// they're going turns them round, however far they had meant to go.
-pub fn Walker.after_step(self, side: Int) -> Bay {
+// Where one more step leads. A step against the way that they're going turns them round, however
+// far they had meant to go.
+pub fn Walker.after_step(self, side: Side) -> Bay {
   last_passed = if side < 0 { @along / stride_ms } else { @along.ceil_div(stride_ms) }
   bay = if side * @way_left() < 0 { last_passed } else { @goal + side }
   bay.clamp(0, bay_count - 1)
