@@ -9,12 +9,6 @@ It's written in Stet, whose pages are experimental. It needs Node 22.15 or later
     stet prove            # proves the claims
     stet release          # writes the site to site/dist
 
-## Questions for the owner
-
-- **Should every drop's rise be heard?** Pitch holds near a pentatonic scale, so that the vessels stay in tune. Between its notes a drop adds only 3 to 12 cents, and the pail takes a clear step only at every twelfth drop. An even climb would add 20 cents or more with each, but the storm would be out of tune.
-- **Should a night's score be kept?** A reload or "Another night" discards it without asking, and a reload or "Give up the night" discards a night that's under way. The last score could be saved, or offered as a download.
-- **Should errands queue up?** On a walk, only the last one that you ask for is done. So a quick →, ↓, P doesn't pick the vessel up, and says that there's nothing to pour. A queue would do both, but a second key could no longer correct the first.
-
 ## How to play
 
 Choose one of three storms. The leaks are in new places each time.
@@ -26,6 +20,10 @@ Choose one of three storms. The leaks are in new places each time.
 | Go to the window and pour | P | the window |
 | Patch a hole, or pry the patch off | ↑ | a hole or a patch in the light |
 | Pause, and read the help | Esc | Pause |
+
+You can press ahead. An errand that you ask for during a walk, by key or by button, waits its turn, and so does ← or → while anything is waiting. A pour waits until you reach the window. Each press then acts as if you'd made it just as the one before it finished, and if it's refused, the rest go on. A held key's repeats never wait. A pause keeps what's waiting, and morning or giving up drops it.
+
+Clicks on the picture never queue. One that asks for an errand, or for a walk somewhere else, takes the place of all that's waiting.
 
 Sounds come from the left or right of your candle, and grow louder as you near them. A dull tap is a drip on the floor, a gulp is a vessel that's at least three quarters full, and a splash is one that's running over. **Show sounds** draws them in the dark, so you can play without hearing.
 
@@ -86,10 +84,10 @@ Only tested: that a night runs each of its pulses once, and that a drop is drawn
 - A falling drop counts as on the roof until it lands.
 - The eaves and the valleys are always open, and can't be patched. So blocked water always comes out somewhere indoors.
 - From a ridge, water takes the steeper side, or the left if they're alike.
-- Pitch climbs a pentatonic scale, and bends up a few cents for each drop between its notes. A full vessel stays at its top note.
+- Pitch climbs a pentatonic scale, and bends up a few cents for each drop between its notes, which keeps the storm in tune. A full vessel stays at its top note.
 - Swapping two vessels rings only the one that's lifted.
 - Water that has reached the floor stays there.
-- Leaving the tab pauses the night. Only each storm's best result outlasts a reload.
+- Leaving the tab pauses the night. Only each storm's best result outlasts a reload, and the score isn't saved.
 - The morning ignores clicks for a second and a half, while it fades in.
 - If the browser stops the sound, the night goes on in silence. Pausing and carrying on asks for it back.
 - Muting turns on Show sounds, and playing the score back turns the sound on again.

@@ -51,18 +51,23 @@ pub fn walk_to(bay: Bay) {
   if @phase == :playing { @tonight.walk_to(bay) }
 }
 
-// A held key repeats faster than anyone walks, so it adds a step only as the last one ends.
+pub fn call_off() {
+  if @phase == :playing { @tonight.call_off() }
+}
+
+// A held key repeats faster than anyone walks, so it adds a step only as the last one ends, and
+// never one that would have to wait.
 pub fn step(side: Side, is_repeat: Bool) {
   if @phase != :playing { return }
-  if is_repeat and not @tonight.walker.is_about_to_arrive() { return }
-  @tonight.step(side)
+  is_about_to_stop = @tonight.walker.is_about_to_arrive() and @tonight.waiting.is_empty()
+  if not is_repeat or is_about_to_stop { @tonight.step(side) }
 }
 
 pub fn ask(errand: Errand) {
   if @phase != :playing { return }
   @tonight.ask(errand)
 
-  // Someone who's already there does it now, so that a quick second press doesn't replace it.
+  // Someone who's standing still does it now, so that the next press doesn't find it waiting.
   advance(0)
 }
 

@@ -1,5 +1,5 @@
 import test_tabs { BrowserTab, css, role, wait }
-import ./playing { Ear, bay_of, begin }
+import ./playing { Ear, bay_of, begin, click_bay }
 import ./speaker { Speaker }
 
 with test_tabs, Speaker = Ear {}
@@ -71,4 +71,64 @@ test "keys pressed on the way to the window wait for the pour" {
   wait(3s)
   expect has_poured(tab, 9)
   expect bay_of(tab, ".figure") == 9 and bay_of(tab, ".standing-pot") == 9
+}
+
+test "the buttons wait their turns as the keys do" {
+  tab = carry_nine_drops_to_bay_nine()
+  tab.click("Pour it out")
+  tab.click("Set down the copper pot")
+  wait(3s)
+  expect has_poured(tab, 9) and bay_of(tab, ".standing-pot") == 6
+}
+
+test "a pause keeps what's waiting, even a step against the walk" {
+  tab = begin()
+  rush(tab, "right right down left escape")
+  wait(5s)
+  tab.click("Carry on")
+  wait(3s)
+  expect stands_holding(tab, 7, "pail")
+}
+
+test "a held key waits once, and its repeats neither wait nor call anything off" {
+  (name, bay, is_holding) = each(("left", 7, true), ("right", 9, true), ("down", 8, false))
+  tab = begin()
+  rush(tab, "right right down")
+  tab.key_down(name)
+
+  // The last of these comes as the walk is about to end.
+  while tab.count(css(".standing-pail")) == 1 and tab.count(css(".walking")) == 1 {
+    tab.key_repeat(name)
+    wait(100ms)
+  }
+
+  tab.key_up(name)
+  wait(3s)
+  expect bay_of(tab, ".figure") == bay and stands_holding(tab, bay, "pail") == is_holding
+}
+
+test "a click elsewhere calls off all that's waiting" {
+  tab = carry_nine_drops_to_bay_nine()
+  rush(tab, "p down")
+  wait(300ms)
+  click_bay(tab, 12, y: 600.0)
+  wait(3s)
+  expect stands_holding(tab, 12, "pot") and has_poured(tab, 0)
+}
+
+test "a click's errand takes the place of all that's waiting" {
+  tab = begin()
+  click_bay(tab, 8, y: 600.0)
+  rush(tab, each("", "left down"))
+  click_bay(tab, 8, y: 600.0)
+  wait(3s)
+  expect stands_holding(tab, 8, "pail")
+}
+
+test "a click that only asks for the same walk leaves it all waiting" {
+  tab = begin()
+  rush(tab, "right right down left")
+  click_bay(tab, 8)
+  wait(3s)
+  expect stands_holding(tab, 7, "pail")
 }

@@ -2,9 +2,10 @@
 // roof's shape and the storm's plan with it. It checks what no claim does: that every pulse is run
 // once, and that each walk and errand takes just as long as it should.
 import random { Rng }
-import ./night { Errand, Event, Happening, Night }
+import ./night { Errand, Event, Happening, Night, Press }
 import ./storm { Leak }
 import ./vessel { Kind, Vessel }
+import ./walker { Side }
 import ./weather { Weather }
 
 data Bead { bay: Int, pulses_in_air: Int = 0 }
@@ -18,7 +19,7 @@ data Model {
   // In milliseconds' walk from the left wall, at 260 to a bay.
   place: Int,
   goal: Int,
-  errand: Errand? = none,
+  waiting: List<Press> = [],
   held: Vessel? = none,
   holes: Set<Int> = Set(),
   patches: Set<Int> = Set(),
@@ -43,29 +44,30 @@ fn Model.new(forecast: Weather, seed: Int) -> Model {
 }
 
 fn Model.walk_to(edit self, bay: Int) {
-  if bay != @goal { @errand = none }
+  if bay != @goal { @waiting = [] }
   @goal = bay
 }
 
-fn Model.ask(edit self, errand: Errand) {
-  if errand == :pour and (@held?.level else 0) > 0 { @goal = @window }
-  @errand = errand
+fn Model.step(edit self, side: Side) {
+  if not @waiting.is_empty() { return @waiting.push(:step(side)) }
+  @goal += side
+
+  // Someone who turns round goes back to the last bay that they passed.
+  while side * (@goal * 260 - @place) < 0 { @goal += side }
+  @goal = @goal.clamp(0, 12)
 }
 
 fn Model.advance(edit self, ms: Int) -> List<Event> {
-  @try_errand()
-  at_once = replace(edit @events, [])
+  while @try_press() {}
   for _ in 0..min(ms, 172_800 - @ms) {
     @ms += 1
     @place += (@goal * 260 - @place).clamp(-1, 1)
-    @try_errand()
+    while @try_press() {}
     if @ms % 150 == 0 { @pulse(@ms / 150) }
   }
 
-  // The real night notices an arrival at the next pulse or the end of the frame. That may change an
-  // errand's time, but nothing else.
-  for edit event in @events { event.at_ms = min(event.at_ms.round_up(150), @ms) }
-  at_once + replace(edit @events, [])
+  if @ms == 172_800 { @waiting = [] }
+  replace(edit @events, [])
 }
 
 fn Model.report(edit self, bay: Int, what: Happening) {
@@ -107,16 +109,22 @@ fn Model.land(edit self, bay: Int) {
   @report(bay, :landed(:caught(fuller)))
 }
 
-fn Model.try_errand(edit self) {
-  if @place != @goal * 260 { return }
-  errand = @errand.take() else return
-  what = match errand {
-    :swap => @swap()
-    :mend => @mend()
-    :pour => @pour()
+// Returns whether a press has had its turn.
+fn Model.try_press(edit self) -> Bool {
+  if @place != @goal * 260 or @waiting.is_empty() { return false }
+  match @waiting[0] {
+    :step(side) => @goal = (@goal + side).clamp(0, 12)
+    :errand(:swap) => @report(@goal, @swap())
+    :errand(:mend) => @report(@goal, @mend())
+    :errand(:pour) if @goal == @window or (@held?.level else 0) == 0 => @report(@goal, @pour())
+    :errand(:pour) => {
+      @goal = @window
+      return false
+    }
   }
 
-  @report(@goal, what)
+  _ = @waiting.remove(0)
+  true
 }
 
 fn Model.swap(edit self) -> Happening {
@@ -166,20 +174,31 @@ fn play_both(forecast: Weather, seed: Int) -> List<Event> {
   var real = Night(forecast, seed), model = Model(forecast, seed)
   var rng = random.new(seed + 1), history = List<Event>()
   while not real.is_over() {
-    if rng.below(4) > 0 {
+    if rng.below(2) > 0 {
       bay = somewhere(model, edit rng)
       real.walk_to(bay)
       model.walk_to(bay)
     }
 
-    if Errand.all.get(rng.below(4)) is some(errand) {
-      real.ask(errand)
-      model.ask(errand)
+    for _ in 0..rng.below(4) {
+      if Errand.all.get(rng.below(5)) is some(errand) {
+        real.ask(errand)
+        model.waiting.push(:errand(errand))
+      } else {
+        side = [-1, 1][rng.below(2)]
+        real.step(side)
+        model.step(side)
+      }
+    }
+
+    if rng.below(12) == 0 {
+      real.call_off()
+      model.waiting = []
     }
 
     ms = [0, 17, 260, rng.below(3000)][rng.below(4)]
     events = real.advance(ms)
-    expect events == model.advance(ms)
+    expect events == model.advance(ms) and real.waiting == model.waiting
     expect real.attic.drops.map(drop => Int(drop.bay)) == model.beads.map(bead => bead.bay)
     expect real.walker.position() == F64(model.place) / 260.0
     expect real.roof.spare_patches() == model.spare_patches

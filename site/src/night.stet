@@ -6,6 +6,7 @@ import ./drop { Drop }
 import ./roof { Bay, Roof, bay_count }
 import ./storm { Leak }
 import ./tempo { night_ms, pulse_ms }
+import ./turns { answered, errand_of, errands_in, keeps_vessel }
 import ./vessel { Kind, Vessel }
 import ./walker { Side, Walker }
 import ./weather { Weather }
@@ -42,29 +43,25 @@ pub type Night {
   pub readonly walker: Walker,
   pub readonly elapsed_ms: Int = 0,
   leaks: List<Leak>,
-  // What the walker will do on arriving.
-  errand: Errand? = none,
+  // The presses whose turns will come after this walk, with the next one first.
+  pub readonly waiting: List<Press> = [],
 }
   claim 0 <= @elapsed_ms <= night_ms
   claim every kind: Kind { @attic.number_of(kind) == 1 }
   // The water runs on the same roof that's drawn.
   claim @roof.heights == @weather.roof().heights
   claim @roof.patch_supply == @weather.roof().patch_supply
-  // Whoever means to pour is on the way to the window.
-  claim if @errand == :pour and @attic.held is some(vessel) and vessel.level > 0 {
-    @walker.goal == @weather.window
-  }
   // Nothing happens to the water or the roof unless `advance` reports it.
   claim every pub method except [advance] {
     identical(@attic, old @attic) and identical(@roof, old @roof) and @elapsed_ms == old @elapsed_ms
   }
-  // Only the player thinks of an errand.
-  claim every method except [ask] { @errand is none or @errand == old @errand }
+  // Only the player adds a press, and none overtakes another.
+  claim every method except [ask, step] { turns.is_rest_of(@waiting, old @waiting) }
   claim every method { @weather == old @weather and @leaks == old @leaks }
 
 pub fn Night.new(weather: Weather, seed: Int) -> Night {
   claim result.weather == weather and result.elapsed_ms == 0 and result.attic.rained == 0
-  claim result.roof == weather.roof() and result.errand is none
+  claim result.roof == weather.roof() and result.waiting.is_empty()
 
   var rng = random.new(seed), attic = Attic()
   for index, kind in row { attic.furnish(weather.window - 2 + index, kind) }
@@ -74,30 +71,44 @@ pub fn Night.new(weather: Weather, seed: Int) -> Night {
 
 pub fn Night.is_over(self) -> Bool { @elapsed_ms >= night_ms }
 
-// Going somewhere else calls off the errand.
+// Going somewhere else calls off all that's waiting.
 pub fn Night.walk_to(edit self, bay: Bay) {
-  claim @walker.goal == bay and @errand == if bay == old @walker.goal { old @errand } else { none }
+  claim @walker.goal == bay
+  claim if bay == old @walker.goal { @waiting == old @waiting } else { @waiting.is_empty() }
 
-  if bay != @walker.goal { @errand = none }
+  if bay != @walker.goal { @call_off() }
   @walker.head_for(bay)
 }
 
-pub fn Night.step(edit self, side: Side) { @walk_to(@walker.after_step(side)) }
+pub fn Night.call_off(edit self) {
+  claim @waiting.is_empty() and identical(@walker, old @walker)
 
-// Water can only be poured out of the window, so that errand begins with a walk.
+  @waiting.clear()
+}
+
+// A step waits behind other presses, but not behind a walk.
+pub fn Night.step(edit self, side: Side) {
+  claim if (old @waiting).is_empty() {
+    @waiting.is_empty() and @walker.goal == old @walker.after_step(side)
+  } else {
+    @waiting == old @waiting + [Press.step(side)] and identical(@walker, old @walker)
+  }
+
+  if @waiting.is_empty() { @walk_to(@walker.after_step(side)) } else { @waiting.push(:step(side)) }
+}
+
 pub fn Night.ask(edit self, errand: Errand) {
-  claim @errand == errand and (errand == :pour or identical(@walker, old @walker))
+  claim @waiting == old @waiting + [Press.errand(errand)] and identical(@walker, old @walker)
 
-  if errand == :pour and @held_water() is not none { @walk_to(@weather.window) }
-  @errand = errand
+  @waiting.push(:errand(errand))
 }
 
 pub fn Night.held_water(self) -> Vessel? {
   if @attic.held is some(vessel) and vessel.level > 0 { vessel } else { none }
 }
 
-// Lets time pass, up to morning, and returns what happened. It stops at each pulse, so a slow
-// screen gets the same night as a fast one.
+// Lets time pass, up to morning, and returns what happened. It stops at each pulse and at the end
+// of each walk, so a slow screen gets the same night as a fast one.
 pub fn Night.advance(edit self, ms: Int) -> List<Event> {
   claim @elapsed_ms == min(old @elapsed_ms + max(ms, 0), night_ms)
   claim terminates
@@ -106,56 +117,38 @@ pub fn Night.advance(edit self, ms: Int) -> List<Event> {
   claim account.explain(result, old @attic, @attic)
   claim account.give_true_levels(result, old @attic)
 
-  // A patch goes on or comes off only when the player has asked, and right above them.
-  claim every bay in 0..bay_count {
-    keeps_patch(bay, old @roof, @roof) or (old @errand == :mend and @has_done_errand_at(bay))
+  // Each errand is done or refused once, in the order that it was asked for, or is still waiting.
+  // No other is done, and morning drops the rest.
+  spec asked = errands_in(old @waiting)
+  claim answered(result).size <= asked.size and answered(result) == asked[..answered(result).size]
+  claim if @is_over() {
+    @waiting.is_empty()
+  } else {
+    answered(result) + errands_in(@waiting) == asked
   }
 
-  // Water is poured away only when the player has asked, and is at the window.
-  claim @attic.poured == old @attic.poured
-    or (old @errand == :pour and @has_done_errand_at(@weather.window))
+  // Only those errands move a vessel or a patch, or pour, and the walker was there for each.
+  claim turns.explain(result, old self, self)
+  claim turns.were_in_reach(result, self)
 
-  // A vessel stays where it's put, until the player asks for it there.
-  claim every bay in 0..bay_count {
-    keeps_vessel(bay, old @attic, @attic) or (old @errand == :swap and @has_done_errand_at(bay))
-  }
+  // The presses wait for the walk to end, and no longer.
+  claim @is_over() or turns.wait_for_the_walk(old self, self)
+  claim turns.stay_put(result, old self, self)
+  claim turns.patch_if_asked(result, old self, self)
 
-  // An errand waits for the walker to arrive, and no longer. If it's to patch a hole, that's done.
-  claim @walker.goal == old @walker.goal
-  claim if old @elapsed_ms < night_ms {
-    @errand == if @walker.has_arrived() { none } else { old @errand }
-  }
-
-  spec means_to_patch = old @errand == :mend and old @roof.can_patch(@walker.goal)
-  claim if means_to_patch and @errand is none { @roof.boards[@walker.goal] == :patched }
-
-  if @is_over() { return [] }
   end = min(@elapsed_ms + ms, night_ms)
-  var events = @run_errand()
+  var events = if @is_over() { List<Event>() } else { @take_turns() }
   while @elapsed_ms < end {
     invariant account.explain(events, old @attic, @attic)
 
     // Each pulse's account is joined to this one, below.
     invariant account.give_true_levels(events, old @attic)
-    invariant @walker.goal == old @walker.goal
-    invariant @errand == if @walker.has_arrived() { none } else { old @errand }
-    invariant if means_to_patch and @errand is none { @roof.boards[@walker.goal] == :patched }
-    invariant if means_to_patch and @errand is not none { @roof.can_patch(@walker.goal) }
-    invariant every bay in 0..bay_count {
-      keeps_vessel(bay, old @attic, @attic) or (old @errand == :swap and @has_done_errand_at(bay))
-    }
 
-    invariant every bay in 0..bay_count {
-      keeps_patch(bay, old @roof, @roof) or (old @errand == :mend and @has_done_errand_at(bay))
-    }
-
-    invariant @attic.poured == old @attic.poured
-      or (old @errand == :pour and @has_done_errand_at(@weather.window))
-
-    step = min(end - @elapsed_ms, pulse_ms - @elapsed_ms % pulse_ms)
-    @elapsed_ms += step
-    @walker.walk(step)
-    events.append(@run_errand())
+    var span = min(end - @elapsed_ms, pulse_ms - @elapsed_ms % pulse_ms)
+    if not @walker.has_arrived() { span = min(span, @walker.ms_from(@walker.goal)) }
+    @elapsed_ms += span
+    @walker.walk(span)
+    events.append(@take_turns())
     if @elapsed_ms % pulse_ms == 0 {
       spec before_pulse = @attic
       heard = @run_pulse(@elapsed_ms / pulse_ms)
@@ -164,19 +157,8 @@ pub fn Night.advance(edit self, ms: Int) -> List<Event> {
     }
   }
 
+  if @is_over() { @call_off() }
   events
-}
-
-spec fn keeps_patch(bay: Bay, before: Roof, after: Roof) -> Bool {
-  (after.boards[bay] == :patched) == (before.boards[bay] == :patched)
-}
-
-spec fn keeps_vessel(bay: Bay, before: Attic, after: Attic) -> Bool {
-  after.spots[bay].vessel?.kind == before.spots[bay].vessel?.kind
-}
-
-spec fn Night.has_done_errand_at(self, bay: Bay) -> Bool {
-  @errand is none and @walker.has_arrived() and @walker.goal == bay
 }
 
 fn Night.event(self, bay: Bay, what: Happening) -> Event { Event { at_ms: @elapsed_ms, bay, what } }
@@ -234,46 +216,57 @@ spec fn let_in(leaks: [Leak], pulse: Int) -> [Drop] {
   leaks.filter(leak => leak.drips_on(pulse)).map(leak => Drop { bay: leak.bay })
 }
 
-fn Night.run_errand(edit self) -> List<Event> {
-  // An errand is done once, as soon as the walker is there.
-  spec is_due = old @walker.has_arrived() and old @errand is not none
-  claim if is_due {
-    result.size == 1 and @errand is none
-  } else {
-    result.is_empty() and identical(self, old self)
+// Gives the waiting presses their turns, until one of them begins a walk.
+fn Night.take_turns(edit self) -> List<Event> {
+  var events = List<Event>()
+  while @walker.has_arrived() and not @waiting.is_empty() {
+    // Water can only be poured out of the window, so that errand goes on waiting for the walk
+    // there.
+    if @waiting[0] == :errand(:pour) and @held_water() is not none {
+      @walker.head_for(@weather.window)
+      if not @walker.has_arrived() { break }
+    }
+
+    match @waiting.remove(0) {
+      :step(side) => @walker.head_for(@walker.after_step(side))
+      :errand(errand) => events.push(@run_errand(errand))
+    }
   }
 
-  // It's done whenever it can be.
+  events
+}
+
+fn Night.run_errand(edit self, errand: Errand) -> Event {
+  proved require @walker.has_arrived()
+  proved require errand != :pour or @held_water() is none or @walker.goal == @weather.window
+
+  // It's done whenever it can be, right where the walker stands.
   spec here = old @walker.goal
-  claim if is_due and old @errand == :swap {
+  claim errand_of(result.what) == errand and result.bay == here and result.at_ms == @elapsed_ms
+  claim if errand == :swap {
     @attic.held == old @attic.spots[here].vessel and @attic.spots[here].vessel == old @attic.held
   }
 
-  claim if is_due and old @errand == :mend {
+  claim if errand == :mend {
     (@roof.boards[here] == :patched) == old @roof.can_patch(here)
   }
 
-  claim if is_due and old @errand == :pour and @attic.held is some(vessel) { vessel.level == 0 }
-  claim every event in result {
-    event.bay == here and if event.what is :patched(outlet) { outlet == @roof.outlet(here) }
-  }
+  claim if errand == :pour and @attic.held is some(vessel) { vessel.level == 0 }
+  claim if result.what is :patched(outlet) { outlet == @roof.outlet(here) }
 
   // Nothing else is.
-  claim identical(@walker, old @walker) and @elapsed_ms == old @elapsed_ms
-  claim old @errand == :mend or identical(@roof, old @roof)
-  claim roof.differ_only_at(@walker.goal, old @roof, @roof)
+  claim identical(self, Night { ..old self, attic: @attic, roof: @roof })
+  claim errand == :mend or identical(@roof, old @roof)
+  claim roof.differ_only_at(here, old @roof, @roof)
   claim every bay in 0..bay_count {
-    keeps_vessel(bay, old @attic, @attic) or (old @errand == :swap and bay == here)
+    keeps_vessel(bay, old @attic, @attic) or (errand == :swap and bay == here)
   }
 
-  claim @attic.poured == old @attic.poured
-    or (old @errand == :pour and @walker.goal == @weather.window)
+  claim @attic.poured == old @attic.poured or (errand == :pour and here == @weather.window)
   claim @attic.drops == old @attic.drops and @attic.rained == old @attic.rained
-  claim account.explain(result, old @attic, @attic)
-  claim account.give_true_levels(result, old @attic)
+  claim account.explain([result], old @attic, @attic)
+  claim account.give_true_levels([result], old @attic)
 
-  if not @walker.has_arrived() { return [] }
-  errand = @errand.take() else return []
   bay = @walker.goal
 
   // Either vessel that the errand can name is the only one of its kind.
@@ -292,12 +285,10 @@ fn Night.run_errand(edit self) -> List<Event> {
     :pour => @pour()
   }
 
-  [@event(bay, what)]
+  @event(bay, what)
 }
 
 fn Night.swap(edit self, bay: Bay) -> Happening {
-  proved require @errand is none
-
   @attic.swap(bay)
   if @attic.held is some(vessel) { return :lifted(vessel) }
   :set_down(@attic.spots[bay].vessel else return :refused(:nothing_to_lift))

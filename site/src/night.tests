@@ -69,6 +69,17 @@ test "nothing happens after morning" {
   expect night.elapsed_ms == 172_800 and night.advance(1000).is_empty()
 }
 
+test "morning drops what's still waiting" {
+  var night = Night(:shower, 1)
+  _ = night.advance(night_ms - 300)
+  for press in [Press.step(1), :errand(:swap), :step(1), :errand(:swap)] {
+    _ = make(edit night, press)
+  }
+
+  _ = night.advance(1000)
+  expect night.attic.held?.kind == :jar and night.waiting.is_empty()
+}
+
 data Move { bay: Bay, errand: Errand, tenths: u8 }
 
 test "however it's played, the tally matches what was heard" (

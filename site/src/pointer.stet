@@ -15,7 +15,11 @@ pub fn press(event: PointerEvent) {
   bay = bay_at(game.tonight, x, y)
   errand = errand_at(game.tonight, bay, y)
   game.walk_to(bay)
-  if errand is some(wanted) { game.ask(wanted) }
+
+  // A click never queues, so its errand takes the place of all that's waiting.
+  wanted = errand else return
+  game.call_off()
+  game.ask(wanted)
 }
 
 // The figure stands partly in the next bay, behind any vessel that's there.

@@ -29,7 +29,10 @@ pub fn Walker.has_arrived(self) -> Bool {
   @way_left() == 0
 }
 
-pub fn Walker.is_about_to_arrive(self) -> Bool { @way_left().abs() <= stride_ms / 3 }
+pub fn Walker.is_about_to_arrive(self) -> Bool { @ms_from(@goal) <= stride_ms / 3 }
+
+// How long a walk it is to this bay.
+pub fn Walker.ms_from(self, bay: Bay) -> Int { (bay * stride_ms - @along).abs() }
 
 fn Walker.way_left(self) -> Int { @goal * stride_ms - @along }
 

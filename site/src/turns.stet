@@ -1,0 +1,95 @@
+// What it means for the player's presses to have had their turns. Only claims use this file.
+import ./night { Errand, Event, Happening, Night, Press }
+import ./attic { Attic }
+import ./roof { Bay, Roof, bay_count }
+
+pub spec fn is_rest_of(rest: [Press], presses: [Press]) -> Bool {
+  rest.size <= presses.size and rest == presses[presses.size - rest.size..]
+}
+
+pub spec fn errands_in(presses: [Press]) -> [Errand] {
+  presses.filter_map(press => if press is :errand(errand) { some(errand) } else { none })
+}
+
+// The errand that this does or refuses.
+pub spec fn errand_of(what: Happening) -> Errand? {
+  match what {
+    :lifted(_) | :set_down(_) | :refused(:nothing_to_lift) => :swap
+    :patched(_) | :pried_off | :refused(:no_hole | :low_point | :no_patches) => :mend
+    :poured(_) | :refused(:nothing_to_pour) => :pour
+    :cracked | :landed(_) => none
+  }
+}
+
+pub spec fn answered(events: [Event]) -> [Errand] {
+  events.filter_map(event => errand_of(event.what))
+}
+
+// No patch or vessel has moved without an errand in its bay, and no water has been poured away
+// without one at the window.
+pub spec fn explain(events: [Event], before: Night, after: Night) -> Bool {
+  patches_agree = every bay in 0..bay_count {
+    keeps_patch(bay, before.roof, after.roof) or has_errand(events, :mend, bay)
+  }
+
+  vessels_agree = every bay in 0..bay_count {
+    keeps_vessel(bay, before.attic, after.attic) or has_errand(events, :swap, bay)
+  }
+
+  pours_agree =
+    after.attic.poured == before.attic.poured or has_errand(events, :pour, before.weather.window)
+  patches_agree and vessels_agree and pours_agree
+}
+
+spec fn has_errand(events: [Event], errand: Errand, bay: Int) -> Bool {
+  events.count(event => event.bay == bay and errand_of(event.what) == errand) > 0
+}
+
+spec fn keeps_patch(bay: Bay, before: Roof, after: Roof) -> Bool {
+  (after.boards[bay] == :patched) == (before.boards[bay] == :patched)
+}
+
+pub spec fn keeps_vessel(bay: Bay, before: Attic, after: Attic) -> Bool {
+  after.spots[bay].vessel?.kind == before.spots[bay].vessel?.kind
+}
+
+// The walker is no further from any errand than they could have walked since it was done.
+pub spec fn were_in_reach(events: [Event], after: Night) -> Bool {
+  every event in events {
+    errand_of(event.what) is none
+      or after.walker.ms_from(event.bay) <= after.elapsed_ms - event.at_ms
+  }
+}
+
+pub spec fn wait_for_the_walk(before: Night, after: Night) -> Bool {
+  if after.elapsed_ms - before.elapsed_ms < before.walker.ms_from(before.walker.goal) {
+    after.waiting == before.waiting and after.walker.goal == before.walker.goal
+  } else {
+    after.waiting.is_empty() or not after.walker.has_arrived()
+  }
+}
+
+// Unless a step or a pour leads on from the end of the walk, that's where every errand is done.
+pub spec fn stay_put(events: [Event], before: Night, after: Night) -> Bool {
+  if every press in before.waiting { press is :errand(:swap | :mend) } {
+    after.walker.goal == before.walker.goal and are_underfoot(events, after)
+  }
+}
+
+pub spec fn are_underfoot(events: [Event], after: Night) -> Bool {
+  every event in events {
+    errand_of(event.what) is none or (after.walker.has_arrived() and after.walker.goal == event.bay)
+  }
+}
+
+// If the one errand is to patch a hole, that's done.
+pub spec fn patch_if_asked(events: [Event], before: Night, after: Night) -> Bool {
+  bay = before.walker.goal
+  if before.waiting == [Press.errand(:mend)] and before.roof.can_patch(bay) {
+    if answered(events).is_empty() {
+      after.roof.can_patch(bay)
+    } else {
+      after.roof.boards[bay] == :patched
+    }
+  }
+}
