@@ -19,6 +19,7 @@ Choose one of three storms. The leaks are in new places each time.
 | Pick up, set down or swap | ↓ | a vessel in the light, or your own spot |
 | Go to the window and pour | P | the window |
 | Patch a hole, or pry the patch off | ↑ | a hole or a patch in the light |
+| Call off all that's waiting | Backspace, and the walk goes on | somewhere else to go |
 | Pause, and read the help | Esc | Pause |
 
 You can press ahead. An errand that you ask for during a walk, by key or by button, waits its turn, and so does ← or → while anything is waiting. A pour waits until you reach the window. Each press then acts as if you'd made it just as the one before it finished, and if it's refused, the rest go on. A held key's repeats never wait. A pause keeps what's waiting, and morning or giving up drops it.

@@ -2,7 +2,7 @@
 import widgets/shortcuts { Command }
 import ./game
 
-pub type Key = left | right | swap | pour | mend | pause
+pub type Key = left | right | swap | pour | mend | call_off | pause
 
 pub live commands = [
   Command { id: Key.left, label: "Walk left", keys: "left" },
@@ -10,6 +10,7 @@ pub live commands = [
   Command { id: Key.swap, label: "Pick up, set down or swap", keys: "down" },
   Command { id: Key.pour, label: "Go to the window and pour", keys: "p" },
   Command { id: Key.mend, label: "Patch a hole, or pry a patch off", keys: "up" },
+  Command { id: Key.call_off, label: "Call off all that’s waiting", keys: "backspace" },
   Command { id: Key.pause, label: "Pause", keys: "escape" },
 ]
 
@@ -26,6 +27,7 @@ pub fn press(event: KeyEvent) {
     :swap => game.ask(:swap)
     :pour => game.ask(:pour)
     :mend => game.ask(:mend)
+    :call_off => game.call_off()
     :pause => game.pause()
   }
 }

@@ -83,7 +83,7 @@ test "the buttons wait their turns as the keys do" {
 
 test "a pause keeps what's waiting, even a step against the walk" {
   tab = begin()
-  rush(tab, "right right down left escape")
+  rush(tab, "right right down left escape backspace")
   wait(5s)
   tab.click("Carry on")
   wait(3s)
@@ -105,6 +105,17 @@ test "a held key waits once, and its repeats neither wait nor call anything off"
   tab.key_up(name)
   wait(3s)
   expect bay_of(tab, ".figure") == bay and stands_holding(tab, bay, "pail") == is_holding
+}
+
+test "Backspace calls off all that's waiting, and the walk goes on" {
+  tab = carry_nine_drops_to_bay_nine()
+  rush(tab, "p down")
+  wait(300ms)
+  tab.press("backspace")
+  wait(3s)
+  expect stands_holding(tab, 6, "pot") and has_poured(tab, 0)
+  tab.press("p")
+  expect has_poured(tab, 9)
 }
 
 test "a click elsewhere calls off all that's waiting" {

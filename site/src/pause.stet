@@ -13,6 +13,7 @@ pub view Pause() {
     <p>
       "Click to walk. In the light, click a vessel to pick it up, your own spot to set it down, or a hole to patch it. Click the window to pour."
     </p>
+    <p>"You can press ahead. An errand that you ask for while walking waits its turn."</p>
     <shortcuts.Sheet commands={keys.commands}/>
     <footer>
       <button on.click={game.choose(game.tonight.weather)}>"Give up the night"</button>
