@@ -13,6 +13,8 @@ import ./words
 // An event leaves a trace in the picture for up to this long.
 pub const recent_ms = 1000
 
+const remark_ms = 2500
+
 pub type Phase = evening | playing | paused | morning
 
 pub var phase = Phase.evening
@@ -21,6 +23,9 @@ pub var history: List<Event> = []
 pub var recent: List<Event> = []
 pub var remark: Text? = none
 
+// The refusals of waiting presses that the remark explains.
+var refusals: List<Event> = []
+
 fn fresh_night(forecast: Weather) -> Night { Night(forecast, Random.below(1_000_000_000)) }
 
 pub fn choose(forecast: Weather) {
@@ -28,6 +33,7 @@ pub fn choose(forecast: Weather) {
   @history = []
   @recent = []
   @remark = none
+  @refusals = []
   @phase = :evening
 }
 
@@ -75,24 +81,31 @@ action say(sentence: Text) {
   restart if running
 
   @remark = sentence
-  await sleep(2500ms)
+  await sleep(Duration.from_ms(remark_ms))
   @remark = none
 }
 
 fn advance(ms: Int) {
   then_ms = @tonight.elapsed_ms
+  was_walking = not @tonight.walker.has_arrived()
   events = @tonight.advance(ms)
   now_ms = @tonight.elapsed_ms
   @history.extend(events)
   @recent = @recent.filter(event => now_ms - event.at_ms < recent_ms) + events
   for cue in mix.wind(then_ms, now_ms) { Speaker.play(cue) }
-  for event in events { announce(event) }
+  for event in events { announce(event, was_walking) }
 }
 
-fn announce(event: Event) {
+fn announce(event: Event, was_walking: Bool) {
   position = @tonight.walker.position()
   for cue in mix.cues(event, position) { Speaker.play(cue) }
-  if words.remark(event, position) is some(sentence) { say(sentence) }
+  sentence = words.remark(event, position) else return
+
+  // Waiting presses follow each other too fast to read, so a refusal stays beside what comes next.
+  @refusals.retain(earlier => was_walking and earlier.what != event.what and event.at_ms - earlier.at_ms < remark_ms)
+  excuses = @refusals.filter_map(earlier => words.remark(earlier, position))
+  say((excuses + [sentence]).join(" "))
+  if was_walking and event.what is :refused(_) { @refusals.push(event) }
 }
 
 live rain_gain = if @phase == :playing { mix.rain_gain(@tonight.elapsed_ms) } else { 0.0 }

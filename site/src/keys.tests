@@ -53,6 +53,29 @@ test "a step after a pick-up doesn't lose it" {
   expect bay_of(tab, ".standing-pot") == 6 and bay_of(tab, ".standing-pail") == 8
 }
 
+const no_hole = "There’s no hole above you. Stand right under one."
+
+test "a press that's refused says why, and the rest go on" {
+  tab = begin()
+  rush(tab, "right up down")
+  wait(500ms)
+  expect tab.texts(role(:status)) == ["{no_hole} The jam jar is empty."]
+  wait(2500ms)
+  expect stands_holding(tab, 7, "jar") and tab.count("Patch (2 left)") == 1
+}
+
+test "each reason is given once, and outlasts the next remarks until it's had its time" {
+  tab = begin()
+  wait(1s)
+  rush(tab, "right up p up right down")
+  rush(tab, "left right ".repeat(5) + "down")
+  wait(1s)
+  expect tab.texts(role(:status))
+    == ["Pick up something with water in it first. {no_hole} The tin pail is empty."]
+  wait(2500ms)
+  expect tab.texts(role(:status)) == ["You set down the tin pail."]
+}
+
 test "a pot is fetched, poured and set down by four quick keys" {
   tab = begin()
   _ = catch_nine_drops(tab)
