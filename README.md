@@ -22,7 +22,7 @@ Choose one of three storms. The leaks are in new places each time.
 | Call off all that's waiting | Backspace, and the walk goes on | somewhere else to go |
 | Pause, and read the help | Esc | Pause |
 
-You can press ahead. An errand that you ask for during a walk, by key or by button, waits its turn, and so does ← or → while anything is waiting. A pour waits until you reach the window. Each press then acts as if you'd made it just as the one before it finished, and if it's refused, the rest go on, and the reason stays beside their remarks long enough to be read. A held key's repeats never wait. A pause keeps what's waiting, and morning or giving up drops it.
+You can press ahead. An errand that you ask for during a walk, by key or by button, waits its turn, and so does ← or → while anything is waiting. A pour waits until you reach the window. Each press then acts as if you'd made it just as the one before it finished, and if it's refused, the rest go on, and the reason stays beside their remarks long enough to be read. A held key's repeats never wait. The waiting presses are counted and shown in order above the buttons, in a row that scrolls if it's long. A pause keeps them, and morning or giving up drops them.
 
 Clicks on the picture never queue. One that asks for an errand, or for a walk somewhere else, takes the place of all that's waiting.
 

@@ -1,12 +1,14 @@
-// What's under the picture during the night: a line of advice, the errands and the ledger.
+// What's under the picture during the night: a line of advice, the waiting presses, the errands and
+// the ledger.
 import ./game
 import ./ledger { Ledger }
-import ./night { Errand }
+import ./night { Errand, Press }
 import ./words
 
 pub view Controls() {
   <section class="controls">
     <p role="status">{game.remark else words.advice(game.tonight)}</p>
+    <Waiting presses={game.tonight.waiting}/>
     <div class="errands">
       <ErrandButton errand={:swap} label={words.swap_label(game.tonight)} key_cap="↓"/>
       <ErrandButton errand={:pour} label="Pour it out" key_cap="P"/>
@@ -14,6 +16,17 @@ pub view Controls() {
     </div>
     <Ledger water={game.tonight.attic}/>
   </section>
+}
+
+view Waiting(presses: [Press]) {
+  <div class="waiting">
+    if not presses.is_empty() {
+      <span>"{presses.size} waiting"</span>
+      <ol aria-label="Waiting">
+        for index, press in presses key index { <li>{words.press_label(press)}</li> }
+      </ol>
+    }
+  </div>
 }
 
 view ErrandButton(errand: Errand, label: Str, key_cap: Str) {

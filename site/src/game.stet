@@ -102,7 +102,11 @@ fn announce(event: Event, was_walking: Bool) {
   sentence = words.remark(event, position) else return
 
   // Waiting presses follow each other too fast to read, so a refusal stays beside what comes next.
-  @refusals.retain(earlier => was_walking and earlier.what != event.what and event.at_ms - earlier.at_ms < remark_ms)
+  @refusals.retain(
+    earlier => was_walking
+      and earlier.what != event.what
+      and event.at_ms - earlier.at_ms < remark_ms
+  )
   excuses = @refusals.filter_map(earlier => words.remark(earlier, position))
   say((excuses + [sentence]).join(" "))
   if was_walking and event.what is :refused(_) { @refusals.push(event) }

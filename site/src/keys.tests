@@ -24,6 +24,8 @@ fn has_poured(tab: BrowserTab, drops: Int) -> Bool {
   tab.texts(css(".ledger div")).has("poured away {drops}")
 }
 
+fn waiting(tab: BrowserTab) -> List<Text> { tab.texts(css(".waiting li")) }
+
 // Waits by the copper pot until it has nine drops of the first leak, and returns the leak's bay.
 // The tenth lands half a second later.
 fn catch_nine_drops(tab: BrowserTab) -> Int {
@@ -91,8 +93,10 @@ test "a pot is fetched, poured and set down by four quick keys" {
 test "keys pressed on the way to the window wait for the pour" {
   tab = carry_nine_drops_to_bay_nine()
   rush(tab, "p right right right down")
-  wait(3s)
-  expect has_poured(tab, 9)
+  wait(600ms)
+  expect waiting(tab) == ["P pour", "→", "→", "→", "↓ lift/set"]
+  wait(2400ms)
+  expect has_poured(tab, 9) and waiting(tab).is_empty()
   expect bay_of(tab, ".figure") == 9 and bay_of(tab, ".standing-pot") == 9
 }
 
@@ -109,8 +113,31 @@ test "a pause keeps what's waiting, even a step against the walk" {
   rush(tab, "right right down left escape backspace")
   wait(5s)
   tab.click("Carry on")
+  expect waiting(tab) == ["↓ lift/set", "←"]
   wait(3s)
   expect stands_holding(tab, 7, "pail")
+}
+
+test "giving up drops what's waiting" {
+  tab = begin()
+  rush(tab, "right down up right escape")
+  for label in ["Give up the night", "Begin the night"] { tab.click(label) }
+  expect waiting(tab).is_empty()
+  wait(3s)
+  expect bay_of(tab, ".figure") == 6 and bay_of(tab, ".standing-pot") == 6
+}
+
+test "a key that's held on a button waits once" {
+  tab = begin()
+  tab.press("right")
+  tab.focus("Patch (2 left)")
+  for name in ["enter", "space"] {
+    tab.key_down(name)
+    for _ in 0..3 { tab.key_repeat(name) }
+    tab.key_up(name)
+  }
+
+  expect waiting(tab) == ["↑ patch/pry", "↑ patch/pry"]
 }
 
 test "a held key waits once, and its repeats neither wait nor call anything off" {
@@ -165,4 +192,28 @@ test "a click that only asks for the same walk leaves it all waiting" {
   click_bay(tab, 8)
   wait(3s)
   expect stands_holding(tab, 7, "pail")
+}
+
+test "the waiting presses are shown just above the buttons, and no number of them moves those" {
+  set_time_limit(120s)
+  (width, height) = each((320, 640), (390, 800), (800, 390), (1280, 800))
+  tab = begin()
+  tab.resize(width, height)
+  buttons = tab.bounding_boxes(css(".errands button"))
+  rush(tab, "right p right right right down")
+  shown = tab.bounding_boxes(css(".waiting li"))
+  expect shown.size == 5 and tab.bounding_boxes(css(".errands button")) == buttons
+  for index, box in shown {
+    expect box.x + box.width <= (shown.get(index + 1)?.x else F64(width))
+    expect 0.0 <= buttons[0].y - (box.y + box.height) <= 20.0
+  }
+
+  rush(tab, "up ".repeat(20))
+  expect tab.is_visible("25 waiting") and tab.bounding_boxes(css(".errands button")) == buttons
+  expect not tab.overflows_horizontally(css("html"))
+
+  // Nor does the long remark that their refusals make.
+  wait(1500ms)
+  expect tab.has_text(role(:status), no_hole)
+    and tab.bounding_boxes(css(".errands button")) == buttons
 }

@@ -1,5 +1,5 @@
 // What the page says about the night.
-import ./night { Event, Night, Refusal }
+import ./night { Event, Night, Press, Refusal }
 import ./roof { Bay }
 import ./vessel { Vessel }
 
@@ -25,6 +25,15 @@ pub fn mend_label(tonight: Night) -> Text {
   }
 
   "Patch ({tonight.roof.spare_patches()} left)"
+}
+
+// A waiting errand is named as well as its key, since a phone's buttons show no keys.
+pub table press_label(press: Press) -> Str {
+  :step(-1)      => "←"
+  :step(_)       => "→"
+  :errand(:swap) => "↓ lift/set"
+  :errand(:pour) => "P pour"
+  :errand(:mend) => "↑ patch/pry"
 }
 
 // A sentence about an event, for someone at `position`. There are too many drips to mention them.
