@@ -131,24 +131,40 @@ pub fn Night.advance(edit self, ms: Int) -> List<Event> {
   claim turns.explain(result, old self, self)
   claim turns.were_in_reach(result, self)
 
-  // The presses wait for the walk to end, and no longer.
+  // Each is done at the end of its walk, and a hole that can be patched there is.
   claim @is_over() or turns.wait_for_the_walk(old self, self)
   claim turns.stay_put(result, old self, self)
-  claim turns.patch_if_asked(result, old self, self)
+  claim if old @elapsed_ms < night_ms and @walker.has_arrived() {
+    turns.patch_if_asked(old self, self)
+  }
+
+  if @is_over() {
+    @call_off()
+    return []
+  }
 
   end = min(@elapsed_ms + ms, night_ms)
-  var events = if @is_over() { List<Event>() } else { @take_turns() }
+  var events = @take_turns()
   while @elapsed_ms < end {
     invariant account.explain(events, old @attic, @attic)
 
-    // Each pulse's account is joined to this one, below.
+    // The account of each pulse and each arrival is joined to this one, below.
     invariant account.give_true_levels(events, old @attic)
+    invariant answered(events) + errands_in(@waiting) == asked
+    invariant turns.is_rest_of(@waiting, old @waiting)
+    invariant turns.explain(events, old self, self) and turns.were_in_reach(events, self)
+    invariant turns.wait_for_the_walk(old self, self)
+    invariant turns.stay_put(events, old self, self)
+    invariant turns.patch_if_asked(old self, self)
 
     var span = min(end - @elapsed_ms, pulse_ms - @elapsed_ms % pulse_ms)
     if not @walker.has_arrived() { span = min(span, @walker.ms_from(@walker.goal)) }
     @elapsed_ms += span
     @walker.walk(span)
-    events.append(@take_turns())
+    spec before_turns = @attic
+    done = @take_turns()
+    proof account.join(events, done, old @attic, before_turns)
+    events.append(done)
     if @elapsed_ms % pulse_ms == 0 {
       spec before_pulse = @attic
       heard = @run_pulse(@elapsed_ms / pulse_ms)
@@ -177,6 +193,10 @@ fn Night.run_pulse(edit self, pulse: Int) -> List<Event> {
   // No vessel moves, and a drip is heard to strike whichever one is in its bay, or else the floor.
   claim every bay in 0..bay_count { keeps_vessel(bay, old @attic, @attic) }
   claim every event in result { account.names_what_it_hit(event, old @attic) }
+
+  // The storm does no errand.
+  claim every event in result { errand_of(event.what) is none }
+  claim identical(self, Night { ..old self, attic: @attic, roof: @roof })
 
   // Every drop takes one step on tonight's roof, and each leak that's due lets in a new one.
   spec moved = (old @attic.drops).map(drop => drop.moved(old @roof))
@@ -218,8 +238,34 @@ spec fn let_in(leaks: [Leak], pulse: Int) -> [Drop] {
 
 // Gives the waiting presses their turns, until one of them begins a walk.
 fn Night.take_turns(edit self) -> List<Event> {
+  spec is_due = old @walker.has_arrived() and not (old @waiting).is_empty()
+  claim is_due or (result.is_empty() and identical(self, old self))
+
+  // It does its part of all that `advance` claims, and takes no time.
+  claim terminates
+  claim answered(result) + errands_in(@waiting) == errands_in(old @waiting)
+  claim turns.explain(result, old self, self) and turns.were_in_reach(result, self)
+  claim every event in result { event.at_ms == @elapsed_ms }
+  claim @elapsed_ms == old @elapsed_ms and @walker.ms_from(0) == old @walker.ms_from(0)
+  claim turns.wait_for_the_walk(old self, self) and turns.stay_put(result, old self, self)
+  claim turns.patch_if_asked(old self, self)
+  claim @attic.drops == old @attic.drops and @attic.rained == old @attic.rained
+  claim account.explain(result, old @attic, @attic)
+  claim account.give_true_levels(result, old @attic)
+
   var events = List<Event>()
   while @walker.has_arrived() and not @waiting.is_empty() {
+    invariant answered(events) + errands_in(@waiting) == errands_in(old @waiting)
+    invariant turns.is_rest_of(@waiting, old @waiting)
+    invariant turns.explain(events, old self, self) and turns.were_in_reach(events, self)
+    invariant every event in events { event.at_ms == @elapsed_ms }
+    invariant @elapsed_ms == old @elapsed_ms and @walker.ms_from(0) == old @walker.ms_from(0)
+    invariant is_due or (events.is_empty() and identical(self, old self))
+    invariant turns.stay_put(events, old self, self) and turns.patch_if_asked(old self, self)
+    invariant @attic.drops == old @attic.drops and @attic.rained == old @attic.rained
+    invariant account.explain(events, old @attic, @attic)
+    invariant account.give_true_levels(events, old @attic)
+
     // Water can only be poured out of the window, so that errand goes on waiting for the walk
     // there.
     if @waiting[0] == :errand(:pour) and @held_water() is not none {
@@ -229,7 +275,12 @@ fn Night.take_turns(edit self) -> List<Event> {
 
     match @waiting.remove(0) {
       :step(side) => @walker.head_for(@walker.after_step(side))
-      :errand(errand) => events.push(@run_errand(errand))
+      :errand(errand) => {
+        spec before_errand = @attic
+        event = @run_errand(errand)
+        proof account.join(events, [event], old @attic, before_errand)
+        events.push(event)
+      }
     }
   }
 
@@ -254,7 +305,8 @@ fn Night.run_errand(edit self, errand: Errand) -> Event {
   claim if errand == :pour and @attic.held is some(vessel) { vessel.level == 0 }
   claim if result.what is :patched(outlet) { outlet == @roof.outlet(here) }
 
-  // Nothing else is.
+  // Nothing else is, and a refusal changes nothing.
+  claim if result.what is :refused(_) { self == old self }
   claim identical(self, Night { ..old self, attic: @attic, roof: @roof })
   claim errand == :mend or identical(@roof, old @roof)
   claim roof.differ_only_at(here, old @roof, @roof)

@@ -1,6 +1,6 @@
 // What it means for the player's presses to have had their turns. Only claims use this file.
-import ./night { Errand, Event, Happening, Night, Press }
 import ./attic { Attic }
+import ./night { Errand, Event, Happening, Night, Press }
 import ./roof { Bay, Roof, bay_count }
 
 pub spec fn is_rest_of(rest: [Press], presses: [Press]) -> Bool {
@@ -29,20 +29,22 @@ pub spec fn answered(events: [Event]) -> [Errand] {
 // without one at the window.
 pub spec fn explain(events: [Event], before: Night, after: Night) -> Bool {
   patches_agree = every bay in 0..bay_count {
-    keeps_patch(bay, before.roof, after.roof) or has_errand(events, :mend, bay)
+    keeps_patch(bay, before.roof, after.roof) or was_done(events, :mend, bay)
   }
 
   vessels_agree = every bay in 0..bay_count {
-    keeps_vessel(bay, before.attic, after.attic) or has_errand(events, :swap, bay)
+    keeps_vessel(bay, before.attic, after.attic) or was_done(events, :swap, bay)
   }
 
   pours_agree =
-    after.attic.poured == before.attic.poured or has_errand(events, :pour, before.weather.window)
+    after.attic.poured == before.attic.poured or was_done(events, :pour, before.weather.window)
   patches_agree and vessels_agree and pours_agree
 }
 
-spec fn has_errand(events: [Event], errand: Errand, bay: Int) -> Bool {
-  events.count(event => event.bay == bay and errand_of(event.what) == errand) > 0
+spec fn was_done(events: [Event], errand: Errand, bay: Int) -> Bool {
+  events.count(
+    event => event.bay == bay and errand_of(event.what) == errand and event.what is not :refused(_)
+  ) > 0
 }
 
 spec fn keeps_patch(bay: Bay, before: Roof, after: Roof) -> Bool {
@@ -61,9 +63,14 @@ pub spec fn were_in_reach(events: [Event], after: Night) -> Bool {
   }
 }
 
+// The walk goes on at its own pace, and the presses wait until it ends, and no longer.
 pub spec fn wait_for_the_walk(before: Night, after: Night) -> Bool {
-  if after.elapsed_ms - before.elapsed_ms < before.walker.ms_from(before.walker.goal) {
-    after.waiting == before.waiting and after.walker.goal == before.walker.goal
+  goal = before.walker.goal
+  ms_left = before.walker.ms_from(goal) - (after.elapsed_ms - before.elapsed_ms)
+  if ms_left > 0 {
+    after.waiting == before.waiting
+      and after.walker.goal == goal
+      and after.walker.ms_from(goal) == ms_left
   } else {
     after.waiting.is_empty() or not after.walker.has_arrived()
   }
@@ -71,25 +78,29 @@ pub spec fn wait_for_the_walk(before: Night, after: Night) -> Bool {
 
 // Unless a step or a pour leads on from the end of the walk, that's where every errand is done.
 pub spec fn stay_put(events: [Event], before: Night, after: Night) -> Bool {
-  if every press in before.waiting { press is :errand(:swap | :mend) } {
-    after.walker.goal == before.walker.goal and are_underfoot(events, after)
+  if lead_nowhere(before.waiting) {
+    lead_nowhere(after.waiting)
+      and after.walker.goal == before.walker.goal
+      and every event in events {
+        errand_of(event.what) is none
+          or (after.walker.has_arrived() and after.walker.goal == event.bay)
+      }
   }
 }
 
-pub spec fn are_underfoot(events: [Event], after: Night) -> Bool {
-  every event in events {
-    errand_of(event.what) is none or (after.walker.has_arrived() and after.walker.goal == event.bay)
-  }
+spec fn lead_nowhere(presses: [Press]) -> Bool {
+  every press in presses { press is :errand(:swap | :mend) }
 }
 
-// If the one errand is to patch a hole, that's done.
-pub spec fn patch_if_asked(events: [Event], before: Night, after: Night) -> Bool {
+// If the one errand is to patch a hole, that's done, or still can be.
+pub spec fn patch_if_asked(before: Night, after: Night) -> Bool {
   bay = before.walker.goal
   if before.waiting == [Press.errand(:mend)] and before.roof.can_patch(bay) {
-    if answered(events).is_empty() {
-      after.roof.can_patch(bay)
-    } else {
-      after.roof.boards[bay] == :patched
-    }
+    after.walker.goal == bay
+      and if after.waiting.is_empty() {
+        after.roof.boards[bay] == :patched
+      } else {
+        after.waiting == before.waiting and after.roof.can_patch(bay)
+      }
   }
 }
