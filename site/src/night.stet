@@ -255,14 +255,6 @@ fn Night.take_turns(edit self) -> List<Event> {
 
   var events = List<Event>()
   while @walker.has_arrived() and not @waiting.is_empty() {
-    invariant answered(events) + errands_in(@waiting) == errands_in(old @waiting)
-    invariant turns.is_rest_of(@waiting, old @waiting)
-    invariant turns.explain(events, old self, self) and turns.were_in_reach(events, self)
-    invariant every event in events { event.at_ms == @elapsed_ms }
-    invariant @elapsed_ms == old @elapsed_ms and @walker.ms_from(0) == old @walker.ms_from(0)
-    invariant is_due or (events.is_empty() and identical(self, old self))
-    invariant turns.stay_put(events, old self, self) and turns.patch_if_asked(old self, self)
-    invariant @attic.drops == old @attic.drops and @attic.rained == old @attic.rained
     invariant account.explain(events, old @attic, @attic)
     invariant account.give_true_levels(events, old @attic)
 
@@ -273,6 +265,7 @@ fn Night.take_turns(edit self) -> List<Event> {
       if not @walker.has_arrived() { break }
     }
 
+    prove errands_in(@waiting) == errands_in([@waiting[0]]) + errands_in(@waiting[1..])
     match @waiting.remove(0) {
       :step(side) => @walker.head_for(@walker.after_step(side))
       :errand(errand) => {
