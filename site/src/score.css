@@ -13,7 +13,12 @@ path { stroke: var(--voice); vector-effect: non-scaling-stroke }
 .hour { stroke: #2b3750 }
 .notes { stroke-width: 4; stroke-linecap: round }
 .needle { position: absolute; inset-block: 0; border-left: 2px solid var(--candle) }
-.hours { display: flex; justify-content: space-between; font-size: 0.8rem; color: #93a2c0 }
+.hours { position: relative; height: 1lh; font-size: 0.8rem; color: #93a2c0 }
+.hours span { position: absolute; translate: -50%; white-space: nowrap }
+
+/* The ends are tucked in only part of the way, or on a phone they would meet their neighbors. */
+.hours span:first-child { translate: -30% }
+.hours span:last-child { translate: -70% }
 
 /* The slider lies unseen over the notes, and the needle stands in for its thumb. */
 input { position: absolute; inset: 0 -8px; width: calc(100% + 16px); max-width: none; height: 100%; margin: 0; opacity: 0; cursor: pointer }

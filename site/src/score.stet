@@ -52,7 +52,7 @@ pub view Score(events: [Event]) {
     </header>
     <div class="paper">
       <Notes events={events}/>
-      <div class="needle" style.left="{100.0 * F64(@at_ms) / F64(night_ms)}%"></div>
+      <div class="needle" style.left="{percent_across(@at_ms)}%"></div>
       <input
         type="range"
         aria-label="Time of night"
@@ -64,10 +64,14 @@ pub view Score(events: [Event]) {
       />
     </div>
     <div class="hours" aria-hidden="true">
-      for hour in 0..=6 { <span>{clock_time(hour * hour_ms)}</span> }
+      for hour in 0..=6 {
+        <span style.left="{percent_across(hour * hour_ms)}%">{clock_time(hour * hour_ms)}</span>
+      }
     </div>
   </section>
 }
+
+fn percent_across(ms: Int) -> F64 { 100.0 * piece.x_at(ms) / piece.width }
 
 view Notes(events: [Event]) {
   <svg
