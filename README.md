@@ -11,7 +11,7 @@ It's written in Stet, whose pages are experimental. It needs Node 22.15 or later
 
 ## How to play
 
-Choose one of three storms. The leaks are in new places each time.
+Choose one of three storms. The leaks are in new places each time. **How to play**, on the first screen, shows the help and starts nothing.
 
 | To | Press | Or click |
 |-|-|-|

@@ -6,7 +6,8 @@ small { color: var(--muted-foreground); font-size: 0.875rem; font-weight: 400 }
 .nights button { display: flex; flex-direction: column; gap: 0.2rem; height: auto; padding: 0.8rem 0.4rem; white-space: normal; border: 1px solid #2b3750; background: none }
 .nights button[aria-pressed="true"] { border-color: var(--candle); background: #f0b35b1f; color: var(--candle) }
 .begin { display: grid; gap: 0.4rem; text-align: center }
-.begin button { width: 100%; height: 3rem; font-size: 1.1rem }
+.begin button { width: 100% }
+.begin .primary { height: 3rem; font-size: 1.1rem }
 
 @media (width < 820px) {
   .evening { grid-template-columns: 1fr }

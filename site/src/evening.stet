@@ -1,9 +1,12 @@
 // The first screen: what the game is, and which night to play.
 import ./game
+import ./help { HowToPlay }
 import ./records
 import ./weather { Weather }
 
 pub view Evening() {
+  var shows_help = false
+
   <section class="evening">
     <div>
       <h1>"Attic in the Rain"</h1>
@@ -28,7 +31,9 @@ pub view Evening() {
     </div>
     <div class="begin">
       <button class="primary" autofocus on.click={game.play()}>"Begin the night"</button>
+      <button on.click={@shows_help = true}>"How to play"</button>
       <small>"Three minutes. Best with headphones."</small>
     </div>
   </section>
+  if @shows_help { <HowToPlay on.close={@shows_help = false}/> }
 }
