@@ -56,6 +56,39 @@ const interrupted = await record(async studio => {
   await studio.waitUntil(21_000)
 })
 
+// Once the thunder has gone, one empty vessel is lifted in each bar, between two drips.
+const lifting = await record(async studio => {
+  await studio.click("Begin the night")
+  for (const [index, kind] of ["cup", "jar", "pot", "crock", "pail"].entries()) {
+    await studio.walkTo(studio.bayOf(`.standing-${kind}`))
+    await studio.waitUntil(5700 + index * 2400)
+    await studio.press("ArrowDown")
+  }
+
+  await studio.waitUntil(16_000)
+})
+
+test("each empty vessel rings at its own note when it's lifted, and in its own voice", () => {
+  // Each has an overtone that no other has, at this many times its note's frequency.
+  const voices = [
+    { name: "teacup", cents: 3100, overtone: 2.32 },
+    { name: "jar", cents: 2700, overtone: 2.76 },
+    { name: "pot", cents: 1900, overtone: 4.2 },
+    { name: "crock", cents: 1500, overtone: 4 },
+    { name: "pail", cents: 1000, overtone: 5.63 },
+  ]
+  for (const [index, { name, cents }] of voices.entries()) {
+    const lifted = 5700 + index * 2400
+    const start = lifting.both.onset(lifted, lifted + 300)
+    const heard = lifting.both.pitch(start + 10, start + 250)
+    assert(Math.abs(heard - cents) <= 5, `the ${name} rang at ${heard} cents, and not ${cents}`)
+
+    const strength = lifting.both.spectrum(start, start + 100)
+    const share = voice => strength(cents + 1200 * Math.log2(voice.overtone)) / strength(cents)
+    assert.deepEqual(voices.filter(voice => share(voice) > 0.04).map(voice => voice.name), [name])
+  }
+})
+
 test("the teacup's note climbs with every drop, and stays at the top when it runs over", () => {
   const expected = [
     3112, 3124, 3400, 3412, 3424, 3600, 3612, 3624, 3900, 3912, 3924, 4100,

@@ -46,19 +46,24 @@ class Track {
     return best(from, to, 1, ms => this.loudness(ms, ms + 5) - this.loudness(ms - 5, ms))
   }
 
-  // The loudest tone, in cents above the low A.
-  pitch(from, to) {
+  // Returns a function that says how loud a tone is, given its pitch in cents above the low A.
+  spectrum(from, to) {
     const part = this.between(from, to)
     const tapered = part.map((sample, at) => sample * Math.sin(Math.PI * at / part.length) ** 2)
-    const strength = cents => {
+    return cents => {
       const turn = 2 * Math.PI * 110 * 2 ** (cents / 1200) / this.rate
       let real = 0, imaginary = 0
       for (let at = 0; at < tapered.length; at++) {
         real += tapered[at] * Math.cos(turn * at)
         imaginary += tapered[at] * Math.sin(turn * at)
       }
-      return Math.hypot(real, imaginary)
+      return Math.hypot(real, imaginary) / tapered.length
     }
+  }
+
+  // The pitch of the loudest tone.
+  pitch(from, to) {
+    const strength = this.spectrum(from, to)
     const rough = best(600, 6000, 10, strength)
     return best(rough - 10, rough + 10, 1, strength)
   }
