@@ -104,6 +104,26 @@ test("the teacup's note climbs with every drop, and stays at the top when it run
   }
 })
 
+// Which of the teacup's drops, counting from 1, fill this band at least this strongly.
+function dropsThatFill(band, strength) {
+  return Array.from({ length: 27 }, (_, index) => index + 1).filter(number => {
+    const start = heardAt(filling, number - 1)
+    return filling.both.spread(start, start + 60, band) >= strength
+  })
+}
+
+// A gulp slides up through this band, below the teacup's notes. It measures 0.011, and any other
+// drop under 0.0006.
+test("the teacup gulps from three quarters full to the brim, and at no other time", () => {
+  assert.deepEqual(dropsThatFill([2100, 2600], 0.003), [18, 19, 20, 21, 22, 23, 24])
+})
+
+// A splash hisses in this band, above those notes. It measures 0.0007, and any other drop under
+// 0.0002.
+test("the teacup splashes when it runs over, and at no other time", () => {
+  assert.deepEqual(dropsThatFill([5400, 6400], 0.0004), [25, 26, 27])
+})
+
 test("every drip is on the beat, wherever the frames fall", () => {
   const delays = Array.from({ length: 27 }, (_, index) => heardAt(filling, index) - dripTime(index))
   const [least, most] = [Math.min(...delays), Math.max(...delays)]

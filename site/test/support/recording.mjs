@@ -61,6 +61,13 @@ class Track {
     }
   }
 
+  // The median strength of the tones in a band. A noise or a slide raises it, but a note doesn't.
+  spread(from, to, [lowCents, highCents]) {
+    const strength = this.spectrum(from, to), tones = []
+    for (let cents = lowCents; cents <= highCents; cents += 10) tones.push(strength(cents))
+    return tones.sort((first, second) => first - second)[tones.length >> 1]
+  }
+
   // The pitch of the loudest tone.
   pitch(from, to) {
     const strength = this.spectrum(from, to)
