@@ -124,6 +124,18 @@ test("the teacup splashes when it runs over, and at no other time", () => {
   assert.deepEqual(dropsThatFill([5400, 6400], 0.0004), [25, 26, 27])
 })
 
+// The wind and the echoes are heard there too, but they're tones, and the rain is a noise. It
+// measures over 0.0001, and the rest under 0.00002.
+test("the rain is heard in both ears before every drip, long after its samples have looped", () => {
+  for (let index = 0; index < 27; index++) {
+    const start = heardAt(filling, index)
+    for (const ear of [filling.left, filling.right]) {
+      const rain = ear.spread(start - 110, start - 10, [2400, 4800])
+      assert(rain > 0.00006, `the rain measured ${rain} before drip ${index}`)
+    }
+  }
+})
+
 test("every drip is on the beat, wherever the frames fall", () => {
   const delays = Array.from({ length: 27 }, (_, index) => heardAt(filling, index) - dripTime(index))
   const [least, most] = [Math.min(...delays), Math.max(...delays)]
