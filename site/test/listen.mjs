@@ -68,6 +68,15 @@ const lifting = await record(async studio => {
   await studio.waitUntil(16_000)
 })
 
+// The jar is lifted and set down a dozen times over, all at the end of one step.
+const fumbling = await record(async studio => {
+  await studio.click("Begin the night")
+  await studio.waitUntil(5300)
+  await studio.press("ArrowRight")
+  for (let count = 0; count < 25; count++) await studio.press("ArrowDown")
+  await studio.waitUntil(6500)
+})
+
 test("each empty vessel rings at its own note when it's lifted, and in its own voice", () => {
   // Each has an overtone that no other has, at this many times its note's frequency.
   const voices = [
@@ -154,6 +163,11 @@ test("a leak across the attic is quieter, but still stands out from the rain", (
   const [near, far] = [8, 17].map(index => Math.hypot(...ears(wandering, index)))
   const rain = wandering.both.loudness(dripTime(17) - 200, dripTime(17))
   assert(2 * rain < far && far < 0.7 * near, `near ${near}, far ${far}, rain ${rain}`)
+})
+
+test("errands that are done in the same instant don't add up to a bang", () => {
+  const peak = Math.max(...fumbling.both.between(5500, 6100).map(Math.abs))
+  assert(0.08 < peak && peak < 0.5, `they peaked at ${peak} of full scale`)
 })
 
 test("muting silences everything, until it's undone", () => {
