@@ -37,3 +37,14 @@ test "every drop in the ledger was heard, even when several land in one frame" {
   on_floor = heard(:tap).size - 1 + run_over
   expect run_over > 0 and ledger(tab).ends_with(" {in_vessels} 0 {on_floor}")
 }
+
+test "an errand that's repeated within an instant is heard once" {
+  name = each("down", "up")
+  tab = begin()
+  _ = catch_first_leak(tab)
+  for detour in ["left", "p", "right"] { tab.press(detour) }
+  for _ in 0..9 { tab.press(name) }
+  wait(1s)
+  played = Speaker.play.calls.map(call => call.args.cue)
+  expect played.all(cue => played.count(other => other == cue) == 1)
+}
