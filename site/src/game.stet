@@ -88,7 +88,7 @@ action say(sentence: Text) {
 fn advance(ms: Int) {
   then_ms = @tonight.elapsed_ms
   was_walking = not @tonight.walker.has_arrived()
-  events = @tonight.advance(ms)
+  events = mix.without_repeats(@tonight.advance(ms))
   now_ms = @tonight.elapsed_ms
   @history.extend(events)
   @recent = @recent.filter(event => now_ms - event.at_ms < recent_ms) + events

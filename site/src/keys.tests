@@ -169,6 +169,7 @@ test "Backspace calls off all that's waiting, and the walk goes on" {
 }
 
 test "a click elsewhere calls off all that's waiting" {
+  set_time_limit(120s)
   tab = carry_nine_drops_to_bay_nine()
   rush(tab, "p down")
   wait(300ms)

@@ -81,6 +81,24 @@ pub proof fn fuller_rings_higher(first: Event, second: Event, here: F64, there: 
   }
 }
 
+// Waiting presses can do one errand many times in an instant, and its sounds would add up to a
+// bang. This keeps just the last of those, and every drip.
+pub fn without_repeats(events: [Event]) -> List<Event> {
+  claim every event in events { result.has(event) }
+  claim result.filter(is_drip) == events.filter(is_drip)
+
+  var kept = List<Event>()
+  for at, event in events {
+    invariant every other in events { kept.has(other) or events[at..].has(other) }
+
+    if is_drip(event) or not events[at + 1..].has(event) { kept.push(event) }
+  }
+
+  kept
+}
+
+fn is_drip(event: Event) -> Bool { event.what is :landed(_) }
+
 fn sources(event: Event) -> List<Cue> {
   match event.what {
     :landed(:caught(item)) if item.is_nearly_full() => [ring(item, 0.7), effect(:gulp, 0.5)]

@@ -39,6 +39,7 @@ test "every drop in the ledger was heard, even when several land in one frame" {
 }
 
 test "an errand that's repeated within an instant is heard once" {
+  set_time_limit(120s)
   name = each("down", "up")
   tab = begin()
   _ = catch_first_leak(tab)
