@@ -54,10 +54,11 @@ Proved (vessel, attic, night, account, mix, schedule):
 - A pulse reports each drip as striking the vessel in its bay, or the floor if there's none.
 - An event in which a vessel catches a drop, runs over, is lifted or is set down has just one note, in that vessel's voice and at that level's pitch.
 - A drip has a gulp just when it's caught at three quarters full or more, a splash just when it runs over, and a tap just when there's no vessel.
+- When an errand is repeated within one instant, dropping the repeats' sounds leaves out no drip, and no other event.
 - An event's sounds are never given zero volume, and from half a bay away or more they're panned to its side.
 - The schedule never starts a sound before an earlier one. After a slow frame, two may start together. Otherwise, a sound that's due in the next 120 ms starts right on the beat.
 
-The proofs stop at those lists of sounds and times. Only tested: that the night passes each pulse's events on unchanged, that lifting and setting down are reported, that the page sends every sound to the speaker, that the beat slips by 60 ms at most, in all, at nine frames a second or more, that each voice's samples are loudest at its note, and what Web Audio makes of them. For that, site/test/listen.mjs plays the built page in Chromium and records it. It measures each of a teacup's notes until it runs over, the beat, the loudness in each ear, muting, and an interruption.
+The proofs stop at those lists of sounds and times. Only tested: that the night passes each pulse's events on unchanged, that lifting and setting down are reported, that the page sends every sound but those repeats to the speaker, that the beat slips by 60 ms at most, in all, at nine frames a second or more, that each voice's samples are loudest at its note, and what Web Audio makes of them. For that, site/test/listen.mjs plays the built page in Chromium and records it. It measures each empty vessel's note and voice, each of a teacup's notes, gulps and splashes until it runs over, the rain between them, the beat, the loudness in each ear, a run of errands, muting, and an interruption.
 
 ### Blocked water moves to the next opening downhill, and never runs uphill
 
@@ -67,14 +68,25 @@ Proved (roof, drop, attic, night, walker, water):
 - The openings are just the unpatched holes and the low points, and the roof never changes shape.
 - A crack, a patch or a pry changes its own bay, and no other.
 - A patch goes on or comes off only when you've asked for it, right above you. The storm never moves one.
-- Once you're under a hole on a slope with a patch to spare, asking does patch it. There are never more patches than the night began with.
+- If you're under a hole on a slope with a patch to spare when its turn comes, asking does patch it. There are never more patches than the night began with.
 - Patching or prying never shifts a drop in the picture.
 
 Only tested: that a night runs each of its pulses once, and that a drop is drawn going down.
 
+### Every errand is done or refused just once, in order, and only where you stand
+
+Proved (night, turns, walker):
+
+- An errand joins the end of the queue, and so does a step if anything is waiting. Nothing else joins it, and no press overtakes another.
+- As time passes, the errands that are done or refused, followed by those that are still waiting, are just those that you asked for, in order. Only calling them off, going somewhere else or morning drops any.
+- The presses wait for the walk to end, and none is left waiting while you stand still. Calling them off leaves the walk as it was.
+- Nothing is lifted, set down, poured, patched or pried except by one of those errands, in the bay where you're standing. One that's refused changes nothing.
+
+Only tested: where a waiting step leads, and that each press's turn comes at the very moment that the last is finished. For that, night.tests compares a rush of random presses, at any frame rate, with a player who waits for each. Held keys, clicks, Backspace, pausing, giving up, the reasons that are given and the row of waiting presses are only tested too.
+
 ### The rest
 
-**Only tested:** that walks end and how long they take, which errand each key or click asks for, pausing, the other drawings, the score and its playback, and the saved records. model.tests plays whole nights at random beside a slow, plain version of the rules, and compares every event. A simple simulated player checks that each storm is harder than the last.
+**Only tested:** how long a step takes, which errand each key or click asks for, pausing, the help, the other drawings, the score with its hours and its playback, and the saved records. model.tests plays whole nights at random beside a slow, plain version of the rules, and compares every event. A simple simulated player checks that each storm is harder than the last.
 
 **Checked as it runs:** any index, sum or `require` that the compiler hasn't proved safe. No claim says that the page never panics.
 
@@ -87,6 +99,7 @@ Only tested: that a night runs each of its pulses once, and that a drop is drawn
 - From a ridge, water takes the steeper side, or the left if they're alike.
 - Pitch climbs a pentatonic scale, and bends up a few cents for each drop between its notes, which keeps the storm in tune. A full vessel stays at its top note.
 - Swapping two vessels rings only the one that's lifted.
+- Errands take no time, so waiting ones can be done in the same instant. One that's repeated in that instant is heard once.
 - Water that has reached the floor stays there.
 - Leaving the tab pauses the night. Only each storm's best result outlasts a reload, and the score isn't saved.
 - The morning ignores clicks for a second and a half, while it fades in.
@@ -99,10 +112,10 @@ It's all in site/src, apart from the script in site/test.
 
 | | |
 |-|-|
-| The rules, with no vars or views | vessel, roof, drop, attic, tempo, weather, storm, walker, night, account, verdict |
+| The rules, with no vars or views | vessel, roof, drop, attic, tempo, weather, storm, walker, night, account, turns, verdict |
 | The sound | synth and sounds make samples, mix and piece choose what's heard, schedule times it, and speaker plays it |
 | The state and the input | game, frames, records, keys, pointer |
 | The attic | scene, layout, house, clutter, figure, crockery, water, echoes |
-| The rest of the page | app, evening, top_bar, controls, words, ledger, pause, morning, bedroom, score |
+| The rest of the page | app, evening, top_bar, controls, words, ledger, help, pause, morning, bedroom, score |
 
 It uses Stet's look, icons, dialog and shortcuts. It leaves out toasts, since remarks come every second or two, and each should replace the last without covering the attic. It leaves out data_table, since the ledger is one sum of five figures, and has no rows.
