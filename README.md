@@ -11,7 +11,7 @@ It's written in Stet, whose pages are experimental. It needs Node 22.15 or later
 
 ## How to play
 
-Choose one of three storms. The leaks are in new places each time. **How to play**, on the first screen, shows the help and starts nothing.
+Choose one of three storms, and a night's number from 1 to 999999. Those two settle the leaks, for anyone. The number is drawn at random unless you type one. **How to play**, on the first screen, shows the help and starts nothing.
 
 | To | Press | Or click |
 |-|-|-|
@@ -19,7 +19,7 @@ Choose one of three storms. The leaks are in new places each time. **How to play
 | Pick up, set down or swap | ↓ | a vessel in the light, or your own spot |
 | Go to the window and pour | P | the window |
 | Patch a hole, or pry the patch off | ↑ | a hole or a patch in the light |
-| Call off all that's waiting | Backspace, and the walk goes on | somewhere else to go |
+| Call off all that's waiting | Backspace, and the walk goes on | Call off, or somewhere else to go |
 | Pause, and read the help | Esc | Pause |
 
 You can press ahead. An errand that you ask for during a walk, by key or by button, waits its turn, and so does ← or → while anything is waiting. A pour waits until you reach the window. Each press then acts as if you'd made it just as the one before it finished, and if it's refused, the rest go on, and the reason stays beside their remarks long enough to be read. A held key's repeats never wait. The waiting presses are counted and shown in order above the buttons, in a row that scrolls if it's long. A pause keeps them, and morning or giving up drops them.
@@ -29,6 +29,15 @@ Clicks on the picture never queue. One that asks for an errand, or for a walk so
 Sounds come from the left or right of your candle, and grow louder as you near them. A dull tap is a drip on the floor, a gulp is a vessel that's at least three quarters full, and a splash is one that's running over. **Show sounds** draws them in the dark, so you can play without hearing.
 
 The worse storms have more leaks than you have vessels. A patch doesn't stop any water, but it can join two leaks over one pail.
+
+## After the night
+
+- **Try this night** leads to the first screen with the morning's storm and number, and its percentage as the one to beat. The next morning says how you did. Changing the storm or the number drops that target, and so do **Another night** and giving up, which draw a new number.
+- **Past nights**, on the first screen, lists the latest ten nights that you played to morning, and each storm's driest however old. Of two with the same percentage, the earlier is the driest. Only a night that you play to morning changes that list or your bests. An unreadable night costs no other, and if the browser won't save, the morning says so.
+- **Watch the night** puts the attic, wholly lit, in place of the ceiling. It shows the moment at the score's needle, with that moment's clock and ledger.
+- **Copy link** gives an address that opens this morning in any browser, marked as shared. The whole night is in the link, so there's no server. One of 400 presses and clicks fits in 2,000 characters, and longer ones work too. A link that's cut short, or has a character changed, is called damaged.
+
+A night that's kept, watched or sent is the one that was played, drop for drop and note for note. Whatever a link or the browser's storage holds, a night that's shown obeys the rules below.
 
 ## The rules, and what's proved
 
@@ -101,7 +110,7 @@ Only tested: where a waiting step leads, and that each press's turn comes at the
 - Swapping two vessels rings only the one that's lifted.
 - Errands take no time, so waiting ones can be done in the same instant. One that's repeated in that instant is heard once.
 - Water that has reached the floor stays there.
-- Leaving the tab pauses the night. Only each storm's best result outlasts a reload, and the score isn't saved.
+- Leaving the tab pauses the night.
 - The morning ignores clicks for a second and a half, while it fades in.
 - If the browser stops the sound, the night goes on in silence. Pausing and carrying on asks for it back.
 - Muting turns on Show sounds, and playing the score back turns the sound on again.
