@@ -25,6 +25,7 @@ view Waiting(presses: [Press]) {
       <ol aria-label="Waiting">
         for index, press in presses key index { <li>{words.press_label(press)}</li> }
       </ol>
+      <button on.click={game.call_off()}>"Call off"</button>
     }
   </div>
 }

@@ -212,9 +212,24 @@ test "the waiting presses are shown just above the buttons, and no number of the
   rush(tab, "up ".repeat(20))
   expect tab.is_visible("25 waiting") and tab.bounding_boxes(css(".errands button")) == buttons
   expect not tab.overflows_horizontally(css("html"))
+  call_off = tab.bounding_box("Call off")
+  expect call_off.x + call_off.width <= F64(width)
+  expect not (buttons + [tab.bounding_box(css(".waiting ol"))]).any(box => box.overlaps(call_off))
 
   // Nor does the long remark that their refusals make.
   wait(1500ms)
   expect tab.has_text(role(:status), no_hole)
     and tab.bounding_boxes(css(".errands button")) == buttons
+}
+
+test "on a phone, a button calls off all that's waiting, and the walk goes on" {
+  set_time_limit(120s)
+  tab = carry_nine_drops_to_bay_nine()
+  tab.resize(390, 800)
+  expect tab.count("Call off") == 0
+  for label in ["Pour it out", "Set down the copper pot", "Call off"] { tab.tap(label) }
+  wait(3s)
+  expect stands_holding(tab, 6, "pot") and has_poured(tab, 0)
+  tab.press("p")
+  expect has_poured(tab, 9)
 }
