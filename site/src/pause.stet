@@ -4,9 +4,14 @@ import ./game
 import ./help { Help }
 
 pub view Pause() {
-  <dialog.Dialog aria-label="Paused" on.close={game.play()} on.keydown={ignore_held_escape(event)}>
+  <dialog.Dialog
+    class="pause"
+    aria-label="Paused"
+    on.close={game.play()}
+    on.keydown={ignore_held_escape(event)}
+  >
     <h2>"The rain can wait"</h2>
-    <Help/>
+    <div class="help"><Help/></div>
     <footer>
       <button on.click={game.choose(game.tonight.weather)}>"Give up the night"</button>
       <button class="primary" autofocus on.click={game.play()}>"Carry on"</button>

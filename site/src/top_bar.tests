@@ -88,3 +88,18 @@ test "a held key does just what one press does, whichever button has the focus" 
     }
   }
 }
+
+test "on a short screen the pause opens at its top, and Enter still carries on" {
+  (width, height) = each((375, 600), (800, 390))
+  tab = begin()
+  tab.resize(width, height)
+  tab.click("Pause")
+  sheet = tab.bounding_box(role(:dialog))
+  for part in ["dialog h2", "dialog p:first-of-type", "dialog footer"] {
+    box = tab.bounding_box(css(part))
+    expect 0.0 <= sheet.y <= box.y and box.y + box.height <= sheet.y + sheet.height <= F64(height)
+  }
+
+  tab.press("enter")
+  expect not tab.is_visible("The rain can wait")
+}
