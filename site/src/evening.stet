@@ -1,4 +1,5 @@
 // The first screen: what the game is, and which night to play.
+import ./choice { highest_number }
 import ./game
 import ./help { HowToPlay }
 import ./records
@@ -14,26 +15,55 @@ pub view Evening() {
         "The power is out and the roof is leaking. Find the drips by ear, and put something under them. Each pot’s note climbs as it fills."
       </p>
     </div>
-    <div class="nights" role="group" aria-label="Tonight’s weather">
-      for forecast in Weather.all {
-        <button
-          aria-label={forecast.title}
-          aria-pressed={game.tonight.weather == forecast}
-          on.click={game.choose(forecast)}
-        >
-          <strong>{forecast.title}</strong>
-          <small>"{forecast.leak_count} leaks"</small>
-          if records.best(forecast) is some(percent) {
-            <small class="best">"Best: {percent}% dry"</small>
-          }
-        </button>
-      }
-    </div>
+    <div class="choice"><Storms/><Number/></div>
     <div class="begin">
-      <button class="primary" autofocus on.click={game.play()}>"Begin the night"</button>
+      <button class="primary" autofocus on.click={game.begin()}>"Begin the night"</button>
       <button on.click={@shows_help = true}>"How to play"</button>
       <small>"Three minutes. Best with headphones."</small>
     </div>
   </section>
   if @shows_help { <HowToPlay on.close={@shows_help = false}/> }
+}
+
+view Storms() {
+  <div class="nights" role="group" aria-label="Tonight’s weather">
+    for forecast in Weather.all {
+      <button
+        aria-label={forecast.title}
+        aria-pressed={game.chosen.weather == forecast}
+        on.click={game.choose(forecast)}
+      >
+        <strong>{forecast.title}</strong>
+        <small>"{forecast.leak_count} leaks"</small>
+        if records.best(forecast) is some(percent) {
+          <small class="best">"Best: {percent}% dry"</small>
+        }
+      </button>
+    }
+  </div>
+}
+
+view Number() {
+  live is_wrong = game.chosen.number() is none
+
+  <form on.submit={game.begin()}>
+    <label>
+      "Night number"
+      <input
+        inputmode="numeric"
+        autocomplete="off"
+        aria-invalid={@is_wrong}
+        aria-describedby="about-number"
+        value={game.chosen.typed}
+        on.input={game.type_number(value)}
+      />
+    </label>
+    <small id="about-number" aria-live="polite" class.danger={@is_wrong}>
+      if @is_wrong {
+        "Type a whole number from 1 to {highest_number}."
+      } else {
+        "The storm and the number settle the leaks."
+      }
+    </small>
+  </form>
 }

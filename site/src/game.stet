@@ -1,4 +1,5 @@
 // The night that's being played, and the loop that moves it on.
+import ./choice { Choice, highest_number }
 import ./frames { Frames }
 import ./mix
 import ./night { Errand, Event, Night }
@@ -18,7 +19,8 @@ const remark_ms = 2500
 pub type Phase = evening | playing | paused | morning
 
 pub var phase = Phase.evening
-pub var tonight = fresh_night(:shower)
+pub var chosen = draw_a_night(:shower)
+pub var tonight = before_the_storm(:shower)
 pub var history: List<Event> = []
 pub var recent: List<Event> = []
 pub var remark: Text? = none
@@ -26,15 +28,31 @@ pub var remark: Text? = none
 // The refusals of waiting presses that the remark explains.
 var refusals: List<Event> = []
 
-fn fresh_night(forecast: Weather) -> Night { Night(forecast, Random.below(1_000_000_000)) }
+fn draw_a_night(forecast: Weather) -> Choice { Choice(forecast, 1 + Random.below(highest_number)) }
+
+// What the first screen shows. It has no leaks yet, so any number will do.
+fn before_the_storm(forecast: Weather) -> Night { Night(forecast, 1) }
 
 pub fn choose(forecast: Weather) {
-  @tonight = fresh_night(forecast)
+  @chosen.set_weather(forecast)
+  @tonight = before_the_storm(forecast)
+}
+
+pub fn type_number(typed: Str) { @chosen.set_typed(typed) }
+
+pub fn another_night() {
+  @chosen = draw_a_night(@tonight.weather)
+  @tonight = before_the_storm(@chosen.weather)
   @history = []
   @recent = []
   @remark = none
   @refusals = []
   @phase = :evening
+}
+
+pub fn begin() {
+  @tonight = Night(@chosen.weather, @chosen.number() else return)
+  play()
 }
 
 pub fn play() {

@@ -34,7 +34,7 @@ pub view Morning() {
         <p>"You kept {@percent}% of the rain off the floor."</p>
       </div>
       <Ledger water={@water}/>
-      <button class="primary" on.click={game.choose(game.tonight.weather)}>"Another night"</button>
+      <button class="primary" on.click={game.another_night()}>"Another night"</button>
     </section>
     <Score events={game.history}/>
   </div>

@@ -162,3 +162,10 @@ test "presses made in a rush do just what they would if each had waited for the 
   expect rushed == waited
   expect hasty == patient
 }
+
+test "a night's number has the leaks that it has always had" {
+  (number, bays) = each((1, [11, 7, 3, 2]), (999_999, [10, 7, 5, 3]))
+  var night = Night(:shower, number)
+  cracks = night.advance(night_ms).filter(event => event.what == :cracked)
+  expect cracks.map(event => Int(event.bay)) == bays
+}

@@ -5,9 +5,10 @@ import ./sounds { Sound }
 import ./speaker { Speaker }
 
 // Begins a night, at a frame rate that makes a long one quick to test.
-pub fn begin(night: Str = "A passing shower") -> BrowserTab {
+pub fn begin(night: Str = "A passing shower", number: Str? = none) -> BrowserTab {
   tab = open_tab("/")
   tab.set_frame_rate(10)
+  if number is some(typed) { tab.type("Night number", typed) }
   tab.click(night)
   tab.click("Begin the night")
   tab
@@ -72,4 +73,9 @@ pub fn heard(sound: Sound) -> List<Cue> {
 pub fn sleep_until_morning(tab: BrowserTab) {
   tab.set_frame_rate(4)
   wait(175s)
+}
+
+// Each stain's bay and its drops, from the left.
+pub fn stains(tab: BrowserTab) -> List<(Int, Text)> {
+  tab.texts(css(".stain-count")).map(drops => (bay_of(tab, ".stain-count", text: drops), drops))
 }
