@@ -13,7 +13,7 @@ with Speaker = WebSpeaker {}
 
 view Page() {
   <main class="dark" on.keydown={keys.press(event)}>
-    if game.phase == :morning { <Morning/> } else { <Upstairs/> }
+    if game.morning is some(past) { <Morning past={past}/> } else { <Upstairs/> }
   </main>
 }
 

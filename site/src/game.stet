@@ -1,12 +1,14 @@
 // The night that's being played, and the loop that moves it on.
 import ./choice { Choice, highest_number }
+import ./diary { Move }
 import ./frames { Frames }
 import ./mix
-import ./night { Errand, Event, Night }
+import ./night { Errand, Event }
+import ./playthrough { Playthrough }
 import ./records
+import ./replay { Replay }
 import ./roof { Bay }
 import ./speaker { Speaker }
-import ./verdict
 import ./walker { Side }
 import ./weather { Weather }
 import ./words
@@ -20,10 +22,13 @@ pub type Phase = evening | playing | paused | morning
 
 pub var phase = Phase.evening
 pub var chosen = draw_a_night(:shower)
-pub var tonight = before_the_storm(:shower)
-pub var history: List<Event> = []
+var current = before_the_storm(:shower)
+pub live tonight = @current.night
 pub var recent: List<Event> = []
 pub var remark: Text? = none
+
+// The night whose morning is showing.
+pub var morning: Replay? = none
 
 // The refusals of waiting presses that the remark explains.
 var refusals: List<Event> = []
@@ -31,19 +36,19 @@ var refusals: List<Event> = []
 fn draw_a_night(forecast: Weather) -> Choice { Choice(forecast, 1 + Random.below(highest_number)) }
 
 // What the first screen shows. It has no leaks yet, so any number will do.
-fn before_the_storm(forecast: Weather) -> Night { Night(forecast, 1) }
+fn before_the_storm(forecast: Weather) -> Playthrough { Playthrough(forecast, 1) }
 
 pub fn choose(forecast: Weather) {
   @chosen.set_weather(forecast)
-  @tonight = before_the_storm(forecast)
+  @current = before_the_storm(forecast)
 }
 
 pub fn type_number(typed: Str) { @chosen.set_typed(typed) }
 
 pub fn another_night() {
   @chosen = draw_a_night(@tonight.weather)
-  @tonight = before_the_storm(@chosen.weather)
-  @history = []
+  @current = before_the_storm(@chosen.weather)
+  @morning = none
   @recent = []
   @remark = none
   @refusals = []
@@ -51,7 +56,7 @@ pub fn another_night() {
 }
 
 pub fn begin() {
-  @tonight = Night(@chosen.weather, @chosen.number() else return)
+  @current = Playthrough(@chosen.weather, @chosen.number() else return)
   play()
 }
 
@@ -71,28 +76,26 @@ task pause_when_hidden {
   }
 }
 
-pub fn walk_to(bay: Bay) {
-  if @phase == :playing { @tonight.walk_to(bay) }
+// A click never queues, so its errand takes the place of all that's waiting. One that only asks for
+// the same walk leaves them.
+pub fn go(bay: Bay, errand: Errand?) {
+  if bay != @tonight.walker.goal or errand is not none { make(:go(bay, errand)) }
 }
 
-pub fn call_off() {
-  if @phase == :playing { @tonight.call_off() }
-}
+pub fn call_off() { make(:go(@tonight.walker.goal, none)) }
 
 // A held key repeats faster than anyone walks, so it adds a step only as the last one ends, and
 // never one that would have to wait.
 pub fn step(side: Side, is_repeat: Bool) {
-  if @phase != :playing { return }
   is_about_to_stop = @tonight.walker.is_about_to_arrive() and @tonight.waiting.is_empty()
-  if not is_repeat or is_about_to_stop { @tonight.step(side) }
+  if not is_repeat or is_about_to_stop { make(:press(:step(side))) }
 }
 
-pub fn ask(errand: Errand) {
-  if @phase != :playing { return }
-  @tonight.ask(errand)
+pub fn ask(errand: Errand) { make(:press(:errand(errand))) }
 
-  // Someone who's standing still does it now, so that the next press doesn't find it waiting.
-  advance(0)
+// Only an errand that's done at once has an event here, so none of them has waited for a walk.
+fn make(move: Move) {
+  if @phase == :playing { report(@current.make(move), was_walking: false) }
 }
 
 action say(sentence: Text) {
@@ -106,11 +109,14 @@ action say(sentence: Text) {
 fn advance(ms: Int) {
   then_ms = @tonight.elapsed_ms
   was_walking = not @tonight.walker.has_arrived()
-  events = mix.without_repeats(@tonight.advance(ms))
+  events = @current.advance(ms)
+  for cue in mix.wind(then_ms, @tonight.elapsed_ms) { Speaker.play(cue) }
+  report(events, was_walking)
+}
+
+fn report(events: [Event], was_walking: Bool) {
   now_ms = @tonight.elapsed_ms
-  @history.extend(events)
   @recent = @recent.filter(event => now_ms - event.at_ms < recent_ms) + events
-  for cue in mix.wind(then_ms, now_ms) { Speaker.play(cue) }
   for event in events { announce(event, was_walking) }
 }
 
@@ -144,6 +150,8 @@ task pass_the_night {
   var timer = Frames()
   while not @tonight.is_over() { advance(await timer.next()) }
 
-  records.enter(@tonight.weather, verdict.percent_kept_off_floor(@tonight.attic))
+  again = Replay(@current.diary)
+  records.enter(again.diary.weather, again.percent())
+  @morning = again
   @phase = :morning
 }

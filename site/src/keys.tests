@@ -198,7 +198,9 @@ test "a click that only asks for the same walk leaves it all waiting" {
 test "the waiting presses are shown just above the buttons, and no number of them moves those" {
   set_time_limit(120s)
   (width, height) = each((320, 640), (390, 800), (800, 390), (1280, 800))
-  tab = begin()
+
+  // This night has no hole in bay 10, where the presses lead.
+  tab = begin(number: "1")
   tab.resize(width, height)
   buttons = tab.bounding_boxes(css(".errands button"))
   rush(tab, "right p right right right down")

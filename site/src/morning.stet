@@ -3,13 +3,14 @@ import ./bedroom { Bedroom }
 import ./game
 import ./ledger { Ledger }
 import ./mix
+import ./replay { Replay }
 import ./score { Score }
 import ./speaker { Speaker }
 import ./verdict
 
-pub view Morning() {
-  live water = game.tonight.attic
-  live percent = verdict.percent_kept_off_floor(@water)
+pub view Morning(past: Replay) {
+  live water = past.morning.attic
+  live percent = past.percent()
 
   // The player may still be clicking at the attic, so clicks are ignored as the morning fades in.
   var is_dawning = true
@@ -36,6 +37,6 @@ pub view Morning() {
       <Ledger water={@water}/>
       <button class="primary" on.click={game.another_night()}>"Another night"</button>
     </section>
-    <Score events={game.history}/>
+    <Score events={past.events}/>
   </div>
 }

@@ -13,13 +13,7 @@ pub fn press(event: PointerEvent) {
   scale = layout.width / event.width
   (x, y) = (event.x * scale, event.y * scale)
   bay = bay_at(game.tonight, x, y)
-  errand = errand_at(game.tonight, bay, y)
-  game.walk_to(bay)
-
-  // A click never queues, so its errand takes the place of all that's waiting.
-  wanted = errand else return
-  game.call_off()
-  game.ask(wanted)
+  game.go(bay, errand_at(game.tonight, bay, y))
 }
 
 // The figure stands partly in the next bay, behind any vessel that's there.

@@ -1,0 +1,84 @@
+import random { Rng }
+import ./diary { Move }
+import ./night { Errand }
+import ./playthrough { Playthrough }
+import ./weather { Weather }
+
+fn any_move(tonight: Night, edit rng: Rng) -> Move {
+  errand = Errand.all[rng.below(3)]
+  match rng.below(8) {
+    0 | 1 | 2 => :press(:step([-1, 1][rng.below(2)]))
+    3 | 4 => :press(:errand(errand))
+    5 => :go(rng.below(13), none)
+    6 => :go(rng.below(13), errand)
+    else => :go(tonight.walker.goal, none)
+  }
+}
+
+// Where a walk is going to end isn't shown, and a diary knows that sooner than the player did.
+fn look_alike(left: Night, right: Night) -> Bool {
+  (left.elapsed_ms, left.attic, left.roof, left.waiting)
+      == (right.elapsed_ms, right.attic, right.roof, right.waiting)
+    and (left.walker.position(), left.walker.faces_left, left.walker.has_arrived())
+      == (right.walker.position(), right.walker.faces_left, right.walker.has_arrived())
+}
+
+test "a replay is the night that was played, at every frame and note for note" (
+  forecast: Weather,
+  seed: u16,
+) {
+  set_time_limit(120s)
+  var played = Playthrough(forecast, Int(seed) + 1), rng = random.new(seed)
+  var heard = List<Event>(), seen = List<Night>()
+  while not played.night.is_over() {
+    // Several moves can come in one instant, with or without a frame between them.
+    for _ in 0..[0, 1, 1, 2, 6][rng.below(5)] {
+      heard.append(played.make(any_move(played.night, edit rng)))
+      if rng.below(8) == 0 { heard.append(played.advance(0)) }
+    }
+
+    if played.night.elapsed_ms > 0 { seen.push(played.night) }
+    heard.append(
+      played.advance([1, 17, 150, 260, 1 + rng.below(250), 1 + rng.below(4000)][rng.below(6)])
+    )
+  }
+
+  again = Replay(played.diary)
+  expect again.events == heard and look_alike(again.morning, played.night)
+  for moment in seen { expect look_alike(again.at(moment.elapsed_ms), moment) }
+}
+
+test "an errand that's done again in one instant is replayed as often as it was heard" {
+  var played = Playthrough(:shower, 1), heard = List<Event>()
+  for is_waiting in [false, true] {
+    if is_waiting { _ = played.make(:press(:step(1))) }
+    for _ in 0..4 { heard.append(played.make(:press(:errand(:swap)))) }
+    heard.append(played.advance(290))
+  }
+
+  expect heard.map(event => event.at_ms) == [0, 0, 0, 0, 550, 550]
+  expect Replay(played.diary).events.filter(event => event.at_ms < 600) == heard
+}
+
+test "midnight shows the vessels in their row, however soon one was lifted" {
+  var played = Playthrough(:shower, 1)
+  _ = played.make(:press(:errand(:swap)))
+  again = Replay(played.diary)
+  expect again.at(0) == Night(:shower, 1) and again.at(1).attic.held?.kind == :pot
+}
+
+test "a held key is one entry, all the way to the wall and against it" {
+  var played = Playthrough(:gale, 1)
+  for _ in 0..1000 {
+    if played.night.walker.is_about_to_arrive() { _ = played.make(:press(:step(1))) }
+    _ = played.advance(33)
+  }
+
+  expect played.diary.entries == [Entry { gap_ms: 0, move: :go(12, none) }]
+}
+
+test "entries that a diary puts after morning do nothing" {
+  entries = [night_ms - 1, 1, 5].map(gap_ms => Entry { gap_ms, move: :press(:errand(:swap)) })
+  again = Replay(Diary { weather: :shower, number: 1, entries })
+  expect again.morning.attic.held?.kind == :pot and again.morning.waiting.is_empty()
+}
