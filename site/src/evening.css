@@ -12,6 +12,7 @@ input { width: 5.4rem; font-variant-numeric: tabular-nums lining-nums }
 
 /* There's room for two lines, so that a mistake moves no button. */
 form small { min-height: 2lh; margin: 0; align-content: center; line-height: 1.2 }
+.target { font-size: 1.1rem; color: var(--candle) }
 form .danger { color: var(--spill) }
 .begin { display: grid; gap: 0.4rem; text-align: center }
 .begin button { width: 100% }

@@ -61,6 +61,8 @@ view Number() {
     <small id="about-number" aria-live="polite" class.danger={@is_wrong}>
       if @is_wrong {
         "Type a whole number from 1 to {highest_number}."
+      } else if game.chosen.target is some(percent) {
+        <strong class="target">"{percent}% to beat"</strong>
       } else {
         "The storm and the number settle the leaks."
       }

@@ -45,9 +45,15 @@ pub fn choose(forecast: Weather) {
 
 pub fn type_number(typed: Str) { @chosen.set_typed(typed) }
 
-pub fn another_night() {
-  @chosen = draw_a_night(@tonight.weather)
-  @current = before_the_storm(@chosen.weather)
+pub fn another_night(forecast: Weather) { show_evening(draw_a_night(forecast)) }
+
+pub fn try_again(past: Replay) {
+  show_evening(Choice(past.diary.weather, past.diary.number, target: past.percent()))
+}
+
+fn show_evening(next: Choice) {
+  @chosen = next
+  @current = before_the_storm(next.weather)
   @morning = none
   @recent = []
   @remark = none

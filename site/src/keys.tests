@@ -1,13 +1,8 @@
 import test_tabs { BrowserTab, css, role, wait }
-import ./playing { Ear, bay_of, begin, click_bay }
+import ./playing { Ear, bay_of, begin, click_bay, rush }
 import ./speaker { Speaker }
 
 with test_tabs, Speaker = Ear {}
-
-// Presses each of these keys, with no gap between them.
-fn rush(tab: BrowserTab, names: Str) {
-  for name in names.words() { tab.press(name) }
-}
 
 fn walk(tab: BrowserTab, bay: Int) {
   steps = bay - bay_of(tab, ".figure")

@@ -15,7 +15,12 @@
 .verdict { display: grid; grid-template-columns: 1fr 1fr auto; gap: 1rem 2rem; align-items: center }
 h1 { margin: 0; font-size: 2rem; font-style: italic; line-height: 1.15; outline: none }
 p { margin: 0 }
-button { width: 100%; height: 2.8rem }
+.name { font-size: 0.9rem; color: #6b5335 }
+.target { font-weight: 700 }
+.next { display: grid; grid-template-columns: 1fr 1fr; gap: 0.4rem }
+button { width: 100%; height: 2.3rem }
+button:not(.primary) { border: 1px solid #cdb98f; background: #fbf5e6; color: inherit }
+.primary { grid-column: 1 / -1; height: 2.8rem }
 
 @media (width < 900px) {
   .verdict { grid-template-columns: 1fr }

@@ -31,11 +31,20 @@ pub view Morning(past: Replay) {
     <Bedroom spots={@water.spots}/>
     <section class="verdict">
       <div>
+        <p class="name">"{past.diary.weather.title}, number {past.diary.number}"</p>
         <h1 tabindex="-1" autofocus>{verdict.headline(@percent)}</h1>
         <p>"You kept {@percent}% of the rain off the floor."</p>
+        if game.chosen.target is some(target) {
+          <p class="target">{verdict.against(target, @percent)}</p>
+        }
       </div>
       <Ledger water={@water}/>
-      <button class="primary" on.click={game.another_night()}>"Another night"</button>
+      <div class="next">
+        <button class="primary" on.click={game.another_night(past.diary.weather)}>
+          "Another night"
+        </button>
+        <button on.click={game.try_again(past)}>"Try this night"</button>
+      </div>
     </section>
     <Score events={past.events}/>
   </div>

@@ -13,7 +13,7 @@ pub view Pause() {
     <h2>"The rain can wait"</h2>
     <div class="help"><Help/></div>
     <footer>
-      <button on.click={game.another_night()}>"Give up the night"</button>
+      <button on.click={game.another_night(game.tonight.weather)}>"Give up the night"</button>
       <button class="primary" autofocus on.click={game.play()}>"Carry on"</button>
     </footer>
   </dialog.Dialog>

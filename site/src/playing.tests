@@ -79,3 +79,29 @@ pub fn sleep_until_morning(tab: BrowserTab) {
 pub fn stains(tab: BrowserTab) -> List<(Int, Text)> {
   tab.texts(css(".stain-count")).map(drops => (bay_of(tab, ".stain-count", text: drops), drops))
 }
+
+// Presses each of these keys, with no gap between them.
+pub fn rush(tab: BrowserTab, names: Str) {
+  for name in names.words() { tab.press(name) }
+}
+
+// Begins the night that's chosen, which should be shower 1, and plays it to a morning of 15%. The
+// pot catches the first leak, and is emptied once.
+pub fn play_night_a(tab: BrowserTab) {
+  tab.set_frame_rate(4)
+  tab.click("Begin the night")
+  rush(tab, "down right right right right right down left left left left")
+  wait(25_500ms)
+  tab.press("up")
+  wait(61_500ms)
+  expect tab.texts(role(:timer)) == ["3:00 am"]
+  rush(tab, "right right right right down p right right right right right down")
+  wait(89s)
+}
+
+pub fn after_night_a() -> BrowserTab {
+  tab = open_tab("/")
+  tab.type("Night number", "1")
+  play_night_a(tab)
+  tab
+}

@@ -28,4 +28,17 @@ pub table headline(percent: Percent) -> Str {
   else    => "Send for the plasterer"
 }
 
+pub fn against(target: Percent, percent: Percent) -> Text {
+  if percent > target {
+    "Your {percent}% beat {target}%."
+  } else if percent == target {
+    "Your {percent}% matched {target}%."
+  } else {
+    "Your {percent}% fell short of {target}%."
+  }
+}
+
+expect [14, 15, 16].map(percent => against(15, percent))
+  == ["Your 14% fell short of 15%.", "Your 15% matched 15%.", "Your 16% beat 15%."]
+
 expect [share(999, 1000), share(1000, 1000), share(0, 7), share(0, 0)] == [99, 100, 0, 100]
