@@ -6,8 +6,13 @@ import ./night { Event, Night }
 import ./walker { Walker }
 import ./weather { Weather }
 
-// `written_ms` is the time of the diary's last entry.
-pub type Playthrough { pub readonly night: Night, pub readonly diary: Diary, written_ms: Int = 0 }
+pub type Playthrough {
+  pub readonly night: Night,
+  pub readonly diary: Diary,
+  // When the diary's last entry was made, and whether all that it did was begin a walk.
+  written_ms: Int = 0,
+  wrote_a_walk: Bool = false,
+}
 
 pub fn Playthrough.new(weather: Weather, number: NightNumber) -> Playthrough {
   Playthrough { night: Night(weather, number), diary: Diary { weather, number } }
@@ -24,13 +29,12 @@ pub fn Playthrough.make(edit self, move: Move) -> List<Event> {
   if @night.is_over() { return [] }
   (before, was_waiting) = (@night.walker, not @night.waiting.is_empty())
   events = diary.make(edit @night, move)
-  walk = Move.go(@night.walker.goal, none)
-  if not (events.is_empty() and @night.waiting.is_empty()) {
-    @write(move)
-  } else if goes_on(before, @night.walker) and @diary.entries.last()?.move is some(:go(_, none)) {
-    @diary.entries[@diary.entries.size - 1].move = walk
-  } else if was_waiting or @night.walker.goal != before.goal {
-    @write(walk)
+  is_a_walk = events.is_empty() and @night.waiting.is_empty()
+  if is_a_walk and @wrote_a_walk and goes_on(before, @night.walker) {
+    @diary.entries[@diary.entries.size - 1].move = :go(@night.walker.goal, none)
+  } else if not is_a_walk or was_waiting or @night.walker.goal != before.goal {
+    @diary.entries.push(Entry { gap_ms: @night.elapsed_ms - @written_ms, move })
+    (@written_ms, @wrote_a_walk) = (@night.elapsed_ms, is_a_walk)
   }
 
   mix.without_repeats(events)
@@ -38,9 +42,4 @@ pub fn Playthrough.make(edit self, move: Move) -> List<Event> {
 
 fn goes_on(before: Walker, after: Walker) -> Bool {
   not before.has_arrived() and not after.has_arrived() and before.faces_left == after.faces_left
-}
-
-fn Playthrough.write(edit self, move: Move) {
-  @diary.entries.push(Entry { gap_ms: @night.elapsed_ms - @written_ms, move })
-  @written_ms = @night.elapsed_ms
 }

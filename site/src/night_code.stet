@@ -1,0 +1,100 @@
+// A diary as text, for a link and for the browser's storage. Links that have been sent rely on
+// every number here, and on the order of Errand's cases.
+//
+// It's "STORM-NUMBER-ENTRIES.CHECKSUM". An entry begins with a z for each whole nap in its gap. Two
+// digits in base 62 then give its kind and the rest of the gap, and a third says where a `go` goes.
+// So a key takes two characters, a click three, and all of a night's naps fewer than 280.
+import codec
+import crc
+import ./choice { NightNumber }
+import ./diary { Diary, Entry, Move }
+import ./night { Errand, Press }
+import ./roof { Bay }
+import ./tempo { night_ms }
+import ./weather { Weather }
+
+const base = 62
+const nap_ms = 10 * base
+
+// The kinds of entry are these presses, and then `go`.
+const presses: [Press; 5] = [:errand(:swap), :errand(:mend), :errand(:pour), :step(-1), :step(1)]
+const go_kind = 5
+
+pub fn write(diary: Diary) -> Text {
+  entries = diary.entries.flat_map(spelling).utf8() else panic("digits are ASCII")
+  body = "{diary.weather.name}-{diary.number}-{entries}"
+  "{body}.{checksum(body)}"
+}
+
+pub fn read(code: Str) -> Diary? {
+  (body, some(check)) = code.cut('.') else return none
+  if check != checksum(body) { return none }
+  (storm, some(rest)) = body.cut('-') else return none
+  (number, some(entries)) = rest.cut('-') else return none
+  Diary {
+    weather: try Weather.from_name(storm),
+    number: try NightNumber.of(try number.to_int()),
+    entries: try read_entries(entries),
+  }
+}
+
+fn checksum(body: [u8]) -> Text { codec.hex(crc.crc32(0, body).be_bytes()) }
+
+fn spelling(entry: Entry) -> List<u8> {
+  (naps, rest_ms) = (List.filled(entry.gap_ms / nap_ms, u8('z')), entry.gap_ms % nap_ms)
+  match entry.move {
+    :press(press) => naps + two_digits(kind_of(press) * nap_ms + rest_ms)
+    :go(bay, wanted) => {
+      place = 4 * bay + if wanted is some(errand) { Int(errand) } else { 3 }
+      naps + two_digits(go_kind * nap_ms + rest_ms) + [digit(place)]
+    }
+  }
+}
+
+fn kind_of(press: Press) -> Int { presses.find(press) else panic("every press is listed") }
+
+fn read_entries(text: [u8]) -> List<Entry>? {
+  var entries = List<Entry>(), at = 0
+  while at < text.size {
+    (entry, size) = try read_entry(text[at..])
+    entries.push(entry)
+    at += size
+  }
+
+  entries
+}
+
+// The first entry, and how many characters it takes.
+fn read_entry(text: [u8]) -> (Entry, Int)? {
+  naps = try text.find_where(letter => letter != 'z')
+  both = (try digit_at(text, naps)) * base + (try digit_at(text, naps + 1))
+  (kind, gap_ms) = (both / nap_ms, naps * nap_ms + both % nap_ms)
+  if gap_ms >= night_ms { return none }
+  if kind != go_kind {
+    return (Entry { gap_ms, move: :press(try presses.get(kind)) }, naps + 2)
+  }
+
+  place = try digit_at(text, naps + 2)
+  (Entry { gap_ms, move: :go(try Bay.of(place / 4), Errand.all.get(place % 4)) }, naps + 3)
+}
+
+fn two_digits(number: Int) -> List<u8> { [digit(number / base), digit(number % base)] }
+
+// Only letters and digits are used, since a chat program may take other marks for its own.
+fn digit(value: Int) -> u8 {
+  match value {
+    0..=9 => '0' + u8(value)
+    10..=35 => 'A' + u8(value - 10)
+    else => 'a' + u8(value - 36)
+  }
+}
+
+fn digit_at(text: [u8], at: Int) -> Int? {
+  letter = try text.get(at)
+  match letter {
+    '0'..='9' => Int(letter - '0')
+    'A'..='Z' => Int(letter - 'A') + 10
+    'a'..='z' => Int(letter - 'a') + 36
+    else => none
+  }
+}
