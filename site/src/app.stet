@@ -1,4 +1,5 @@
 // The page's frame, which shows the attic until morning.
+import router
 import ./controls { Controls }
 import ./evening { Evening }
 import ./game
@@ -13,7 +14,11 @@ with Speaker = WebSpeaker {}
 
 view Page() {
   <main class="dark" on.keydown={keys.press(event)}>
-    if game.morning is some(past) { <Morning past={past}/> } else { <Upstairs/> }
+    if game.morning is some(dawn) {
+      <Morning key={router.fragment()} past={dawn.past} source={dawn.source}/>
+    } else {
+      <Upstairs/>
+    }
   </main>
 }
 

@@ -1,6 +1,7 @@
 .evening { display: grid; grid-template-columns: 1fr 1.2fr auto; gap: 1rem 2rem; align-items: center }
 h1 { margin: 0 0 0.3rem; font-size: 2.3rem; font-style: italic; line-height: 1.1; color: var(--candle) }
 p { margin: 0; line-height: 1.35 }
+.damaged { grid-column: 1 / -1; padding: 0.5rem 0.8rem; max-width: none; border-radius: 8px; background: #f5806f1f; color: var(--spill) }
 small { color: var(--muted-foreground); font-size: 0.875rem; font-weight: 400 }
 .choice { display: grid; gap: 0.5rem }
 .nights { display: grid; grid-template-columns: repeat(3, 1fr); gap: 0.5rem }

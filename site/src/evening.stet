@@ -2,6 +2,7 @@
 import ./choice { highest_number }
 import ./game
 import ./help { HowToPlay }
+import ./link
 import ./records
 import ./weather { Weather }
 
@@ -9,6 +10,11 @@ pub view Evening() {
   var shows_help = false
 
   <section class="evening">
+    if link.is_damaged {
+      <p class="damaged" role="alert">
+        "That link is damaged, so its night can’t be shown. Ask for it again, or play one of your own."
+      </p>
+    }
     <div>
       <h1>"Attic in the Rain"</h1>
       <p>

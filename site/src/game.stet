@@ -2,6 +2,7 @@
 import ./choice { Choice, highest_number }
 import ./diary { Move }
 import ./frames { Frames }
+import ./link
 import ./mix
 import ./night { Errand, Event }
 import ./playthrough { Playthrough }
@@ -9,6 +10,7 @@ import ./records
 import ./replay { Replay }
 import ./roof { Bay }
 import ./speaker { Speaker }
+import ./verdict { Percent }
 import ./walker { Side }
 import ./weather { Weather }
 import ./words
@@ -20,6 +22,11 @@ const remark_ms = 2500
 
 pub type Phase = evening | playing | paused | morning
 
+// How a morning came to be shown.
+pub type Source = played(target: Percent?) | shared
+
+pub data Dawn { past: Replay, source: Source }
+
 pub var phase = Phase.evening
 pub var chosen = draw_a_night(:shower)
 var current = before_the_storm(:shower)
@@ -28,7 +35,7 @@ pub var recent: List<Event> = []
 pub var remark: Text? = none
 
 // The night whose morning is showing.
-pub var morning: Replay? = none
+pub var morning: Dawn? = none
 
 // The refusals of waiting presses that the remark explains.
 var refusals: List<Event> = []
@@ -45,9 +52,13 @@ pub fn choose(forecast: Weather) {
 
 pub fn type_number(typed: Str) { @chosen.set_typed(typed) }
 
-pub fn another_night(forecast: Weather) { show_evening(draw_a_night(forecast)) }
+pub fn another_night(forecast: Weather) {
+  link.leave()
+  show_evening(draw_a_night(forecast))
+}
 
 pub fn try_again(past: Replay) {
+  link.leave()
   show_evening(Choice(past.diary.weather, past.diary.number, target: past.percent()))
 }
 
@@ -61,8 +72,25 @@ fn show_evening(next: Choice) {
   @phase = :evening
 }
 
+fn show_morning(past: Replay, source: Source) {
+  @morning = Dawn { past, source }
+  @phase = :morning
+}
+
+// A link can also be pasted into a tab that's already open, and left by the browser's Back.
+task follow_the_address {
+  restart on link.linked, link.is_damaged
+
+  if link.linked is some(sent) {
+    show_morning(Replay(sent), :shared)
+  } else if link.is_damaged or @morning?.source == :shared {
+    show_evening(draw_a_night(@chosen.weather))
+  }
+}
+
 pub fn begin() {
   @current = Playthrough(@chosen.weather, @chosen.number() else return)
+  link.leave()
   play()
 }
 
@@ -158,6 +186,5 @@ task pass_the_night {
 
   again = Replay(@current.diary)
   records.enter(again.diary.weather, again.percent())
-  @morning = again
-  @phase = :morning
+  show_morning(again, :played(@chosen.target))
 }

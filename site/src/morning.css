@@ -15,12 +15,18 @@
 .verdict { display: grid; grid-template-columns: 1fr 1fr auto; gap: 1rem 2rem; align-items: center }
 h1 { margin: 0; font-size: 2rem; font-style: italic; line-height: 1.15; outline: none }
 p { margin: 0 }
-.name { font-size: 0.9rem; color: #6b5335 }
+.name { display: flex; flex-wrap: wrap; gap: 0 0.6rem; font-size: 0.9rem; color: #6b5335 }
+.name strong { padding-inline: 0.5rem; border-radius: 5px; background: #23658c; color: #fff }
 .target { font-weight: 700 }
-.next { display: grid; grid-template-columns: 1fr 1fr; gap: 0.4rem }
+.next { position: relative; display: grid; grid-template-columns: 1fr 1fr; gap: 0.4rem }
 button { width: 100%; height: 2.3rem }
 button:not(.primary) { border: 1px solid #cdb98f; background: #fbf5e6; color: inherit }
 .primary { grid-column: 1 / -1; height: 2.8rem }
+
+/* It's in the gap below the buttons, so that it moves nothing. */
+.next small { position: absolute; top: 100%; right: 0; font-size: 0.8rem; color: #6b5335 }
+label { grid-column: 1 / -1; font-weight: 400 }
+input { width: 100%; max-width: none }
 
 @media (width < 900px) {
   .verdict { grid-template-columns: 1fr }

@@ -1,19 +1,34 @@
 // The last screen: what the night did to the ceiling below.
+import browser
 import ./bedroom { Bedroom }
-import ./game
+import ./game { Source }
 import ./ledger { Ledger }
+import ./link
 import ./mix
 import ./replay { Replay }
 import ./score { Score }
 import ./speaker { Speaker }
 import ./verdict
 
-pub view Morning(past: Replay) {
+pub view Morning(past: Replay, source: Source) {
   live water = past.morning.attic
   live percent = past.percent()
 
   // The player may still be clicking at the attic, so clicks are ignored as the morning fades in.
-  var is_dawning = true
+  var is_dawning = source is :played(_)
+
+  var is_copied = false
+  var uncopied: Text? = none
+
+  action copy_link() {
+    restart if running
+
+    address = link.to(past.diary)
+    @is_copied = await Clipboard.write(address)
+    @uncopied = if @is_copied { none } else { address }
+    await sleep(3s)
+    @is_copied = false
+  }
 
   task dawn {
     await sleep(1500ms)
@@ -31,10 +46,13 @@ pub view Morning(past: Replay) {
     <Bedroom spots={@water.spots}/>
     <section class="verdict">
       <div>
-        <p class="name">"{past.diary.weather.title}, number {past.diary.number}"</p>
+        <p class="name">
+          <span>"{past.diary.weather.title}, number {past.diary.number}"</span>
+          if source == :shared { <strong>"A shared night"</strong> }
+        </p>
         <h1 tabindex="-1" autofocus>{verdict.headline(@percent)}</h1>
         <p>"You kept {@percent}% of the rain off the floor."</p>
-        if game.chosen.target is some(target) {
+        if source is :played(some(target)) {
           <p class="target">{verdict.against(target, @percent)}</p>
         }
       </div>
@@ -44,7 +62,17 @@ pub view Morning(past: Replay) {
           "Another night"
         </button>
         <button on.click={game.try_again(past)}>"Try this night"</button>
+        <button on.click={copy_link()}>"Copy link"</button>
+        <small role="status">
+          if @is_copied { "The link is copied." }
+        </small>
       </div>
+      if @uncopied is some(address) {
+        <label>
+          "This browser wouldn’t copy the link, so here it is to copy by hand."
+          <input readonly autofocus value={address} on.mount={element.select()}/>
+        </label>
+      }
     </section>
     <Score events={past.events}/>
   </div>

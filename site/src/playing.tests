@@ -105,3 +105,37 @@ pub fn after_night_a() -> BrowserTab {
   play_night_a(tab)
   tab
 }
+
+// Copies the morning's link, and returns it from its path on.
+pub fn copy_link(tab: BrowserTab) -> Text {
+  tab.click("Copy link")
+  copied = tab.copied() else panic("nothing was copied")
+
+  // Each of a test's browsers has a host of its own under this one.
+  (host, path) = copied.cut_text("page.test")
+  expect host.starts_with("https://")
+  path else panic("the link isn't to this site")
+}
+
+// All that a morning shows of its night, with every note of the score.
+pub fn morning_of(tab: BrowserTab) -> List<Text> {
+  parts = ["cup", "jar", "pot", "crock", "pail", "floor"]
+  score = parts.map(part => tab.attribute(css("path.voice-{part}"), "d") else panic("no {part}"))
+  tab.texts(css(".name span, h1, h1 + p"))
+    + [ledger(tab)]
+    + score
+    + stains(tab).map(((bay, drops)) => "{drops} in bay {bay}")
+}
+
+// Plays the whole score, and returns what was heard.
+pub fn play_back(tab: BrowserTab) -> List<Cue> {
+  wait(4s)
+  earlier = Speaker.play.calls.size
+  tab.set_frame_rate(4)
+  tab.click("Play it back")
+  wait(174s)
+  Speaker.play.calls[earlier..].map(call => call.args.cue)
+}
+
+// Night A's link, for tests that don't need to play it.
+pub const night_a = "/#night=shower-1-00o0l00U0U0U0U0zzzzzzzzzzzzzzzzzzzzzzzzzzzzzzzzzzzzzzzzzBIzzzzzzzzzzzzzzzzzzzzzzzzzzzzzzzzzzzzzzzzzzzzzzzzzzzzzzzzzzzzzzzzzzzzzzzzzzzzzzzzzzzzzzzzzzzzzzzzzzzpwl00K0e0e0e0e0e000.db6d8ffe"

@@ -1,0 +1,88 @@
+import test_tabs { css, open_tab, role, wait }
+import ./playing {
+  Ear, after_night_a, begin, copy_link, ledger, morning_of, night_a, play_back, play_night_a,
+  sleep_until_morning,
+}
+import ./speaker { Speaker }
+
+with test_tabs, Speaker = Ear {}
+
+const damaged =
+  "That link is damaged, so its night can’t be shown. Ask for it again, or play one of your own."
+
+test "a link opens the same morning in another browser, to hear, and saves nothing there" {
+  set_time_limit(120s)
+  mine = after_night_a()
+  address = copy_link(mine)
+  expect address == night_a and mine.is_visible("The link is copied.")
+  theirs = open_tab(address, browser: "friend")
+  expect theirs.is_visible("A shared night") and not mine.is_visible("A shared night")
+  expect morning_of(theirs) == morning_of(mine) and copy_link(theirs) == address
+  heard = play_back(mine)
+  expect heard.size > 701 and play_back(theirs) == heard
+  expect theirs.stored_keys(:local).is_empty()
+}
+
+test "a shared night can be tried, and only that try is counted" {
+  set_time_limit(120s)
+  is_as_good = each(false, true)
+  tab = open_tab(night_a)
+  tab.click("Try this night")
+  expect tab.address() == "/" and tab.attribute("A passing shower", "aria-pressed") == "true"
+  expect tab.value("Night number") == "1" and tab.texts(css(".target, .best")) == ["15% to beat"]
+  if is_as_good {
+    play_night_a(tab)
+    expect tab.texts(css(".target")) == ["Your 15% matched 15%."]
+  } else {
+    tab.click("Begin the night")
+    sleep_until_morning(tab)
+    expect tab.texts(css(".target")) == ["Your 5% fell short of 15%."]
+  }
+
+  expect not tab.is_visible("A shared night")
+  tab.reload()
+  expect tab.texts(css(".best")) == [if is_as_good { "Best: 15% dry" } else { "Best: 5% dry" }]
+}
+
+test "a shared morning outlasts a reload, until it's left" {
+  tab = open_tab(night_a)
+  tab.reload()
+  expect tab.is_visible("A shared night")
+  tab.click("Another night")
+  expect tab.address() == "/" and tab.count(css(".target")) == 0
+  tab.reload()
+  expect tab.is_visible("Begin the night") and not tab.is_visible(damaged)
+}
+
+test "a damaged link opens the first screen, which says so, and a night can be begun" {
+  set_time_limit(120s)
+  start = "/#night=".size
+  var links =
+    [night_a.size - 1, (start + night_a.size) / 2, start, 4].map(size => Text(night_a[..size]))
+  for at in 2..night_a.size by 7 {
+    links.push(night_a[..at] + (if night_a[at] == 'B' { "7" } else { "B" }) + night_a[at + 1..])
+  }
+
+  tab = open_tab("/")
+  for address in links {
+    tab.visit(address)
+    tab.reload()
+    expect tab.texts(role(:alert)) == [damaged] and tab.count(css(".morning")) == 0
+  }
+
+  expect tab.stored_keys(:local).is_empty()
+  tab.click("Begin the night")
+  wait(3s)
+  expect tab.texts(role(:timer)) == ["12:05 am"] and tab.address() == "/"
+}
+
+test "a link that's pasted in during a night ends it, and Back leaves the link" {
+  set_time_limit(120s)
+  tab = begin()
+  wait(3s)
+  tab.visit(night_a)
+  sleep_until_morning(tab)
+  expect ledger(tab) == "701 0 56 56 589" and tab.stored_keys(:local).is_empty()
+  tab.back()
+  expect tab.is_visible("Begin the night")
+}
