@@ -15,8 +15,9 @@ input { width: 5.4rem; font-variant-numeric: tabular-nums lining-nums }
 form small { min-height: 2lh; margin: 0; align-content: center; line-height: 1.2 }
 .target { font-size: 1.1rem; color: var(--candle) }
 form .danger { color: var(--spill) }
-.begin { display: grid; gap: 0.4rem; text-align: center }
+.begin { display: grid; grid-template-columns: 1fr 1fr; gap: 0.4rem; text-align: center }
 .begin button { width: 100% }
+.begin .primary, .begin small { grid-column: 1 / -1 }
 .begin .primary { height: 3rem; font-size: 1.1rem }
 
 @media (width < 820px) {

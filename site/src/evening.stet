@@ -3,11 +3,13 @@ import ./choice { highest_number }
 import ./game
 import ./help { HowToPlay }
 import ./link
+import ./past_nights { PastNights }
 import ./records
 import ./weather { Weather }
 
 pub view Evening() {
   var shows_help = false
+  var shows_past = false
 
   <section class="evening">
     if link.is_damaged {
@@ -25,10 +27,12 @@ pub view Evening() {
     <div class="begin">
       <button class="primary" autofocus on.click={game.begin()}>"Begin the night"</button>
       <button on.click={@shows_help = true}>"How to play"</button>
+      <button on.click={@shows_past = true}>"Past nights"</button>
       <small>"Three minutes. Best with headphones."</small>
     </div>
   </section>
   if @shows_help { <HowToPlay on.close={@shows_help = false}/> }
+  if @shows_past { <PastNights on.close={@shows_past = false}/> }
 }
 
 view Storms() {

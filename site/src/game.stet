@@ -1,6 +1,6 @@
 // The night that's being played, and the loop that moves it on.
 import ./choice { Choice, highest_number }
-import ./diary { Move }
+import ./diary { Diary, Move }
 import ./frames { Frames }
 import ./link
 import ./mix
@@ -23,7 +23,7 @@ const remark_ms = 2500
 pub type Phase = evening | playing | paused | morning
 
 // How a morning came to be shown.
-pub type Source = played(target: Percent?) | shared
+pub type Source = played(target: Percent?, is_saved: Bool) | kept | shared
 
 pub data Dawn { past: Replay, source: Source }
 
@@ -70,6 +70,11 @@ fn show_evening(next: Choice) {
   @remark = none
   @refusals = []
   @phase = :evening
+}
+
+pub fn open_past(kept: Diary) {
+  link.leave()
+  show_morning(Replay(kept), :kept)
 }
 
 fn show_morning(past: Replay, source: Source) {
@@ -185,6 +190,5 @@ task pass_the_night {
   while not @tonight.is_over() { advance(await timer.next()) }
 
   again = Replay(@current.diary)
-  records.enter(again.diary.weather, again.percent())
-  show_morning(again, :played(@chosen.target))
+  show_morning(again, :played(target: @chosen.target, is_saved: records.enter(again)))
 }

@@ -1,7 +1,7 @@
 import test_tabs { css, open_tab, role, wait }
 import ./playing {
-  Ear, after_night_a, begin, copy_link, ledger, morning_of, night_a, play_back, play_night_a,
-  sleep_until_morning,
+  Ear, after_night_a, past_nights, begin, copy_link, ledger, morning_of, night_a, play_back,
+  play_night_a, sleep_until_morning,
 }
 import ./speaker { Speaker }
 
@@ -30,6 +30,8 @@ test "a shared night can be tried, and only that try is counted" {
   tab.click("Try this night")
   expect tab.address() == "/" and tab.attribute("A passing shower", "aria-pressed") == "true"
   expect tab.value("Night number") == "1" and tab.texts(css(".target, .best")) == ["15% to beat"]
+  expect past_nights(tab).is_empty()
+  tab.click("Close")
   if is_as_good {
     play_night_a(tab)
     expect tab.texts(css(".target")) == ["Your 15% matched 15%."]
@@ -42,6 +44,7 @@ test "a shared night can be tried, and only that try is counted" {
   expect not tab.is_visible("A shared night")
   tab.reload()
   expect tab.texts(css(".best")) == [if is_as_good { "Best: 15% dry" } else { "Best: 5% dry" }]
+  expect past_nights(tab).size == 1
 }
 
 test "a shared morning outlasts a reload, until it's left" {

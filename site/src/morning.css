@@ -18,6 +18,7 @@ p { margin: 0 }
 .name { display: flex; flex-wrap: wrap; gap: 0 0.6rem; font-size: 0.9rem; color: #6b5335 }
 .name strong { padding-inline: 0.5rem; border-radius: 5px; background: #23658c; color: #fff }
 .target { font-weight: 700 }
+.unsaved { color: var(--spill) }
 .next { position: relative; display: grid; grid-template-columns: 1fr 1fr; gap: 0.4rem }
 button { width: 100%; height: 2.3rem }
 button:not(.primary) { border: 1px solid #cdb98f; background: #fbf5e6; color: inherit }

@@ -15,7 +15,7 @@ pub view Morning(past: Replay, source: Source) {
   live percent = past.percent()
 
   // The player may still be clicking at the attic, so clicks are ignored as the morning fades in.
-  var is_dawning = source is :played(_)
+  var is_dawning = source is :played(_, _)
 
   var is_copied = false
   var uncopied: Text? = none
@@ -52,8 +52,13 @@ pub view Morning(past: Replay, source: Source) {
         </p>
         <h1 tabindex="-1" autofocus>{verdict.headline(@percent)}</h1>
         <p>"You kept {@percent}% of the rain off the floor."</p>
-        if source is :played(some(target)) {
+        if source is :played(some(target), _) {
           <p class="target">{verdict.against(target, @percent)}</p>
+        }
+        if source is :played(_, false) {
+          <p class="unsaved" role="alert">
+            "This browser wouldn’t save the night. Copy its link to keep it."
+          </p>
         }
       </div>
       <Ledger water={@water}/>

@@ -1,6 +1,9 @@
 // Steps and questions that the page tests share.
+import json
 import test_tabs { BoundingBox, BrowserTab, css, open_tab, role, wait }
+import ./diary { Diary }
 import ./mix { Cue }
+import ./night_code
 import ./sounds { Sound }
 import ./speaker { Speaker }
 
@@ -139,3 +142,32 @@ pub fn play_back(tab: BrowserTab) -> List<Cue> {
 
 // Night A's link, for tests that don't need to play it.
 pub const night_a = "/#night=shower-1-00o0l00U0U0U0U0zzzzzzzzzzzzzzzzzzzzzzzzzzzzzzzzzzzzzzzzzBIzzzzzzzzzzzzzzzzzzzzzzzzzzzzzzzzzzzzzzzzzzzzzzzzzzzzzzzzzzzzzzzzzzzzzzzzzzzzzzzzzzzzzzzzzzzzzzzzzzzpwl00K0e0e0e0e0e000.db6d8ffe"
+
+// Opens "Past nights", and returns its rows.
+pub fn past_nights(tab: BrowserTab) -> List<Text> {
+  tab.click("Past nights")
+  tab.texts(css("dialog tbody tr:has(button)"))
+}
+
+// Stores a night as if it had been played on this browser.
+pub fn store_night(tab: BrowserTab, serial: Int, diary: Diary, day: Str = "2027-02-14") {
+  entry = json.fill(
+    `{"serial": ?, "played_at": ?, "code": ?}`,
+    serial,
+    "{day}T12:00:00Z",
+    night_code.write(diary),
+  )
+  tab.store(:local, "night/{serial}", entry)
+}
+
+// Each of these is inside `frame`, and none overlaps another.
+pub fn expect_apart(tab: BrowserTab, selector: Str, frame: Str) {
+  (boxes, edge) = (tab.bounding_boxes(css(selector)), tab.bounding_box(css(frame)))
+  for at, box in boxes {
+    expect edge.x <= box.x and box.x + box.width <= edge.x + edge.width + 0.5
+    expect edge.y <= box.y and box.y + box.height <= edge.y + edge.height + 0.5
+    expect not boxes[..at].any(other => other.overlaps(box))
+  }
+
+  expect not tab.overflows_horizontally(css("html, {frame}"))
+}
