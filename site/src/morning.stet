@@ -4,6 +4,7 @@ import ./bedroom { Bedroom }
 import ./game { Source }
 import ./ledger { Ledger }
 import ./link
+import ./lit_attic { LitAttic }
 import ./mix
 import ./replay { Replay }
 import ./score { Score }
@@ -11,7 +12,9 @@ import ./speaker { Speaker }
 import ./verdict
 
 pub view Morning(past: Replay, source: Source) {
-  live water = past.morning.attic
+  var is_watching = false
+  var needle_ms = 0
+  live moment = past.at(@needle_ms)
   live percent = past.percent()
 
   // The player may still be clicking at the attic, so clicks are ignored as the morning fades in.
@@ -43,7 +46,11 @@ pub view Morning(past: Replay, source: Source) {
   }
 
   <div class="morning light" class.dawning={@is_dawning}>
-    <Bedroom spots={@water.spots}/>
+    if @is_watching {
+      <LitAttic moment={@moment} events={past.events}/>
+    } else {
+      <Bedroom spots={past.morning.attic.spots}/>
+    }
     <section class="verdict">
       <div>
         <p class="name">
@@ -61,7 +68,7 @@ pub view Morning(past: Replay, source: Source) {
           </p>
         }
       </div>
-      <Ledger water={@water}/>
+      <Ledger water={if @is_watching { @moment.attic } else { past.morning.attic }}/>
       <div class="next">
         <button class="primary" on.click={game.another_night(past.diary.weather)}>
           "Another night"
@@ -79,6 +86,6 @@ pub view Morning(past: Replay, source: Source) {
         </label>
       }
     </section>
-    <Score events={past.events}/>
+    <Score events={past.events} at_ms={edit @needle_ms} is_watching={edit @is_watching}/>
   </div>
 }

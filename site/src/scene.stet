@@ -6,7 +6,7 @@ import ./figure { Figure }
 import ./game
 import ./house
 import ./layout
-import ./night { Event }
+import ./night { Event, Night }
 import ./pointer
 import ./tempo { pulse_ms }
 import ./top_bar
@@ -30,7 +30,7 @@ pub view Scene() {
     >
       <house.Inside forecast={@forecast}/>
       <clutter.Clutter/>
-      <Contents/>
+      <Contents tonight={game.tonight} recent={game.recent}/>
       <Darkness outline={layout.interior(@forecast.roof())} candle_x={@candle_x} flash={@flash}/>
       <house.Outside forecast={@forecast}/>
       <clutter.CatsEyes/>
@@ -71,23 +71,24 @@ view Destination() {
   }
 }
 
-view Contents() {
-  live now_ms = game.tonight.elapsed_ms
-  live spots = game.tonight.attic.spots
+// All that changes in the night. `recent` has the events that still leave a trace.
+pub view Contents(tonight: Night, recent: [Event]) {
+  live now_ms = tonight.elapsed_ms
+  live spots = tonight.attic.spots
 
   <crockery.Hollows/>
-  <water.Holes rafters={game.tonight.roof}/>
+  <water.Holes rafters={tonight.roof}/>
   <water.Puddles spots={@spots}/>
-  <Figure person={game.tonight.walker}>
-    if game.tonight.attic.held is some(item) { <crockery.Picture item={item}/> }
+  <Figure person={tonight.walker}>
+    if tonight.attic.held is some(item) { <crockery.Picture item={item}/> }
   </Figure>
   <water.Drops
-    drops={game.tonight.attic.drops}
-    rafters={game.tonight.roof}
+    drops={tonight.attic.drops}
+    rafters={tonight.roof}
     progress={F64(@now_ms % pulse_ms) / F64(pulse_ms)}
   />
   <water.Vessels spots={@spots}/>
-  <water.Sprays events={game.recent} now_ms={@now_ms}/>
+  <water.Sprays events={recent} now_ms={@now_ms}/>
 }
 
 // The pool of light is tall, so that it reaches the rafters even under the ridge.

@@ -2,6 +2,7 @@
 header { display: flex; flex-wrap: wrap; align-items: center; gap: 0.5rem 1rem; margin-bottom: 0.6rem }
 h2 { margin: 0 auto 0 0; font-size: 1.15rem; font-style: italic }
 button { min-width: 8rem; border: 1px solid #41527a; background: #1f2b47 }
+button[aria-pressed="true"] { border-color: var(--candle); background: #f0b35b26; color: var(--candle) }
 ul { display: flex; flex-wrap: wrap; gap: 0 0.9rem; margin: 0; padding: 0; list-style: none; font-size: 0.875rem }
 li { margin: 0 }
 li::before { content: "● "; color: var(--voice) }

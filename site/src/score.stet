@@ -8,9 +8,9 @@ import ./tempo { bar_ms, clock_time, hour_ms, night_ms }
 import ./top_bar
 import ./vessel { Kind }
 
-pub view Score(events: [Event]) {
+// `at_ms` is where the needle is.
+pub view Score(events: [Event], edit at_ms: Int, edit is_watching: Bool) {
   var is_playing = false
-  var at_ms = 0
 
   fn toggle() {
     Speaker.wake()
@@ -43,6 +43,9 @@ pub view Score(events: [Event]) {
         } else {
           <Icon name={icons.play}/> "Play it back"
         }
+      </button>
+      <button aria-pressed={@is_watching} on.click={@is_watching = not @is_watching}>
+        <Icon name={icons.eye}/> "Watch the night"
       </button>
       <h2>"Your night, as music"</h2>
       <ul>
