@@ -80,7 +80,8 @@ pub fn sleep_until_morning(tab: BrowserTab) {
 
 // Each stain's bay and its drops, from the left.
 pub fn stains(tab: BrowserTab) -> List<(Int, Text)> {
-  tab.texts(css(".stain-count")).map(drops => (bay_of(tab, ".stain-count", text: drops), drops))
+  counts = tab.texts(css(".stain-count"))
+  List.filled_by(counts.size, at => (bay_of(tab, ".stain-count:nth-of-type({at + 1})"), counts[at]))
 }
 
 // Presses each of these keys, with no gap between them.

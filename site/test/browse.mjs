@@ -13,14 +13,118 @@ function prelude() {
     return find()
   }
   globalThis.click = async label => {
-    const find = () => [...document.querySelectorAll("button")].find(it => it.innerText === label)
+    const find = () => [...document.querySelectorAll("button")].find(it => (it.ariaLabel ?? it.innerText.trim()) === label)
     await until(find).then(button => button.click())
+    await settle()
   }
+  globalThis.settle = () => scheduler.postTask(() => {}, { priority: "background" })
+  globalThis.all = selector => [...document.querySelectorAll(selector)]
+  globalThis.ledger = () => all(".ledger dd").map(figure => figure.textContent).join(" ")
+  globalThis.morning = () => [ledger(), ...all(".stain-count, .paper svg").map(it => it.outerHTML)]
+
+  // Frames come only when they're asked for, and are just as long as they're asked to be.
+  let nowMs = 0, lastId = 0, callbacks = new Map()
+  window.requestAnimationFrame = callback => (callbacks.set(++lastId, callback), lastId)
+  window.cancelAnimationFrame = id => callbacks.delete(id)
+  globalThis.frame = async ms => {
+    const due = callbacks
+    callbacks = new Map()
+    nowMs += ms
+    for (const callback of due.values()) callback(nowMs)
+    await settle()
+  }
+
+  // Nobody is listening here.
+  delete window.AudioContext
 }
 
 // `steps` is run in the page, so it can use only the prelude's names and its argument.
 const browse = (steps, argument) =>
   runInPage(`(${prelude})()`, `(${steps})(${JSON.stringify(argument)})`)
+
+// Plays a gale with this many presses and clicks at random, and copies its link.
+async function playAtRandom(count) {
+  let seed = 11, nightMs = 0, made = 0, held, link
+  const below = limit => (seed = seed * 48_271 % 2_147_483_647) % limit
+  const pick = choices => choices[below(choices.length)]
+  const press = (key, repeat) => all("main")[0]
+    .dispatchEvent(new KeyboardEvent("keydown", { key, repeat, bubbles: true }))
+
+  function clickPicture() {
+    const [picture] = all(".attic"), box = picture.getBoundingClientRect()
+    const clientX = box.x + box.width * (120 + 80 * below(13)) / 1200
+    const clientY = box.y + box.height * pick([200, 300, 400, 600, 600]) / 680
+    picture.dispatchEvent(new PointerEvent("pointerdown", { clientX, clientY, bubbles: true }))
+  }
+
+  const moves = [
+    clickPicture,
+    clickPicture,
+    () => press(held = pick(["ArrowLeft", "ArrowRight"])),
+    () => press(pick(["ArrowLeft", "ArrowRight", "Backspace"])),
+    () => press(pick(["ArrowDown", "ArrowDown", "ArrowUp", "p"])),
+    () => pick(all(".controls button")).click(),
+  ]
+
+  await click("The great gale")
+  const [field] = all("input")
+  field.value = "2027"
+  field.dispatchEvent(new InputEvent("input", { bubbles: true }))
+  await click("Begin the night")
+  await frame(0)
+  const ledgers = []
+  for (let hour = 1; hour <= 6; hour++) {
+    const end = hour * 28_800
+    while (nightMs < end) {
+      const ms = Math.min(pick([8, 17, 33, 100, 250, 1 + below(250)]), end - nightMs)
+      await frame(ms)
+      nightMs += ms
+      if (held) press(held, true)
+      for (; made < count * nightMs / 172_000 && made < count; made++) {
+        held = undefined
+        pick(moves)()
+        await settle()
+      }
+    }
+
+    ledgers.push(ledger())
+    if (hour === 2 || hour === 4) {
+      await click("Pause")
+      await frame(5000)
+      await click("Carry on")
+      await frame(0)
+    }
+  }
+
+  navigator.clipboard.writeText = async text => { link = text }
+  await click("Copy link")
+  return { link, ledgers, morning: morning() }
+}
+
+async function watchEachHour(fragment) {
+  await until(() => all("main")[0])
+  location.hash = fragment
+  const needle = await until(() => all("[type=range]")[0])
+  const shown = { morning: morning(), ledgers: [] }
+  await click("Watch the night")
+  for (let hour = 1; hour <= 6; hour++) {
+    needle.value = 12 * hour
+    needle.dispatchEvent(new InputEvent("input", { bubbles: true }))
+    await settle()
+    shown.ledgers.push(ledger())
+  }
+
+  return shown
+}
+
+for (const [count, room] of [[400, 2000], [5000, 16_000]]) {
+  test(`a gale of ${count} presses and clicks is the same night in another browser`, async () => {
+    const { link, ...played } = await browse(playAtRandom, count)
+    assert(count < link.length && link.length <= room, `its link has ${link.length} characters`)
+    assert.deepEqual(await browse(watchEachHour, new URL(link).hash), played)
+    assert.notEqual(played.ledgers[5].split(" ")[3], "0", "nothing was ever poured")
+  })
+}
 
 test("a link that the browser won't copy is shown, selected, to copy by hand", async () => {
   const { address, selected, notice } = await browse(async fragment => {

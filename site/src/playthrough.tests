@@ -1,0 +1,81 @@
+// A whole gale, played at random on the page, beside what its link shows. Clicks on the picture
+// would make this take minutes, so site/test/browse.mjs has those.
+import random { Rng }
+import test_tabs { BrowserTab, css, open_tab, role, wait }
+import ./mix { Cue }
+import ./playing { Ear, begin, copy_link, ledger, morning_of, play_back }
+import ./sounds { Sound }
+import ./speaker { Speaker }
+
+with test_tabs, Speaker = Ear {}
+
+const names = ["left", "right", "left", "right", "down", "down", "up", "p", "backspace"]
+
+fn fidget(tab: BrowserTab, edit rng: Rng) {
+  match rng.below(10) {
+    0 => {
+      name = names[rng.below(2)]
+      tab.key_down(name)
+      for _ in 0..rng.below(8) {
+        wait(90ms)
+        tab.key_repeat(name)
+      }
+
+      tab.key_up(name)
+    }
+    1 => tab.click(css(".errands button:nth-child({1 + rng.below(3)})"))
+    2 if tab.count("Call off") == 1 => tab.click("Call off")
+    else => tab.press(names[rng.below(names.size)])
+  }
+}
+
+fn clock(tab: BrowserTab) -> Text { tab.texts(role(:timer)).first() else "6:00 am" }
+
+// The playback is heard from the middle of the attic, so only its loudness and its side differ.
+fn notes(heard: [Cue]) -> List<(Sound, Int, Int)> {
+  heard.filter(cue => cue.sound is not :hum | :bird).map(cue => (cue.sound, cue.cents, cue.at_ms))
+}
+
+test "400 presses at a changing frame rate fit in a link, which is that night at every hour" {
+  set_time_limit(240s)
+  mine = begin(night: "The great gale")
+  var rng = random.new(7), presses = 0, ledgers = List<Text>()
+  for hour in 1..=6 {
+    while not clock(mine).ends_with(":55 am") {
+      mine.set_frame_rate([4, 5, 7, 9, 13][rng.below(5)])
+      for _ in 0..min(1 + rng.below(3), 400 - presses) {
+        fidget(mine, edit rng)
+        presses += 1
+      }
+
+      wait(Duration.from_ms(rng.below(1200)))
+    }
+
+    if hour is 2 | 4 {
+      mine.press("escape")
+      wait(5s)
+      mine.click("Carry on")
+    }
+
+    // A frame this short comes before the pulse after the hour.
+    mine.set_frame_rate(10)
+    while clock(mine) != "{hour}:00 am" { wait(100ms) }
+    ledgers.push(ledger(mine))
+  }
+
+  heard = notes(Speaker.play.calls.map(call => call.args.cue))
+  wait(2s)
+  (address, morning) = (copy_link(mine), morning_of(mine))
+  expect presses == 400 and (mine.copied() else "").size <= 2000
+  mine.close()
+
+  theirs = open_tab(address, browser: "friend")
+  expect morning_of(theirs) == morning and notes(play_back(theirs)) == heard
+  theirs.click("Watch the night")
+  for index, drops in ledgers {
+    theirs.type("Time of night", "{12 * (index + 1)}")
+    expect ledger(theirs) == drops
+  }
+
+  expect theirs.texts(css(".ledger dd"))[3] != "0"
+}
