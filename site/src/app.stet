@@ -5,12 +5,17 @@ import ./evening { Evening }
 import ./game
 import ./keys
 import ./morning { Morning }
+import ./records
 import ./pause { Pause }
 import ./scene { Scene }
 import ./speaker { Speaker, WebSpeaker }
 import ./top_bar { TopBar }
 
 with Speaker = WebSpeaker {}
+
+// Only a night that's played to morning is saved, and nothing else is.
+claim never uses Storage.set except [records.enter]
+claim never uses records.enter except [game.finish]
 
 view Page() {
   <main class="dark" on.keydown={keys.press(event)}>

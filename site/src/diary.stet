@@ -1,4 +1,5 @@
 // All that it takes to play a night again: its storm, its number, and what the player did when.
+import ./account
 import ./choice { NightNumber }
 import ./night { Errand, Event, Night, Press }
 import ./roof { Bay }
@@ -15,6 +16,9 @@ pub data Diary { weather: Weather, number: NightNumber, entries: List<Entry> = [
 
 // Both playing and replaying make their moves here.
 pub fn make(edit tonight: Night, move: Move) -> List<Event> {
+  claim tonight.elapsed_ms == old tonight.elapsed_ms and tonight.weather == old tonight.weather
+  claim account.explain(result, old tonight.attic, tonight.attic)
+
   match move {
     :press(:step(side)) => tonight.step(side)
     :press(:errand(errand)) => tonight.ask(errand)

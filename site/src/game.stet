@@ -188,7 +188,12 @@ task pass_the_night {
 
   var timer = Frames()
   while not @tonight.is_over() { advance(await timer.next()) }
+  finish(@current)
+}
 
-  again = Replay(@current.diary)
+fn finish(played: Playthrough) {
+  proved require played.night.is_over()
+
+  again = Replay(played.diary)
   show_morning(again, :played(target: @chosen.target, is_saved: records.enter(again)))
 }

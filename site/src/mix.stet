@@ -1,4 +1,5 @@
 // Which sounds an event makes, and how high, how loud and from which side they're heard.
+import ./account
 import ./night { Event }
 import ./roof { bay_count }
 import ./sounds { Sound }
@@ -86,6 +87,9 @@ pub proof fn fuller_rings_higher(first: Event, second: Event, here: F64, there: 
 pub fn without_repeats(events: [Event]) -> List<Event> {
   claim every event in events { result.has(event) }
   claim result.filter(is_drip) == events.filter(is_drip)
+  claim every bay in 0..bay_count {
+    account.spilled_in(bay, result) == account.spilled_in(bay, events)
+  }
 
   var kept = List<Event>()
   for at, event in events {

@@ -21,14 +21,29 @@ const presses: [Press; 5] = [:errand(:swap), :errand(:mend), :errand(:pour), :st
 const go_kind = 5
 
 pub fn write(diary: Diary) -> Text {
-  entries = diary.entries.flat_map(spelling).utf8() else panic("digits are ASCII")
-  body = "{diary.weather.name}-{diary.number}-{entries}"
-  "{body}.{checksum(body)}"
+  // With 400 entries that's 1,503 characters at most.
+  claim if diary.entries.sum(entry => entry.gap_ms) <= night_ms {
+    result.size <= 303 + 3 * diary.entries.size
+  }
+
+  seal(body_of(diary))
 }
 
-pub fn read(code: Str) -> Diary? {
-  (body, some(check)) = code.cut('.') else return none
-  if check != checksum(body) { return none }
+pub fn read(code: Str) -> Diary? { read_body(try unseal(code)) }
+
+fn body_of(diary: Diary) -> Text {
+  claim not result.has('.')
+  claim read_body(result) == diary
+  claim nap_ms * (result.size - 16 - 3 * diary.entries.size)
+    <= diary.entries.sum(entry => entry.gap_ms)
+
+  entries = diary.entries.flat_map(spelling).utf8() else panic("digits are ASCII")
+  proof entries_read_back(diary.entries, entries)
+  proof spelling_is_short(diary.entries)
+  "{diary.weather.name}-{diary.number}-{entries}"
+}
+
+fn read_body(body: Str) -> Diary? {
   (storm, some(rest)) = body.cut('-') else return none
   (number, some(entries)) = rest.cut('-') else return none
   Diary {
@@ -38,9 +53,19 @@ pub fn read(code: Str) -> Diary? {
   }
 }
 
+fn seal(body: Str) -> Text { "{body}.{checksum(body)}" }
+
+fn unseal(code: Str) -> Str? {
+  (body, some(check)) = code.cut('.') else return none
+  if check == checksum(body) { body } else { none }
+}
+
 fn checksum(body: [u8]) -> Text { codec.hex(crc.crc32(0, body).be_bytes()) }
 
 fn spelling(entry: Entry) -> List<u8> {
+  claim 2 <= result.size <= 3 + entry.gap_ms / nap_ms
+  claim every letter in result { '0' <= letter <= 'z' }
+
   (naps, rest_ms) = (List.filled(entry.gap_ms / nap_ms, u8('z')), entry.gap_ms % nap_ms)
   match entry.move {
     :press(press) => naps + two_digits(kind_of(press) * nap_ms + rest_ms)
@@ -54,8 +79,15 @@ fn spelling(entry: Entry) -> List<u8> {
 fn kind_of(press: Press) -> Int { presses.find(press) else panic("every press is listed") }
 
 fn read_entries(text: [u8]) -> List<Entry>? {
+  claim if entries_in(text) is some(all) { result == all }
+
   var entries = List<Entry>(), at = 0
   while at < text.size {
+    invariant 0 <= at <= text.size
+    invariant if entries_in(text) is some(all) {
+      entries_in(text[at..]) is some(rest) and all == entries + rest
+    }
+
     (entry, size) = try read_entry(text[at..])
     entries.push(entry)
     at += size
@@ -66,6 +98,8 @@ fn read_entries(text: [u8]) -> List<Entry>? {
 
 // The first entry, and how many characters it takes.
 fn read_entry(text: [u8]) -> (Entry, Int)? {
+  claim if result is some((_, size)) { 0 < size <= text.size }
+
   naps = try text.find_where(letter => letter != 'z')
   both = (try digit_at(text, naps)) * base + (try digit_at(text, naps + 1))
   (kind, gap_ms) = (both / nap_ms, naps * nap_ms + both % nap_ms)
@@ -97,4 +131,56 @@ fn digit_at(text: [u8], at: Int) -> Int? {
     'a'..='z' => Int(letter - 'a') + 36
     else => none
   }
+}
+
+spec fn entries_in(text: [u8]) -> [Entry]? {
+  decreases text.size
+
+  if text.is_empty() { return [] }
+  (entry, size) = try read_entry(text)
+  [entry] + try entries_in(text[size..])
+}
+
+proof fn spelling_is_short(entries: [Entry]) {
+  claim nap_ms * (entries.flat_map(spelling).size - 3 * entries.size)
+    <= entries.sum(entry => entry.gap_ms)
+
+  if entries.size > 0 { spelling_is_short(entries[..entries.size - 1]) }
+}
+
+proof fn entry_reads_back(entry: Entry, text: [u8]) {
+  require spelling(entry).is_prefix_of(text)
+  claim read_entry(text) == (entry, spelling(entry).size)
+}
+
+proof fn entries_read_back(entries: [Entry], text: [u8]) {
+  require text == entries.flat_map(spelling)
+  claim entries_in(text) == entries
+
+  if entries.size > 0 {
+    prove text == spelling(entries[0]) + entries[1..].flat_map(spelling)
+    entry_reads_back(entries[0], text)
+    entries_read_back(entries[1..], text[spelling(entries[0]).size..])
+  }
+}
+
+pub proof fn reads_back(diary: Diary) {
+  claim read(write(diary)) == diary
+
+  prove unseal(write(diary)) == body_of(diary)
+}
+
+pub proof fn a_cut_is_caught(diary: Diary, cut: Str) {
+  require cut.size < write(diary).size and write(diary).starts_with(cut)
+  claim read(cut) is none
+}
+
+pub proof fn a_change_is_caught(code: Str, changed: Str, at: Int, letter: u8) {
+  require read(code) is not none and 0 <= at < code.size and letter != code[at]
+  require changed.bytes == code.bytes.with_item_at(at, letter)
+  claim read(changed) is none
+
+  size = code.size - 9
+  if at < size { crc.crc32_shows_change(0, code.bytes[..size], at, letter) }
+  prove unseal(changed) is none
 }

@@ -31,10 +31,8 @@ test "a code that's cut short, or has a character changed, isn't read" (diary: D
   }
 }
 
-fn sealed(body: Str) -> Text { "{body}.{checksum(body)}" }
-
 test "a code with a true checksum is still refused if it isn't a night" {
-  expect read(sealed("gale-1-z00o0p")) is not none
+  expect read(seal("gale-1-z00o0p")) is not none
   body = each(
     "",
     "gale",
@@ -52,12 +50,12 @@ test "a code with a true checksum is still refused if it isn't a night" {
     "gale-1-é",
     "gale-1-{"z".repeat(279)}00",
   )
-  expect read(sealed(body)) is none
+  expect read(seal(body)) is none
 }
 
 test "whatever a made-up code holds, its night has all of the storm's rain" (picks: List<u8>) {
   entries = picks.map(pick => digit(pick % 60)).utf8_lossy()
-  diary = read(sealed("gale-7-{entries}")) else return
+  diary = read(seal("gale-7-{entries}")) else return
   tally = Replay(diary).morning.attic.tally()
   expect tally.on_roof == 0 and tally.in_vessels + tally.on_floor + tally.poured == 1464
 }

@@ -13,6 +13,12 @@ pub type Playthrough {
   written_ms: Int = 0,
   wrote_a_walk: Bool = false,
 }
+  claim @night.weather == @diary.weather
+  claim @diary.entries.sum(entry => entry.gap_ms) == @written_ms <= @night.elapsed_ms
+  claim every method {
+    @diary.number == old @diary.number and @diary.weather == old @diary.weather
+  }
+  claim every method except [make] { @diary == old @diary }
 
 pub fn Playthrough.new(weather: Weather, number: NightNumber) -> Playthrough {
   Playthrough { night: Night(weather, number), diary: Diary { weather, number } }
@@ -26,6 +32,8 @@ pub fn Playthrough.advance(edit self, ms: Int) -> List<Event> {
 // A held key makes dozens of moves a second, and a link has no room for them all. So a move that
 // changes nothing isn't written down, and a walk that's drawn out stays one entry.
 pub fn Playthrough.make(edit self, move: Move) -> List<Event> {
+  claim @diary.entries.size <= old @diary.entries.size + 1
+
   if @night.is_over() { return [] }
   (before, was_waiting) = (@night.walker, not @night.waiting.is_empty())
   events = diary.make(edit @night, move)

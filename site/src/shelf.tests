@@ -1,5 +1,3 @@
-import ./weather { Weather }
-
 data Result { weather: Weather, percent: Percent } where percent < 4
 
 // Pruning one night at a time has to leave what a look back over all of them would.
