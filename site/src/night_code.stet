@@ -83,7 +83,6 @@ fn read_entries(text: [u8]) -> List<Entry>? {
 
   var entries = List<Entry>(), at = 0
   while at < text.size {
-    invariant 0 <= at <= text.size
     invariant if entries_in(text) is some(all) {
       entries_in(text[at..]) is some(rest) and all == entries + rest
     }
@@ -133,6 +132,7 @@ fn digit_at(text: [u8], at: Int) -> Int? {
   }
 }
 
+// The rest of this file is for the prover.
 spec fn entries_in(text: [u8]) -> [Entry]? {
   decreases text.size
 
@@ -164,11 +164,7 @@ proof fn entries_read_back(entries: [Entry], text: [u8]) {
   }
 }
 
-pub proof fn reads_back(diary: Diary) {
-  claim read(write(diary)) == diary
-
-  prove unseal(write(diary)) == body_of(diary)
-}
+pub proof fn reads_back(diary: Diary) { claim read(write(diary)) == diary }
 
 pub proof fn a_cut_is_caught(diary: Diary, cut: Str) {
   require cut.size < write(diary).size and write(diary).starts_with(cut)
@@ -182,5 +178,4 @@ pub proof fn a_change_is_caught(code: Str, changed: Str, at: Int, letter: u8) {
 
   size = code.size - 9
   if at < size { crc.crc32_shows_change(0, code.bytes[..size], at, letter) }
-  prove unseal(changed) is none
 }

@@ -55,6 +55,7 @@ pub fn kept(nights: [PastNight]) -> List<PastNight> {
   keeping
 }
 
+// So whichever night is dropped, one that was as dry is kept.
 proof fn every_storm_has_a_driest(nights: [PastNight], past: PastNight) {
   require nights.has(past)
   claim any at in 0..nights.size {
