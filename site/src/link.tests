@@ -83,9 +83,20 @@ test "a link that's pasted in during a night ends it, and Back leaves the link" 
   set_time_limit(120s)
   tab = begin()
   wait(3s)
+  if each(false, true) { tab.click("Pause") }
   tab.visit(night_a)
   sleep_until_morning(tab)
   expect ledger(tab) == "701 0 56 56 589" and tab.stored_keys(:local).is_empty()
   tab.back()
   expect tab.is_visible("Begin the night")
+}
+
+test "a link that's pasted over another opens its own morning, with the needle at the start" {
+  tab = open_tab(night_a)
+  tab.click("Watch the night")
+  tab.click("Play it back")
+  wait(3s)
+  tab.visit("/#night=shower-1-.64034f9b")
+  expect ledger(tab) == "701 0 40 0 661" and tab.value("Time of night") == "0"
+  expect tab.is_visible("Play it back")
 }

@@ -99,6 +99,14 @@ test "if the browser won't save, the morning says so, and nothing that was kept 
   expect ledger(tab) == "701 0 40 0 661" and copy_link(tab).starts_with("/#night=shower-1-.")
   tab.click("Try this night")
   expect tab.is_visible("5% to beat") and tab.stored_keys(:local) == stored
+
+  // Once there's room, the next night is saved, though it's no better.
+  tab.set_storage_full(false)
+  tab.click("Begin the night")
+  sleep_until_morning(tab)
+  expect tab.count(role(:alert)) == 0
+  tab.reload()
+  expect tab.texts(css(".best")) == ["Best: 5% dry"] and past_nights(tab).size == 11
 }
 
 test "nights that end together in two tabs are both kept, and a third tab's list shows them" {

@@ -39,8 +39,9 @@ function prelude() {
 }
 
 // `steps` is run in the page, so it can use only the prelude's names and its argument.
-const browse = (steps, argument) =>
-  runInPage(`(${prelude})()`, `(${steps})(${JSON.stringify(argument)})`)
+// So is `setUp`, before the page's own script.
+const browse = (steps, argument, setUp = () => {}) =>
+  runInPage(`(${prelude})(); (${setUp})()`, `(${steps})(${JSON.stringify(argument)})`)
 
 // Plays a gale with this many presses and clicks at random, and copies its link.
 async function playAtRandom(count) {
@@ -141,6 +142,29 @@ test("a link that the browser won't copy is shown, selected, to copy by hand", a
     }
   }, nightA)
   assert.deepEqual([selected, notice], [address, ""])
+})
+
+test("with no storage and no clipboard at all, a night still has its morning and its link", async () => {
+  function lockDown() {
+    const refuse = () => { throw new DOMException("", "SecurityError") }
+    Object.defineProperty(window, "localStorage", { get: refuse })
+    delete Navigator.prototype.clipboard
+    delete Crypto.prototype.randomUUID
+    document.execCommand = () => false
+  }
+
+  const [alerts, link, list] = await browse(async () => {
+    await click("Begin the night")
+    while (!all(".morning")[0]) await frame(250)
+    await click("Copy link")
+    const shown = [all("[role=alert]").map(alert => alert.textContent), all("input")[0].value]
+    await click("Another night")
+    await click("Past nights")
+    return [...shown, all("dialog")[0].textContent]
+  }, null, lockDown)
+  assert.deepEqual(alerts, ["This browser wouldn’t save the night. Copy its link to keep it."])
+  assert.match(link, /#night=shower-\d+-\.\w{8}$/)
+  assert.match(list, /There are none yet/)
 })
 
 test("the help's paragraph on the sounds is as bright as the rest", async () => {
