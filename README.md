@@ -1,11 +1,11 @@
 # Attic in the Rain
 
-A three-minute game that you play by ear. The power is out, the roof is leaking, and your candle lights only a little of the attic. Each leak drips in its own rhythm, and each of your five vessels has its own voice, whose note climbs as it fills. In the morning you see the stains on the ceiling below, and the night written out as a score that you can play back. The page synthesizes all of its sound.
+A three-minute game that you play by ear. The power is out, the roof is leaking, and your candle lights only a little of the attic. Each leak drips in its own rhythm, and each of your five vessels has its own voice, whose note climbs as it fills. In the morning you see the stains on the ceiling below, and the night written out as a score that you can play back, watch, try again or send to a friend. The page synthesizes all of its sound.
 
 It's written in Stet, whose pages are experimental. It needs Node 22.15 or later, and its tests need Chromium.
 
     stet run --watch      # serves the page, and prints its address
-    stet test --scripts   # runs the tests, and the script that records the sound
+    stet test --scripts   # runs the tests, and the scripts that drive the built page
     stet prove            # proves the claims
     stet release          # writes the site to site/dist
 
@@ -22,7 +22,7 @@ Choose one of three storms, and a night's number from 1 to 999999. Those two set
 | Call off all that's waiting | Backspace, and the walk goes on | Call off, or somewhere else to go |
 | Pause, and read the help | Esc | Pause |
 
-You can press ahead. An errand that you ask for during a walk, by key or by button, waits its turn, and so does ← or → while anything is waiting. A pour waits until you reach the window. Each press then acts as if you'd made it just as the one before it finished, and if it's refused, the rest go on, and the reason stays beside their remarks long enough to be read. A held key's repeats never wait. The waiting presses are counted and shown in order above the buttons, in a row that scrolls if it's long. A pause keeps them, and morning or giving up drops them.
+You can press ahead. An errand that you ask for during a walk, by key or by button, waits its turn, and so does ← or → while anything is waiting. A pour waits until you reach the window. Each press then acts as if you'd made it just as the one before it finished, and if it's refused, the rest go on, and the reason stays beside their remarks long enough to be read. A held key's repeats never wait. The waiting presses are counted and shown in order above the buttons, in a row that scrolls if it's long, beside **Call off**. A pause keeps them, and morning or giving up drops them.
 
 Clicks on the picture never queue. One that asks for an errand, or for a walk somewhere else, takes the place of all that's waiting.
 
@@ -93,9 +93,31 @@ Proved (night, turns, walker):
 
 Only tested: where a waiting step leads, and that each press's turn comes at the very moment that the last is finished. For that, night.tests compares a rush of random presses, at any frame rate, with a player who waits for each. Held keys, clicks, Backspace, pausing, giving up, the reasons that are given and the row of waiting presses are only tested too.
 
+### A night that's kept, watched or sent is the one that was played
+
+A night is kept and sent as its diary: the storm, the number, and each move with its time. Every morning, and every moment that's watched, is made by playing a diary through the rules above. Nothing else about a night is read from a link or from storage but its date and its place in the list, so what's proved above about the attic holds for any night that's shown.
+
+Proved (diary, playthrough, replay, night_code):
+
+- Any diary's morning is a whole night of its storm, and its events have a spill for each drop of each stain, and no others. The moment that's fetched for a time is the night at that time.
+- A diary's code reads back as that diary. One that's cut short anywhere, or has any one character changed to another of ASCII's, isn't read.
+- A move adds one entry to the diary at most, and a played night's code has at most 303 characters and three for each entry. That's 1,503 for 400.
+
+Only tested: that replaying a diary gives the night that was played. For that, replay.tests compares every event and every frame of random nights, and playthrough.tests and site/test/browse.mjs play a gale on the page and open its link elsewhere. The address round the code is only tested too, and so are held keys, whose repeats add an entry only when the walk has stopped. With 400 presses and an arrow held all night, at 4 to 140 frames a second, the longest code tried had 1,905 characters.
+
+### Only a night that's played to morning is counted
+
+Proved (app, game, shelf, choice):
+
+- Nothing is saved except by the one function that ends a night, and that's only given a night that has reached morning.
+- Of the nights that are read from storage, just the latest ten and each storm's driest are kept, and the earlier wins a tie. The newest is never dropped, and nor is a night unless one of its storm that's as dry is kept.
+- Choosing a storm or typing a number keeps the target just when the storm and the number are the same as before.
+
+Only tested: that a night is counted once, reading and writing the storage, the nights' order, the bests, what counts as a number, and where a target comes from and what the morning says of it.
+
 ### The rest
 
-**Only tested:** how long a step takes, which errand each key or click asks for, pausing, the help, the other drawings, the score with its hours and its playback, and the saved records. model.tests plays whole nights at random beside a slow, plain version of the rules, and compares every event. A simple simulated player checks that each storm is harder than the last.
+**Only tested:** how long a step takes, which errand each key or click asks for, pausing, the help, the other drawings, and the score with its hours and its playback. model.tests plays whole nights at random beside a slow, plain version of the rules, and compares every event. A simple simulated player checks that each storm is harder than the last.
 
 **Checked as it runs:** any index, sum or `require` that the compiler hasn't proved safe. No claim says that the page never panics.
 
@@ -111,20 +133,28 @@ Only tested: where a waiting step leads, and that each press's turn comes at the
 - Errands take no time, so waiting ones can be done in the same instant. One that's repeated in that instant is heard once.
 - Water that has reached the floor stays there.
 - Leaving the tab pauses the night.
-- The morning ignores clicks for a second and a half, while it fades in.
+- The morning of a night that you've just played ignores clicks for a second and a half, while it fades in.
+- A night's number may have spaces round it, or zeros in front.
+- With the needle at 12:00 exactly, you see the attic as you found it, even if you pressed a key before the clock had moved.
+- Past nights are in the order that they were played, whatever the device's clock said. One that can't be read is left in storage, and isn't listed.
+- A link that's opened in a tab where a night is being played gives that night up. Anything after the # that isn't a night is called a damaged link.
+- A link's checksum catches accidents. Anyone could write a diary by hand, but only of moves that the rules allow.
 - If the browser stops the sound, the night goes on in silence. Pausing and carrying on asks for it back.
 - Muting turns on Show sounds, and playing the score back turns the sound on again.
 
 ## The code
 
-It's all in site/src, apart from the script in site/test.
+It's all in site/src, apart from the scripts in site/test.
 
 | | |
 |-|-|
 | The rules, with no vars or views | vessel, roof, drop, attic, tempo, weather, storm, walker, night, account, turns, verdict |
 | The sound | synth and sounds make samples, mix and piece choose what's heard, schedule times it, and speaker plays it |
-| The state and the input | game, frames, records, keys, pointer |
-| The attic | scene, layout, house, clutter, figure, crockery, water, echoes |
-| The rest of the page | app, evening, top_bar, controls, words, ledger, help, pause, morning, bedroom, score |
+| Trying, keeping and sending a night, with no vars or views | choice, diary, playthrough, replay, night_code, shelf |
+| The state and the input | game, frames, records, link, keys, pointer |
+| The attic | scene, lit_attic, layout, house, clutter, figure, crockery, water, echoes |
+| The rest of the page | app, evening, past_nights, top_bar, controls, words, ledger, help, pause, morning, bedroom, score |
 
-It uses Stet's look, icons, dialog and shortcuts. It leaves out toasts, since remarks come every second or two, and each should replace the last without covering the attic. It leaves out data_table, since the ledger is one sum of five figures, and has no rows.
+A change to the rules or the leaks would change the nights that people have kept and sent, since those are replayed. Such a change needs a new form of code, and the old rules kept for the old one.
+
+It uses Stet's look, icons, dialog and shortcuts, and data_table for the past nights. It leaves out toasts, since remarks come every second or two, and each should replace the last without covering the attic. Nor should "The link is copied" cover the score. It leaves out tabs, since "Watch the night" is one switch, down by the needle. The ledger isn't a data_table, since it's one sum of five figures, and has no rows.
