@@ -99,11 +99,11 @@ A night is kept and sent as its diary: the storm, the number, and each move with
 
 Proved (diary, playthrough, replay, night_code):
 
-- Any diary's morning is a whole night of its storm, and its events have a spill for each drop of each stain, and no others. The moment that's fetched for a time is the night at that time.
+- Any diary's morning is a whole night of its storm, and its events have a spill for each drop of each stain, and no others. The moment that's fetched for a time has that time on its clock.
 - A diary's code reads back as that diary. One that's cut short anywhere, or has any one character changed to another of ASCII's, isn't read.
 - A move adds one entry to the diary at most, and a played night's code has at most 303 characters and three for each entry. That's 1,503 for 400.
 
-Only tested: that replaying a diary gives the night that was played. For that, replay.tests compares every event and every frame of random nights, and playthrough.tests and site/test/browse.mjs play a gale on the page and open its link elsewhere. The address round the code is only tested too, and so are held keys, whose repeats add an entry only when the walk has stopped. With 400 presses and an arrow held all night, at 4 to 140 frames a second, the longest code tried had 1,905 characters.
+Only tested: that replaying a diary gives the night that was played. For that, replay.tests compares every event and every frame of random nights, and playthrough.tests and site/test/browse.mjs play a gale on the page and open its link elsewhere. The address round the code is only tested too, and so are held keys, whose repeats add an entry only when they begin a new walk. With 400 presses and the arrows held in turn all night, at 4 to 140 frames a second, the code leaves 80 characters for the address.
 
 ### Only a night that's played to morning is counted
 
@@ -138,6 +138,7 @@ Only tested: that a night is counted once, reading and writing the storage, the 
 - With the needle at 12:00 exactly, you see the attic as you found it, even if you pressed a key before the clock had moved.
 - Past nights are in the order that they were played, whatever the device's clock said. One that can't be read is left in storage, and isn't listed.
 - A link that's opened in a tab where a night is being played gives that night up. Anything after the # that isn't a night is called a damaged link.
+- For a link's length, a held key's repeat counts as a press if it begins a new walk. So holding an arrow all night while clicking against it 399 times made a link of about 2,400 characters, which is over the 2,000 but still works.
 - A link's checksum catches accidents. Anyone could write a diary by hand, but only of moves that the rules allow.
 - If the browser stops the sound, the night goes on in silence. Pausing and carrying on asks for it back.
 - Muting turns on Show sounds, and playing the score back turns the sound on again.
