@@ -18,13 +18,16 @@ Choose one of three storms, and a night's number from 1 to 999999. Those two set
 | Walk | ← → | where you want to go |
 | Pick up, set down or swap | ↓ | a vessel in the light, or your own spot |
 | Go to the window and pour | P | the window |
+| Tip your vessel into the one where you stand | T | Tip it in |
 | Patch a hole, or pry the patch off | ↑ | a hole or a patch in the light |
 | Call off all that's waiting | Backspace, and the walk goes on | Call off, or somewhere else to go |
 | Pause, and read the help | Esc | Pause |
 
 You can press ahead. An errand that you ask for during a walk, by key or by button, waits its turn, and so does ← or → while anything is waiting. A pour waits until you reach the window. Each press then acts as if you'd made it just as the one before it finished, and if it's refused, the rest go on, and the reason stays beside their remarks long enough to be read. A held key's repeats never wait. The waiting presses are counted and shown in order above the buttons, in a row that scrolls if it's long, beside **Call off**. A pause keeps them, and morning or giving up drops them.
 
-Clicks on the picture never queue. One that asks for an errand, or for a walk somewhere else, takes the place of all that's waiting.
+A tip empties the vessel that you carry into the one that stands in your bay, under the window too. You keep yours, and the other stays where it is. You hear a slosh, and that one rings at its new level. Tipped water isn't poured away, and gets no dots in the score. Water is tipped only when you ask, once for each press, and a night with no tip in it plays as it always has.
+
+Clicks on the picture never tip, and never queue. One that asks for an errand, or for a walk somewhere else, takes the place of all that's waiting.
 
 Sounds come from the left or right of your candle, and grow louder as you near them. A dull tap is a drip on the floor, a gulp is a vessel that's at least three quarters full, and a splash is one that's running over. **Show sounds** draws them in the dark, so you can play without hearing.
 
@@ -35,7 +38,7 @@ The worse storms have more leaks than you have vessels. A patch doesn't stop any
 - **Try this night** leads to the first screen with the morning's storm and number, and its percentage as the one to beat. The next morning says how you did. Changing the storm or the number drops that target, and so do **Another night** and giving up, which draw a new number.
 - **Past nights**, on the first screen, lists the latest ten nights that you played to morning, and each storm's driest however old. Of two with the same percentage, the earlier is the driest. Only a night that you play to morning changes that list or your bests. An unreadable night costs no other, and if the browser won't save, the morning says so.
 - **Watch the night** puts the attic, wholly lit, in place of the ceiling. It shows the moment at the score's needle, with that moment's clock and ledger.
-- **Copy link** gives an address that opens this morning in any browser, marked as shared. The whole night is in the link, so there's no server. One of 400 presses and clicks fits in 2,000 characters, and longer ones work too. A link that's cut short, or has a character changed, is called damaged.
+- **Copy link** gives an address that opens this morning in any browser, marked as shared, and without calling its percentage or its score yours. The whole night is in the link, so there's no server. One of 400 presses and clicks fits in 2,000 characters, and longer ones work too. A link that's cut short, or has a character changed, is called damaged.
 
 A night that's kept, watched or sent is the one that was played, drop for drop and note for note. Whatever a link or the browser's storage holds, a night that's shown obeys the rules below.
 
@@ -129,6 +132,8 @@ Only tested: that a night is counted once, reading and writing the storage, the 
 - The eaves and the valleys are always open, and can't be patched. So blocked water always comes out somewhere indoors.
 - From a ridge, water takes the steeper side, or the left if they're alike.
 - Pitch climbs a pentatonic scale, and bends up a few cents for each drop between its notes, which keeps the storm in tune. A full vessel stays at its top note.
+- **A tip that doesn't fit runs over.** All of your water still leaves your vessel. The other fills to its brim, and the rest goes on the floor of that bay, as a drip would. You hear one splash as well, the remark says how many drops ran over, and they count in the stain and in the score's floor line.
+- A tip doesn't gulp, however full it leaves the vessel.
 - Swapping two vessels rings only the one that's lifted.
 - Errands take no time, so waiting ones can be done in the same instant. One that's repeated in that instant is heard once.
 - Water that has reached the floor stays there.
