@@ -1,7 +1,11 @@
+import crc
 import random { Rng }
 import ./diary { Move }
 import ./night { Errand }
+import ./night_code
+import ./piece
 import ./playthrough { Playthrough }
+import ./vessel
 import ./weather { Weather }
 
 fn any_move(tonight: Night, edit rng: Rng) -> Move {
@@ -81,4 +85,39 @@ test "entries that a diary puts after morning do nothing" {
   entries = [night_ms - 1, 1, 5].map(gap_ms => Entry { gap_ms, move: :press(:errand(:swap)) })
   again = Replay(Diary { weather: :shower, number: 1, entries })
   expect again.morning.attic.held?.kind == :pot and again.morning.waiting.is_empty()
+}
+
+fn fingerprint(parts: [Text]) -> Int { crc.crc32(0, parts.join(" ")) }
+
+// These figures were taken before there was any tipping, and links to such nights have been sent.
+test "a night with no tip has the link, the water, the score and the sounds that it always had" {
+  set_time_limit(120s)
+  var found = List<(Int, Int, Int, Int)>()
+  for forecast in Weather.all {
+    var played = Playthrough(forecast, 2027), rng = random.new(17)
+    while not played.night.is_over() {
+      _ = played.make(any_move(played.night, edit rng))
+      _ = played.advance([0, 17, 260, rng.below(1500)][rng.below(4)])
+    }
+
+    code = night_code.write(played.diary)
+    again = Replay(night_code.read(code) else panic("it should read back"))
+    water = again.morning.attic
+    score = vessel.Kind.all.map(kind => piece.notes(again.events, kind))
+    heard = piece.cues(again.events, 0, night_ms)
+    found.push(
+      (
+        fingerprint([code]),
+        fingerprint(water.spots.map(spot => "{spot.spilled}") + ["{water.poured}"]),
+        fingerprint(score + [piece.spills(again.events)]),
+        fingerprint(heard.map(cue => "{cue.at_ms} {cue.cents} {cue.gain.to_fixed(3)}")),
+      )
+    )
+  }
+
+  expect found == [
+    (2182651573, 299107525, 3861028830, 4290343716),
+    (4215917808, 1646730897, 1027833506, 194798051),
+    (2783170122, 1435043894, 819698919, 2870650569),
+  ]
 }
