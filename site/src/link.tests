@@ -23,6 +23,21 @@ test "a link opens the same morning in another browser, to hear, and saves nothi
   expect theirs.stored_keys(:local).is_empty()
 }
 
+test "a shared morning doesn't call the night yours, but one that you played or kept does" {
+  set_time_limit(120s)
+  wording = css("h1 + p, .score h2")
+  yours: List<Text> = ["You kept 5% of the rain off the floor.", "Your night, as music"]
+  mine = begin(number: "1")
+  sleep_until_morning(mine)
+  expect mine.texts(wording) == yours
+  theirs = open_tab(copy_link(mine), browser: "friend")
+  expect theirs.texts(wording) == ["5% of the rain was kept off the floor.", "The night, as music"]
+  mine.click("Another night")
+  _ = past_nights(mine)
+  mine.click(css("dialog tbody button"))
+  expect mine.texts(wording) == yours
+}
+
 test "a shared night can be tried, and only that try is counted" {
   set_time_limit(120s)
   is_as_good = each(false, true)

@@ -22,7 +22,10 @@ fn water_height(tab: BrowserTab, vessel: Str) -> Text? {
   tab.attribute(css(".{vessel} .water"), "height")
 }
 
-fn expect_two_oclock(tab: BrowserTab) {
+const mine = "You kept 15% of the rain off the floor."
+const shared = "15% of the rain was kept off the floor."
+
+fn expect_two_oclock(tab: BrowserTab, sentence: Str) {
   expect tab.texts(role(:timer)) == ["2:00 am"] and ledger(tab) == "102 2 56 0 44"
   expect bay_of(tab, ".figure") == 7 and tab.count(css(".figure .vessel")) == 0
   expect bay_of(tab, ".patch") == 7 and tab.count(css(".hole")) == 2
@@ -30,17 +33,21 @@ fn expect_two_oclock(tab: BrowserTab) {
   expect bay_of(tab, ".standing-pot") == 11 and water_height(tab, "pot") == "34"
   expect water_height(tab, "jar") == "0" and tab.count(css(".drop")) == 2
   expect is_in_bay(tab, ".puddle", 3) and is_in_bay(tab, ".puddle", 11)
-  expect tab.texts(css("h1, h1 + p"))
-    == ["Send for the plasterer", "You kept 15% of the rain off the floor."]
+  expect tab.texts(css("h1, h1 + p")) == ["Send for the plasterer", sentence]
 }
 
 test "the attic follows the needle either way, whether the night was played or sent" {
   set_time_limit(120s)
-  tab = if each(true, false) { after_night_a() } else { open_tab(night_a) }
+  (tab, sentence) = if each(true, false) {
+    (after_night_a(), mine)
+  } else {
+    (open_tab(night_a), shared)
+  }
+
   morning = morning_of(tab)
   drag_to(watch(tab), 2)
   expect tab.count(css(".stain, .darkness")) == 0
-  expect_two_oclock(tab)
+  expect_two_oclock(tab, sentence)
   drag_to(tab, 6)
   expect bay_of(tab, ".figure") == 11 and ledger(tab) == "701 0 56 56 589"
   drag_to(tab, 0)
@@ -50,7 +57,7 @@ test "the attic follows the needle either way, whether the night was played or s
   }
 
   drag_to(tab, 2)
-  expect_two_oclock(tab)
+  expect_two_oclock(tab, sentence)
   tab.click("Watch the night")
   expect morning_of(tab) == morning and tab.count(css(".figure")) == 0
 }
@@ -64,7 +71,7 @@ test "the game's keys and clicks change nothing in it" {
   tab.pointer_down()
   tab.pointer_up()
   wait(2s)
-  expect_two_oclock(tab)
+  expect_two_oclock(tab, shared)
 }
 
 // Half a second after three, a walk begins: four bays to the pot, and five back to the window.

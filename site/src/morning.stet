@@ -58,7 +58,11 @@ pub view Morning(past: Replay, source: Source) {
           if source == :shared { <strong>"A shared night"</strong> }
         </p>
         <h1 tabindex="-1" autofocus>{verdict.headline(@percent)}</h1>
-        <p>"You kept {@percent}% of the rain off the floor."</p>
+        if source == :shared {
+          <p>"{@percent}% of the rain was kept off the floor."</p>
+        } else {
+          <p>"You kept {@percent}% of the rain off the floor."</p>
+        }
         if source is :played(some(target), _) {
           <p class="target">{verdict.against(target, @percent)}</p>
         }
@@ -86,6 +90,6 @@ pub view Morning(past: Replay, source: Source) {
         </label>
       }
     </section>
-    <Score events={past.events} at_ms={edit @needle_ms} is_watching={edit @is_watching}/>
+    <Score events={past.events} is_shared={source == :shared} at_ms={edit @needle_ms} is_watching={edit @is_watching}/>
   </div>
 }

@@ -121,11 +121,13 @@ pub fn copy_link(tab: BrowserTab) -> Text {
   path else panic("the link isn't to this site")
 }
 
-// All that a morning shows of its night, with every note of the score.
+// All that a morning shows of its night, with every note of the score. The words round the
+// percentage are left out, since a shared morning has its own.
 pub fn morning_of(tab: BrowserTab) -> List<Text> {
   parts = ["cup", "jar", "pot", "crock", "pail", "floor"]
   score = parts.map(part => tab.attribute(css("path.voice-{part}"), "d") else panic("no {part}"))
-  tab.texts(css(".name span, h1, h1 + p"))
+  tab.texts(css(".name span, h1"))
+    + tab.texts(css("h1 + p"))[0].words().list().filter(word => word.ends_with("%")).map(word => Text(word))
     + [ledger(tab)]
     + score
     + stains(tab).map(((bay, drops)) => "{drops} in bay {bay}")

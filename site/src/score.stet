@@ -9,7 +9,7 @@ import ./top_bar
 import ./vessel { Kind }
 
 // `at_ms` is where the needle is.
-pub view Score(events: [Event], edit at_ms: Int, edit is_watching: Bool) {
+pub view Score(events: [Event], is_shared: Bool, edit at_ms: Int, edit is_watching: Bool) {
   var is_playing = false
 
   fn toggle() {
@@ -47,7 +47,7 @@ pub view Score(events: [Event], edit at_ms: Int, edit is_watching: Bool) {
       <button aria-pressed={@is_watching} on.click={@is_watching = not @is_watching}>
         <Icon name={icons.eye}/> "Watch the night"
       </button>
-      <h2>"Your night, as music"</h2>
+      <h2>if is_shared { "The night, as music" } else { "Your night, as music" }</h2>
       <ul>
         for kind in Kind.all { <li class="voice-{kind.name}">{kind.label}</li> }
         <li class="voice-floor">"floor"</li>
