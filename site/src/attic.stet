@@ -10,6 +10,10 @@ pub data Spot { vessel: Vessel? = none, spilled: Int = 0 }
 pub type Splash = caught(Vessel) | overflowed(Vessel) | missed
 pub data Landing { bay: Bay, splash: Splash }
 
+// `from` is the carried vessel as it was, and `into` the standing one as it is afterward. `spilled`
+// is how many of the drops ran over.
+pub data Tip { from: Vessel, into: Vessel, spilled: Size }
+
 pub type Attic {
   // How many drops the storm has sent.
   pub readonly rained: Int = 0,
@@ -279,4 +283,31 @@ pub fn Attic.pour(edit self) {
     @poured += vessel.level
     vessel.level = 0
   }
+}
+
+// Empties what's held into the vessel that stands in the bay. As with drips, that takes all that it
+// has room for, and only the rest reach the floor.
+pub fn Attic.tip(edit self, bay: Bay) -> Tip {
+  proved require @held is not none and @spots[bay].vessel is not none
+  claim old @held == result.from and @held == Vessel { kind: result.from.kind }
+  claim has_gained(old @spots[bay], @spots[bay], result.from.level)
+  claim @spots[bay].vessel == result.into
+  claim @spots[bay].spilled == old @spots[bay].spilled + result.spilled
+  claim every other in 0..bay_count { other == bay or @spots[other] == old @spots[other] }
+
+  // Nobody's floor gets wet while there's room in the vessel.
+  claim result.spilled == 0 or result.into.is_full()
+
+  from = @held else panic("a vessel is held")
+  standing = @spots[bay].vessel else panic("a vessel stands here")
+  level = min(standing.level + from.level, standing.kind.capacity())
+  tipped = Tip {
+    from,
+    into: Vessel { ..standing, level },
+    spilled: standing.level + from.level - level,
+  }
+
+  @held = Vessel { kind: from.kind }
+  @spots[bay] = Spot { vessel: tipped.into, spilled: @spots[bay].spilled + tipped.spilled }
+  tipped
 }

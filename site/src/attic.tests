@@ -53,3 +53,18 @@ test "water from a patched hole lands at the next opening" {
   roof.patch(4)
   expect soak(edit attic, roof, 4, 1) == [Landing { bay: 6, splash: :missed }]
 }
+
+test "a tip fills the standing vessel as far as its brim, and the rest runs over onto its bay" {
+  (drops, level, spilled) = each((1, 11, 0), (14, 24, 0), (15, 24, 1), (56, 24, 42))
+  var attic = Attic()
+  roof = twin_gables([2, 4])
+  attic.furnish(2, :pot)
+  attic.furnish(4, :cup)
+  _ = soak(edit attic, roof, 2, drops)
+  _ = soak(edit attic, roof, 4, 10)
+  attic.swap(2)
+  into = Vessel { kind: :cup, level }
+  expect attic.tip(4) == Tip { from: Vessel { kind: :pot, level: drops }, into, spilled }
+  expect attic.held == Vessel { kind: :pot } and attic.spots[4] == Spot { vessel: into, spilled }
+  expect attic.tally() == Tally { on_roof: 0, in_vessels: level, on_floor: spilled, poured: 0 }
+}
