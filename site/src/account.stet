@@ -35,6 +35,8 @@ pub spec fn fits(event: Event, kind: Kind, level: Int) -> Bool {
     :landed(:overflowed(item)) =>
       item.kind != kind or (item.level == level and level == kind.capacity())
     :lifted(item) | :set_down(item) | :poured(item) => item.kind != kind or item.level == level
+    :tipped(tip) => (tip.from.kind != kind or tip.from.level == level)
+      and (tip.into.kind != kind or tip.into.level == level + tip.from.level - tip.spilled)
     else => true
   }
 }
@@ -49,13 +51,19 @@ pub spec fn names_what_it_hit(event: Event, water: Attic) -> Bool {
 }
 
 pub spec fn spilled_in(bay: Int, events: [Event]) -> Int {
-  events.count(event => event.bay == bay and event.what is :landed(:missed | :overflowed(_)))
+  events.sum(event => match event.what {
+    :landed(:missed | :overflowed(_)) if event.bay == bay => 1
+    :tipped(tip) if event.bay == bay => tip.spilled
+    else => 0
+  })
 }
 
 pub spec fn added_to(kind: Kind, events: [Event]) -> Int {
   events.sum(event => match event.what {
     :landed(:caught(item)) if item.kind == kind => 1
     :poured(item) if item.kind == kind => -item.level
+    :tipped(tip) if tip.from.kind == kind => -tip.from.level
+    :tipped(tip) if tip.into.kind == kind => tip.from.level - tip.spilled
     else => 0
   })
 }

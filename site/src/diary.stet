@@ -6,8 +6,11 @@ import ./roof { Bay }
 import ./tempo { night_ms }
 import ./weather { Weather }
 
+// No click on the picture tips.
+pub type ClickErrand = Errand where it != :tip
+
 // A press waits its turn. Going somewhere, perhaps for an errand, replaces all that's waiting.
-pub type Move = press(Press) | go(Bay, Errand?)
+pub type Move = press(Press) | go(Bay, ClickErrand?)
 
 // The gap is the night's time since the entry before, or since midnight, so it leaves out pauses.
 pub data Entry { gap_ms: Int, move: Move } where 0 <= gap_ms < night_ms

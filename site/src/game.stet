@@ -1,6 +1,6 @@
 // The night that's being played, and the loop that moves it on.
 import ./choice { Choice, highest_number }
-import ./diary { Diary, Move }
+import ./diary { ClickErrand, Diary, Move }
 import ./frames { Frames }
 import ./link
 import ./mix
@@ -117,7 +117,7 @@ task pause_when_hidden {
 
 // A click never queues, so its errand takes the place of all that's waiting. One that only asks for
 // the same walk leaves them.
-pub fn go(bay: Bay, errand: Errand?) {
+pub fn go(bay: Bay, errand: ClickErrand?) {
   if bay != @tonight.walker.goal or errand is not none { make(:go(bay, errand)) }
 }
 

@@ -53,6 +53,7 @@ pub fn cues(event: Event, position: F64) -> List<Cue> {
 spec fn struck(event: Event) -> Vessel? {
   match event.what {
     :landed(:caught(item) | :overflowed(item)) | :lifted(item) | :set_down(item) => item
+    :tipped(tip) => tip.into
     else => none
   }
 }
@@ -83,7 +84,7 @@ pub proof fn fuller_rings_higher(first: Event, second: Event, here: F64, there: 
 }
 
 // Waiting presses can do one errand many times in an instant, and its sounds would add up to a
-// bang. This keeps just the last of those, and every drip.
+// bang. This keeps just the last of those, and every drip and spill.
 pub fn without_repeats(events: [Event]) -> List<Event> {
   claim every event in events { result.has(event) }
   claim result.filter(is_drip) == events.filter(is_drip)
@@ -95,7 +96,9 @@ pub fn without_repeats(events: [Event]) -> List<Event> {
   for at, event in events {
     invariant every other in events { kept.has(other) or events[at..].has(other) }
 
-    if is_drip(event) or not events[at + 1..].has(event) { kept.push(event) }
+    if is_drip(event) or event.drops_spilled() > 0 or not events[at + 1..].has(event) {
+      kept.push(event)
+    }
   }
 
   kept
@@ -113,6 +116,7 @@ fn sources(event: Event) -> List<Cue> {
     :lifted(item) => [ring(item, 0.25)]
     :set_down(item) => [ring(item, 0.3), effect(:tap, 0.3)]
     :poured(_) => [effect(:pour, 0.7)]
+    :tipped(tip) => [ring(tip.into, 0.5)]
     :patched(_) => [effect(:hammer, 0.7)]
     :pried_off => [effect(:creak, 0.5)]
     :cracked => [effect(:thunder, 0.8)]

@@ -2,6 +2,7 @@
 // roof's shape and the storm's plan with it. It checks what no claim does: that every pulse is run
 // once, and that each walk and errand takes just as long as it should.
 import random { Rng }
+import ./attic { Tip }
 import ./night { Errand, Event, Happening, Night, Press }
 import ./storm { Leak }
 import ./vessel { Kind, Vessel }
@@ -116,6 +117,7 @@ fn Model.try_press(edit self) -> Bool {
     :step(side) => @goal = (@goal + side).clamp(0, 12)
     :errand(:swap) => @report(@goal, @swap())
     :errand(:mend) => @report(@goal, @mend())
+    :errand(:tip) => @report(@goal, @tip())
     :errand(:pour) if @goal == @window or (@held?.level else 0) == 0 => @report(@goal, @pour())
     :errand(:pour) => {
       @goal = @window
@@ -163,6 +165,20 @@ fn Model.pour(edit self) -> Happening {
   :poured(item)
 }
 
+fn Model.tip(edit self) -> Happening {
+  from = copy @held else return :refused(:nothing_to_tip)
+  if from.level == 0 { return :refused(:nothing_to_tip) }
+  var into = @standing.get(@goal) else return :refused(:nothing_to_tip_into)
+  var spilled = 0
+  for _ in 0..from.level {
+    if into.level < [24, 40, 56, 72, 96][Int(into.kind)] { into.level += 1 } else { spilled += 1 }
+  }
+
+  @held = Vessel { kind: from.kind }
+  @standing[@goal] = into
+  :tipped(Tip { from, into, spilled })
+}
+
 // Mostly a leak or a vessel, since little comes of going anywhere else.
 fn somewhere(model: Model, edit rng: Rng) -> Int {
   bays = model.leaks.map(leak => Int(leak.bay)) + model.standing.keys() + [rng.below(13)]
@@ -181,7 +197,7 @@ fn play_both(forecast: Weather, seed: Int) -> List<Event> {
     }
 
     for _ in 0..rng.below(4) {
-      if Errand.all.get(rng.below(5)) is some(errand) {
+      if Errand.all.get(rng.below(6)) is some(errand) {
         real.ask(errand)
         model.waiting.push(:errand(errand))
       } else {
@@ -200,6 +216,8 @@ fn play_both(forecast: Weather, seed: Int) -> List<Event> {
     events = real.advance(ms)
     expect events == model.advance(ms) and real.waiting == model.waiting
     expect real.attic.drops.map(drop => Int(drop.bay)) == model.beads.map(bead => bead.bay)
+    expect real.attic.held == model.held
+    for bay, spot in real.attic.spots { expect spot.vessel == model.standing.get(bay) }
     expect real.walker.position() == F64(model.place) / 260.0
     expect real.roof.spare_patches() == model.spare_patches
     history.append(events)
@@ -218,5 +236,7 @@ test "the restless player meets every kind of event" {
   expect seen.any(what => what is :landed(:overflowed(_))) and seen.has(:landed(:missed))
   expect seen.any(what => what is :poured(_)) and seen.any(what => what is :set_down(_))
   expect seen.any(what => what is :patched(_)) and seen.has(:pried_off)
+  expect seen.any(what => what is :tipped(tip) and tip.spilled == 0)
+  expect seen.any(what => what is :tipped(tip) and tip.spilled > 0)
   expect night.Refusal.all.all(reason => seen.has(:refused(reason)))
 }

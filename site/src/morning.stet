@@ -90,6 +90,11 @@ pub view Morning(past: Replay, source: Source) {
         </label>
       }
     </section>
-    <Score events={past.events} is_shared={source == :shared} at_ms={edit @needle_ms} is_watching={edit @is_watching}/>
+    <Score
+      events={past.events}
+      is_shared={source == :shared}
+      at_ms={edit @needle_ms}
+      is_watching={edit @is_watching}
+    />
   </div>
 }

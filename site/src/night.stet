@@ -1,7 +1,7 @@
 // One night, from midnight to morning: the storm, the water and what the player does about them.
 import random
 import ./account
-import ./attic { Attic, Splash }
+import ./attic { Attic, Splash, Tip }
 import ./drop { Drop }
 import ./roof { Bay, Roof, bay_count }
 import ./storm { Leak }
@@ -17,12 +17,19 @@ const warning_pulses = 12
 // The vessels start in a row under the window.
 const row: [Kind; 5] = [:cup, :crock, :pot, :jar, :pail]
 
-pub type Errand = swap | mend | pour
+pub type Errand = swap | mend | pour | tip
 
 // What a key or a button asks for.
 pub type Press = step(Side) | errand(Errand)
 
-pub type Refusal = nothing_to_lift | nothing_to_pour | no_hole | low_point | no_patches
+pub type Refusal =
+  | nothing_to_lift
+  | nothing_to_pour
+  | nothing_to_tip
+  | nothing_to_tip_into
+  | no_hole
+  | low_point
+  | no_patches
 
 pub type Happening =
   | cracked
@@ -30,11 +37,21 @@ pub type Happening =
   | lifted(Vessel)
   | set_down(Vessel)
   | poured(Vessel)
+  | tipped(Tip)
   | patched(outlet: Bay)
   | pried_off
   | refused(Refusal)
 
 pub data Event { at_ms: Int, bay: Bay, what: Happening }
+
+// How many drops it put on the floor.
+pub fn Event.drops_spilled(self) -> Size {
+  match @what {
+    :landed(:missed | :overflowed(_)) => 1
+    :tipped(tip) => tip.spilled
+    else => 0
+  }
+}
 
 pub type Night {
   pub readonly weather: Weather,
@@ -328,6 +345,7 @@ fn Night.run_errand(edit self, errand: Errand) -> Event {
     :swap => @swap(bay)
     :mend => @mend(bay)
     :pour => @pour()
+    :tip => @tip(bay)
   }
 
   @event(bay, what)
@@ -359,4 +377,10 @@ fn Night.pour(edit self) -> Happening {
   emptied = @held_water() else return :refused(:nothing_to_pour)
   @attic.pour()
   :poured(emptied)
+}
+
+fn Night.tip(edit self, bay: Bay) -> Happening {
+  if @held_water() is none { return :refused(:nothing_to_tip) }
+  if @attic.spots[bay].vessel is none { return :refused(:nothing_to_tip_into) }
+  :tipped(@attic.tip(bay))
 }

@@ -46,6 +46,7 @@ test "turning back on the way to the window pours nothing" {
 test "each errand that can't be done says why" {
   var (night, _) = first_crack()
   expect go(edit night, 6, :pour) == :refused(:nothing_to_pour)
+  expect go(edit night, 6, :tip) == :refused(:nothing_to_tip)
   expect go(edit night, 6, :mend) == :refused(:no_hole)
   expect go(edit night, 0, :swap) == :refused(:nothing_to_lift)
   expect go(edit night, 0, :mend) == :refused(:low_point)
@@ -99,8 +100,14 @@ test "however it's played, the tally matches what was heard" (
   poured = pours.sum(event => if event.what is :poured(vessel) { vessel.level } else { 0 })
   caught = events.count(event => event.what is :landed(:caught(_)))
   on_floor = events.count(event => event.what is :landed(:missed | :overflowed(_)))
-  expect night.attic.tally()
-    == attic.Tally { on_roof: 0, in_vessels: caught - poured, on_floor, poured }
+  run_over = events.sum(event => if event.what is :tipped(tip) { tip.spilled } else { 0 })
+  expect night.attic.tally() == attic.Tally {
+    on_roof: 0,
+    in_vessels: caught - poured - run_over,
+    on_floor: on_floor + run_over,
+    poured,
+  }
+
   expect pours.all(event => event.bay == weather.window)
   expect night.attic.spots.count(spot => spot.vessel is not none)
     == (if night.attic.held is none { 5 } else { 4 })
@@ -134,6 +141,20 @@ fn carrying_water() -> Night {
   _ = night.advance(5000)
   _ = go(edit night, leak, :swap)
   night
+}
+
+test "a tip needs a vessel in its own bay, and under the window it pours nothing away" {
+  var night = carrying_water()
+  from = night.attic.held else panic("the pot is carried")
+  expect go(edit night, 9, :tip) == :refused(:nothing_to_tip_into) and night.attic.held == from
+  _ = go(edit night, 9, :swap)
+  _ = go(edit night, 8, :swap)
+  _ = go(edit night, 6, :swap)
+  _ = go(edit night, 9, :swap)
+  into = Vessel { kind: :pail, level: from.level }
+  expect go(edit night, 6, :tip) == :tipped(Tip { from, into, spilled: 0 })
+  expect night.attic.poured == 0 and night.attic.spots[6].vessel == into
+  expect go(edit night, 9, :tip) == :refused(:nothing_to_tip)
 }
 
 type Presses = List<Press> where it.size <= 30

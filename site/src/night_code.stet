@@ -3,12 +3,13 @@
 //
 // It's "STORM-NUMBER-ENTRIES.CHECKSUM". An entry begins with a z for each whole nap in its gap. Two
 // digits in base 62 then give its kind and the rest of the gap, and a third says where a `go` goes.
-// So a key takes two characters, a click three, and all of a night's naps fewer than 280.
+// So a key takes two characters, a click three, and all of a night's naps fewer than 280. Two
+// digits have no room for another kind, so a tip is written as a `go` to a place that no bay has.
 import codec
 import crc
 import ./choice { NightNumber }
-import ./diary { Diary, Entry, Move }
-import ./night { Errand, Press }
+import ./diary { ClickErrand, Diary, Entry, Move }
+import ./night { Press }
 import ./roof { Bay }
 import ./tempo { night_ms }
 import ./weather { Weather }
@@ -19,6 +20,10 @@ const nap_ms = 10 * base
 // The kinds of entry are these presses, and then `go`.
 const presses: [Press; 5] = [:errand(:swap), :errand(:mend), :errand(:pour), :step(-1), :step(1)]
 const go_kind = 5
+
+// Each bay has four places, which are these errands and then none.
+const click_errands: [ClickErrand; 3] = [:swap, :mend, :pour]
+const tip_place = base - 1
 
 pub fn write(diary: Diary) -> Text {
   // With 400 entries that's 1,503 characters at most.
@@ -68,6 +73,7 @@ fn spelling(entry: Entry) -> List<u8> {
 
   (naps, rest_ms) = (List.filled(entry.gap_ms / nap_ms, u8('z')), entry.gap_ms % nap_ms)
   match entry.move {
+    :press(:errand(:tip)) => naps + two_digits(go_kind * nap_ms + rest_ms) + [digit(tip_place)]
     :press(press) => naps + two_digits(kind_of(press) * nap_ms + rest_ms)
     :go(bay, wanted) => {
       place = 4 * bay + if wanted is some(errand) { Int(errand) } else { 3 }
@@ -76,7 +82,9 @@ fn spelling(entry: Entry) -> List<u8> {
   }
 }
 
-fn kind_of(press: Press) -> Int { presses.find(press) else panic("every press is listed") }
+fn kind_of(press: Press) -> Int {
+  presses.find(press) else panic("every other press is listed")
+}
 
 fn read_entries(text: [u8]) -> List<Entry>? {
   claim if entries_in(text) is some(all) { result == all }
@@ -108,7 +116,11 @@ fn read_entry(text: [u8]) -> (Entry, Int)? {
   }
 
   place = try digit_at(text, naps + 2)
-  (Entry { gap_ms, move: :go(try Bay.of(place / 4), Errand.all.get(place % 4)) }, naps + 3)
+  if place == tip_place {
+    return (Entry { gap_ms, move: :press(:errand(:tip)) }, naps + 3)
+  }
+
+  (Entry { gap_ms, move: :go(try Bay.of(place / 4), click_errands.get(place % 4)) }, naps + 3)
 }
 
 fn two_digits(number: Int) -> List<u8> { [digit(number / base), digit(number % base)] }

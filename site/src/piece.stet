@@ -27,8 +27,10 @@ pub fn notes(events: [Event], kind: Kind) -> Text {
 
 // An SVG path with a tick along the bottom for each drop that reached the floor.
 pub fn spills(events: [Event]) -> Text {
-  spilled = events.filter(event => event.what is :landed(:missed | :overflowed(_)))
-  spilled.map(event => "M{x_at(event.at_ms).to_fixed(1)} 174v9").join("")
+  spilled = events.filter(event => event.drops_spilled() > 0)
+  spilled
+    .map(event => "M{x_at(event.at_ms).to_fixed(1)} 174v9".repeat(event.drops_spilled()))
+    .join("")
 }
 
 // What's heard from the middle of the attic, from `from_ms` until just before `to_ms`.

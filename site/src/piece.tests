@@ -1,3 +1,4 @@
+import ./attic { Tip }
 import ./vessel { Vessel }
 
 fn drips() -> List<Event> {
@@ -14,6 +15,14 @@ test "each drop is written once, at its time and its pitch" {
   expect notes(drips(), :cup) == "M200.0 12.4h0"
   expect notes(drips(), :jar) == ""
   expect spills(drips()) == "M300.0 174v9M600.0 174v9"
+}
+
+test "tipped water has no dots, and a tick only for each drop that ran over" {
+  (from, into) = (Vessel { kind: :pot, level: 20 }, Vessel { kind: :cup, level: 24 })
+  spilled = each(0, 3)
+  events = [Event { at_ms: 14_400, bay: 1, what: :tipped(Tip { from, into, spilled }) }]
+  expect Kind.all.all(kind => notes(events, kind) == "")
+  expect spills(events) == "M100.0 174v9".repeat(spilled)
 }
 
 test "a drip on the boundary between two frames is played once" {

@@ -127,7 +127,11 @@ pub fn morning_of(tab: BrowserTab) -> List<Text> {
   parts = ["cup", "jar", "pot", "crock", "pail", "floor"]
   score = parts.map(part => tab.attribute(css("path.voice-{part}"), "d") else panic("no {part}"))
   tab.texts(css(".name span, h1"))
-    + tab.texts(css("h1 + p"))[0].words().list().filter(word => word.ends_with("%")).map(word => Text(word))
+    + tab.texts(css("h1 + p"))[0]
+      .words()
+      .list()
+      .filter(word => word.ends_with("%"))
+      .map(word => Text(word))
     + [ledger(tab)]
     + score
     + stains(tab).map(((bay, drops)) => "{drops} in bay {bay}")

@@ -1,8 +1,9 @@
 // What a click or a tap on the picture of the attic does.
+import ./diary { ClickErrand }
 import ./figure
 import ./game
 import ./layout
-import ./night { Errand, Night }
+import ./night { Night }
 import ./roof { Bay }
 
 // How far the candle shows anything, to each side.
@@ -28,7 +29,7 @@ fn is_on_vessel(tonight: Night, bay: Bay, y: F64) -> Bool {
 }
 
 // A press on the window, a hole, a patch, a vessel or one's own spot asks for more than a walk.
-fn errand_at(tonight: Night, bay: Bay, y: F64) -> Errand? {
+fn errand_at(tonight: Night, bay: Bay, y: F64) -> ClickErrand? {
   is_carrying = tonight.attic.held is not none
   is_on_window = bay == tonight.weather.window and (y - layout.window_y).abs() < 50.0
   if is_on_window and is_carrying { return :pour }

@@ -9,6 +9,10 @@ import ./vessel
 import ./weather { Weather }
 
 fn any_move(tonight: Night, edit rng: Rng) -> Move {
+  if rng.below(8) == 0 { :press(:errand(:tip)) } else { any_but_a_tip(tonight, edit rng) }
+}
+
+fn any_but_a_tip(tonight: Night, edit rng: Rng) -> Move {
   errand = Errand.all[rng.below(3)]
   match rng.below(8) {
     0 | 1 | 2 => :press(:step([-1, 1][rng.below(2)]))
@@ -96,7 +100,7 @@ test "a night with no tip has the link, the water, the score and the sounds that
   for forecast in Weather.all {
     var played = Playthrough(forecast, 2027), rng = random.new(17)
     while not played.night.is_over() {
-      _ = played.make(any_move(played.night, edit rng))
+      _ = played.make(any_but_a_tip(played.night, edit rng))
       _ = played.advance([0, 17, 260, rng.below(1500)][rng.below(4)])
     }
 

@@ -47,7 +47,9 @@ pub view Score(events: [Event], is_shared: Bool, edit at_ms: Int, edit is_watchi
       <button aria-pressed={@is_watching} on.click={@is_watching = not @is_watching}>
         <Icon name={icons.eye}/> "Watch the night"
       </button>
-      <h2>if is_shared { "The night, as music" } else { "Your night, as music" }</h2>
+      <h2>
+        if is_shared { "The night, as music" } else { "Your night, as music" }
+      </h2>
       <ul>
         for kind in Kind.all { <li class="voice-{kind.name}">{kind.label}</li> }
         <li class="voice-floor">"floor"</li>

@@ -17,6 +17,7 @@ pub spec fn errand_of(what: Happening) -> Errand? {
     :lifted(_) | :set_down(_) | :refused(:nothing_to_lift) => :swap
     :patched(_) | :pried_off | :refused(:no_hole | :low_point | :no_patches) => :mend
     :poured(_) | :refused(:nothing_to_pour) => :pour
+    :tipped(_) | :refused(:nothing_to_tip | :nothing_to_tip_into) => :tip
     :cracked | :landed(_) => none
   }
 }
@@ -89,7 +90,7 @@ pub spec fn stay_put(events: [Event], before: Night, after: Night) -> Bool {
 }
 
 spec fn lead_nowhere(presses: [Press]) -> Bool {
-  every press in presses { press is :errand(:swap | :mend) }
+  every press in presses { press is :errand(:swap | :mend | :tip) }
 }
 
 // If the one errand is to patch a hole, that's done, or still can be.

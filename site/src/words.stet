@@ -33,6 +33,7 @@ pub table press_label(press: Press) -> Str {
   :step(_)       => "→"
   :errand(:swap) => "↓ lift/set"
   :errand(:pour) => "P pour"
+  :errand(:tip)  => "T tip"
   :errand(:mend) => "↑ patch/pry"
 }
 
@@ -44,6 +45,11 @@ pub fn remark(event: Event, position: F64) -> Text? {
     :lifted(item) => "The {item.kind.label} is {how_full(item)}."
     :set_down(item) => "You set down the {item.kind.label}."
     :poured(item) => "You pour {item.level.with_noun("drop", "drops")} out of the window."
+    :tipped(tip) => {
+      drops = tip.from.level.with_noun("drop", "drops")
+      mess = if tip.spilled > 0 { " It spills {tip.spilled} on the floor." } else { "" }
+      "You tip {drops} into the {tip.into.kind.label}.{mess}"
+    }
     :patched(outlet) =>
       "Patched. The water runs down the rafter {direction(outlet, F64(event.bay))}."
     :pried_off => "You have the patch back, and the hole is open again."
@@ -67,11 +73,12 @@ fn how_full(item: Vessel) -> Text {
 }
 
 table excuse(reason: Refusal) -> Str {
-  :nothing_to_lift => "There’s nothing here to pick up."
-  :nothing_to_pour => "Pick up something with water in it first."
-  :no_hole         => "There’s no hole above you. Stand right under one."
-  :low_point       => "Water can run no lower than this, so it can’t be patched. Catch it here."
-  :no_patches      => "You’re out of patches, but you can pry one off and use it again."
+  :nothing_to_lift                    => "There’s nothing here to pick up."
+  :nothing_to_pour or :nothing_to_tip => "Pick up something with water in it first."
+  :nothing_to_tip_into                => "There’s nothing here to tip it into."
+  :no_hole                            => "There’s no hole above you. Stand right under one."
+  :low_point                          => "Water can run no lower than this, so it can’t be patched. Catch it here."
+  :no_patches                         => "You’re out of patches, but you can pry one off and use it again."
 }
 
 // What to say when nothing has just happened. It teaches whatever the player hasn't yet done.
