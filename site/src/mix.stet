@@ -31,8 +31,13 @@ pub fn cues(event: Event, position: F64) -> List<Cue> {
   // Each warning is given when it's true, and only then.
   claim has_sound(result, :gulp)
     == (event.what is :landed(:caught(item)) and 4 * item.level >= 3 * item.kind.capacity())
-  claim has_sound(result, :splash) == (event.what is :landed(:overflowed(_)))
+  claim has_sound(result, :splash)
+    == (event.what is :landed(:overflowed(_)) or (event.what is :tipped(tip) and tip.spilled > 0))
   claim if event.what is :landed(splash) { has_sound(result, :tap) == (splash == :missed) }
+
+  // A tip sloshes once, and is never taken for a pour.
+  claim result.count(cue => cue.sound == :slosh) == if event.what is :tipped(_) { 1 } else { 0 }
+  claim has_sound(result, :pour) == (event.what is :poured(_))
 
   // From anywhere in the attic, every sound can be heard, on its own side and at its own time.
   claim every cue in result { cue.at_ms == event.at_ms }
@@ -116,7 +121,12 @@ fn sources(event: Event) -> List<Cue> {
     :lifted(item) => [ring(item, 0.25)]
     :set_down(item) => [ring(item, 0.3), effect(:tap, 0.3)]
     :poured(_) => [effect(:pour, 0.7)]
-    :tipped(tip) => [ring(tip.into, 0.5)]
+    :tipped(tip) if tip.spilled > 0 => [
+      effect(:slosh, 0.6),
+      ring(tip.into, 0.5),
+      effect(:splash, 0.7),
+    ]
+    :tipped(tip) => [effect(:slosh, 0.6), ring(tip.into, 0.5)]
     :patched(_) => [effect(:hammer, 0.7)]
     :pried_off => [effect(:creak, 0.5)]
     :cracked => [effect(:thunder, 0.8)]

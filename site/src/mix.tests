@@ -1,4 +1,4 @@
-import ./attic { Splash }
+import ./attic { Splash, Tip }
 
 fn drip(bay: Int, splash: Splash) -> Event { Event { at_ms: 300, bay, what: :landed(splash) } }
 
@@ -9,6 +9,20 @@ test "the ear can tell room to spare, nearly full, running over and the floor" {
   expect sounds_of(:caught(Vessel { kind: :jar, level: 30 })) == [:ring(:jar), :gulp]
   expect sounds_of(:overflowed(Vessel { kind: :jar, level: 40 })) == [:ring(:jar), :splash]
   expect sounds_of(:missed) == [:tap]
+}
+
+fn tip(spilled: Size) -> Event {
+  (from, into) = (Vessel { kind: :pot, level: 20 }, Vessel { kind: :cup, level: 24 })
+  Event { at_ms: 300, bay: 3, what: :tipped(Tip { from, into, spilled }) }
+}
+
+test "a tip sloshes and rings the standing vessel, and splashes once if it runs over" {
+  expect cues(tip(0), 3.0).map(cue => (cue.sound, cue.cents)) == [(:slosh, 0), (:ring(:cup), 2000)]
+  expect cues(tip(9), 3.0).map(cue => cue.sound) == [:slosh, :ring(:cup), :splash]
+}
+
+test "a tip that's repeated within an instant is heard once, unless it spills" {
+  expect without_repeats([tip(0), tip(9), tip(0), tip(9)]) == [tip(9), tip(0), tip(9)]
 }
 
 test "a drip gets louder and nearer the middle with each step toward it" {

@@ -6,7 +6,18 @@ import ./vessel { Kind, Vessel }
 // The rain loops after this long, just before its samples fade out.
 pub const rain_seconds = 5.0
 
-pub type Sound = ring(Kind) | gulp | splash | tap | hammer | creak | pour | thunder | hum | bird
+pub type Sound =
+  | ring(Kind)
+  | gulp
+  | splash
+  | tap
+  | hammer
+  | creak
+  | pour
+  | slosh
+  | thunder
+  | hum
+  | bird
 
 pub fn Sound.samples(self) -> List<F32> {
   var noise = Noise(1)
@@ -18,6 +29,7 @@ pub fn Sound.samples(self) -> List<F32> {
     :hammer => render(0.45, time => knock(edit noise, 520.0, time.floor_mod(0.15)))
     :creak => render(0.35, time => creak(time))
     :pour => render(0.9, time => pour(edit noise, time))
+    :slosh => render(0.3, time => slosh(edit noise, time))
     :thunder => render(3.5, time => thunder(edit noise, time))
     :hum => render(6.0, time => hum(time))
     :bird => render(0.45, time => 0.5 * bubble(2100.0, time.floor_mod(0.15), 0.028))
@@ -77,6 +89,12 @@ fn pour(edit noise: Noise, time: F64) -> F64 {
   glug = (time / 0.075).floor()
   bubbles = bubble(620.0 - 24.0 * glug + 90.0 * (glug * 2.4).sin(), time.floor_mod(0.075), 0.016)
   (0.3 * noise.below(2600.0) + 0.5 * bubbles) * swell(time, 0.9)
+}
+
+// One low wave and its rebound, where a pour is a long run of glugs.
+fn slosh(edit noise: Noise, time: F64) -> F64 {
+  wave = 0.6 * noise.below(400.0 + 900.0 * swell(time, 0.3)) * swell(time, 0.3)
+  wave + 0.3 * bubble(170.0, time - 0.03, 0.04) + 0.2 * bubble(230.0, time - 0.15, 0.03)
 }
 
 fn thunder(edit noise: Noise, time: F64) -> F64 {

@@ -24,7 +24,9 @@ test "the loudest tone in each vessel's voice is its note" {
 }
 
 test "every sound can be heard, doesn't clip, and begins and ends in silence" {
-  effects: List<Sound> = [:gulp, :splash, :tap, :hammer, :creak, :pour, :thunder, :hum, :bird]
+  effects: List<Sound> = [
+    :gulp, :splash, :tap, :hammer, :creak, :pour, :slosh, :thunder, :hum, :bird,
+  ]
   for samples in effects.map(sound => sound.samples()) + Kind.all.map(ring) {
     expect samples.any(sample => sample.abs() > 0.25) and samples.all(sample => sample.abs() <= 1.0)
     expect samples[0] == 0.0 and samples[samples.size - 1].abs() < 0.01
