@@ -1,6 +1,6 @@
 .controls { display: grid; grid-template: 1fr / 1.35fr minmax(22rem, 1fr); gap: 0.8rem 2rem; align-items: center; align-self: stretch }
 p { grid-column: 1 / -1; margin: 0; max-width: none; font-size: 1.15rem; font-style: italic; line-height: 1.3; text-align: center; color: var(--candle) }
-.errands { grid-column: 1; display: grid; grid-template-columns: 1.45fr 1fr 1fr; gap: 0.5rem }
+.errands { grid-column: 1; display: grid; grid-template-columns: 1.75fr 1fr 1fr 1.25fr; gap: 0.5rem }
 button { padding: 0 0.4rem; border: 1px solid #4a3a26; background: #1c160f; line-height: 1.15; touch-action: manipulation }
 .errands button { width: 100%; min-width: 0; height: 3.1rem; white-space: normal }
 
@@ -17,6 +17,11 @@ li { margin: 0; padding: 0 0.4rem; border-radius: 5px; background: #f0b35b26; co
 @media (width < 720px) {
   .controls { grid-template-columns: 1fr }
   p { min-height: 2.6em; font-size: 1rem; align-content: center }
+}
+/* Four buttons share the row, and the longest of their labels has to fit on two lines. */
+@media (width < 480px), (720px <= width < 860px) {
+  .errands { gap: 0.3rem }
+  .errands button { padding: 0 0.2rem; font-size: 0.95rem }
 }
 @media (width < 1000px), (hover: none) {
   kbd { display: none }

@@ -12,6 +12,7 @@ pub view Controls() {
     <div class="errands">
       <ErrandButton errand={:swap} label={words.swap_label(game.tonight)} key_cap="↓"/>
       <ErrandButton errand={:pour} label="Pour it out" key_cap="P"/>
+      <ErrandButton errand={:tip} label="Tip it in" key_cap="T"/>
       <ErrandButton errand={:mend} label={words.mend_label(game.tonight)} key_cap="↑"/>
     </div>
     <Ledger water={game.tonight.attic}/>
@@ -31,5 +32,5 @@ view Waiting(presses: [Press]) {
 }
 
 view ErrandButton(errand: Errand, label: Str, key_cap: Str) {
-  <button aria-label={label} on.click={game.ask(errand)}><kbd>{key_cap}</kbd>{label}</button>
+  <button aria-label={label} on.click={game.ask(errand)}><kbd>{key_cap}</kbd><span>{label}</span></button>
 }

@@ -167,7 +167,7 @@ fn announce(event: Event, was_walking: Bool) {
   // Waiting presses follow each other too fast to read, so a refusal stays beside what comes next.
   @refusals.retain(
     earlier => was_walking
-      and earlier.what != event.what
+      and words.remark(earlier, position) != sentence
       and event.at_ms - earlier.at_ms < remark_ms
   )
   excuses = @refusals.filter_map(earlier => words.remark(earlier, position))

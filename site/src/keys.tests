@@ -73,6 +73,14 @@ test "each reason is given once, and outlasts the next remarks until it's had it
   expect tab.texts(role(:status)) == ["You set down the tin pail."]
 }
 
+test "a pour and a tip that are refused alike give their reason once" {
+  tab = begin()
+  rush(tab, "right p t p t down")
+  wait(500ms)
+  expect tab.texts(role(:status))
+    == ["Pick up something with water in it first. The jam jar is empty."]
+}
+
 test "a pot is fetched, poured and set down by four quick keys" {
   tab = begin()
   _ = catch_nine_drops(tab)

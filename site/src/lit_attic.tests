@@ -66,7 +66,7 @@ test "the game's keys and clicks change nothing in it" {
   tab = watch(open_tab(night_a))
   drag_to(tab, 2)
   tab.focus(css("h1"))
-  rush(tab, "down p up left backspace escape")
+  rush(tab, "down p t up left backspace escape")
   tab.point_at(role(:img, "The attic, lit"), 1000.0, 605.0)
   tab.pointer_down()
   tab.pointer_up()

@@ -70,7 +70,7 @@ test "holding Escape leaves the night paused" {
 
 test "a held key does just what one press does, whichever button has the focus" {
   set_time_limit(120s)
-  name = each("escape", "enter", "space", "down", "up", "p")
+  name = each("escape", "enter", "space", "down", "up", "p", "t")
   tab = begin()
   for button in ["Pause", "Mute", "Show sounds", css(".errands button:first-child")] {
     for is_paused in [false, true] {
