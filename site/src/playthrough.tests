@@ -9,7 +9,7 @@ import ./speaker { Speaker }
 
 with test_tabs, Speaker = Ear {}
 
-const names = ["left", "right", "left", "right", "down", "down", "up", "p", "backspace"]
+const names = ["left", "right", "left", "right", "down", "down", "up", "p", "t", "backspace"]
 
 fn fidget(tab: BrowserTab, edit rng: Rng) {
   match rng.below(10) {
@@ -23,7 +23,7 @@ fn fidget(tab: BrowserTab, edit rng: Rng) {
 
       tab.key_up(name)
     }
-    1 => tab.click(css(".errands button:nth-child({1 + rng.below(3)})"))
+    1 => tab.click(css(".errands button:nth-child({1 + rng.below(4)})"))
     2 if tab.count("Call off") == 1 => tab.click("Call off")
     else => tab.press(names[rng.below(names.size)])
   }
@@ -77,5 +77,5 @@ test "400 presses at a changing frame rate fit in a link, which is that night at
     expect ledger(theirs) == drops
   }
 
-  expect theirs.texts(css(".ledger dd"))[3] != "0"
+  expect theirs.texts(css(".ledger dd"))[3] != "0" and heard.any(note => note.0 == :slosh)
 }

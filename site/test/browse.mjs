@@ -63,7 +63,7 @@ async function playAtRandom(count) {
     clickPicture,
     () => press(held = pick(["ArrowLeft", "ArrowRight"])),
     () => press(pick(["ArrowLeft", "ArrowRight", "Backspace"])),
-    () => press(pick(["ArrowDown", "ArrowDown", "ArrowUp", "p"])),
+    () => press(pick(["ArrowDown", "ArrowDown", "ArrowUp", "p", "t"])),
     () => pick(all(".controls button")).click(),
   ]
 

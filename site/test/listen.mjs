@@ -77,6 +77,44 @@ const fumbling = await record(async studio => {
   await studio.waitUntil(6500)
 })
 
+// Between two drips, the teacup's seven drops are tipped into the pail. A bar later, the pail is
+// lifted, and later still its water is tipped back and forth a dozen times at the end of one step.
+const tipping = await record(async studio => {
+  await studio.click("Begin the night")
+  await studio.walkTo(studio.bayOf(".standing-cup"))
+  await studio.press("ArrowDown")
+  await studio.waitUntil(700)
+  await studio.walkTo(studio.bayOf(".hole"))
+  await studio.press("ArrowDown")
+  await studio.waitUntil(8000)
+  await studio.press("ArrowDown")
+  await studio.walkTo(studio.bayOf(".standing-pail"))
+  await studio.waitUntil(10_300)
+  await studio.press("t")
+  await studio.waitUntil(12_700)
+  await studio.press("ArrowDown")
+  await studio.waitUntil(14_900)
+  await studio.press("ArrowLeft")
+  for (const key of Array(12).fill(["t", "ArrowDown"]).flat()) await studio.press(key)
+  await studio.waitUntil(16_000)
+})
+
+test("a tip rings the pail at its new level, with a short slosh that lifting it doesn't have", () => {
+  const [tip, lift] = [10_300, 12_700].map(ms => tipping.both.onset(ms, ms + 300))
+  const heard = tipping.both.pitch(tip + 10, tip + 450)
+  assert(Math.abs(heard - 1021) <= 5, `the pail rang at ${heard} cents`)
+
+  const wash = start => tipping.both.spread(start, start + 100, [2400, 4200])
+  const [during, after, without] = [tip + 100, tip + 450, lift + 100].map(wash)
+  assert(during > 3 * after && during > 3 * without, `it measured ${[during, after, without]}`)
+})
+
+// One tip peaks at 0.3. These are two different ones, each way, and peak at 0.51.
+test("tips that are done in the same instant don't add up to a bang", () => {
+  const peak = Math.max(...tipping.both.between(15_100, 15_700).map(Math.abs))
+  assert(0.08 < peak && peak < 0.6, `they peaked at ${peak} of full scale`)
+})
+
 test("each empty vessel rings at its own note when it's lifted, and in its own voice", () => {
   // Each has an overtone that no other has, at this many times its note's frequency.
   const voices = [
