@@ -296,7 +296,7 @@ pub fn Attic.tip(edit self, bay: Bay) -> Tip {
   claim every other in 0..bay_count { other == bay or @spots[other] == old @spots[other] }
 
   // Nobody's floor gets wet while there's room in the vessel.
-  claim result.spilled == 0 or result.into.is_full()
+  claim result.spilled == 0 or result.into.level == result.into.kind.capacity()
 
   from = @held else panic("a vessel is held")
   standing = @spots[bay].vessel else panic("a vessel stands here")

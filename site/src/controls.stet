@@ -32,5 +32,7 @@ view Waiting(presses: [Press]) {
 }
 
 view ErrandButton(errand: Errand, label: Str, key_cap: Str) {
-  <button aria-label={label} on.click={game.ask(errand)}><kbd>{key_cap}</kbd><span>{label}</span></button>
+  <button aria-label={label} on.click={game.ask(errand)}>
+    <kbd>{key_cap}</kbd><span>{label}</span>
+  </button>
 }

@@ -144,7 +144,7 @@ pub fn Night.advance(edit self, ms: Int) -> List<Event> {
     answered(result) + errands_in(@waiting) == asked
   }
 
-  // Only those errands move a vessel or a patch, or pour, and the walker was there for each.
+  // Only those errands move a vessel or a patch, pour or tip, and the walker was there for each.
   claim turns.explain(result, old self, self)
   claim turns.were_in_reach(result, self)
 
@@ -313,6 +313,19 @@ fn Night.run_errand(edit self, errand: Errand) -> Event {
   }
 
   claim if errand == :pour and @attic.held is some(vessel) { vessel.level == 0 }
+
+  // A tip is from the vessel that's carried into the one that stands here, and neither moves.
+  spec has_water = old @attic.held is some(vessel) and vessel.level > 0
+  spec has_target = old @attic.spots[here].vessel is not none
+  claim (result.what is :tipped(_)) == (errand == :tip and has_water and has_target)
+  claim if errand == :tip { (result.what == :refused(:nothing_to_tip)) == not has_water }
+  claim if result.what is :tipped(tip) {
+    old @attic.held == tip.from
+      and @attic.held == Vessel { kind: tip.from.kind }
+      and @attic.spots[here].vessel == tip.into
+      and (tip.spilled == 0 or tip.into.level == tip.into.kind.capacity())
+  }
+
   claim if result.what is :patched(outlet) { outlet == @roof.outlet(here) }
 
   // Nothing else is, and a refusal changes nothing.
@@ -324,6 +337,8 @@ fn Night.run_errand(edit self, errand: Errand) -> Event {
     keeps_vessel(bay, old @attic, @attic) or (errand == :swap and bay == here)
   }
 
+  claim every bay in 0..bay_count { bay == here or @attic.spots[bay] == old @attic.spots[bay] }
+  claim errand == :tip or @attic.spots[here].spilled == old @attic.spots[here].spilled
   claim @attic.poured == old @attic.poured or (errand == :pour and here == @weather.window)
   claim @attic.drops == old @attic.drops and @attic.rained == old @attic.rained
   claim account.explain([result], old @attic, @attic)
