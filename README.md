@@ -52,7 +52,8 @@ Proved (attic, night, walker, account, verdict):
 - A drop that lands goes into the vessel on that spot if there's room, and otherwise onto the floor there, where it stays.
 - There's always one vessel of each kind, and it stays where it's put until you ask for it there. Picking one up or setting it down spills nothing.
 - Pouring moves just what the vessel held, and happens only when you've asked for it and are at the window.
-- The night's events, from which the sounds and the score are made, report every drop that's caught, spilled or poured, and no others.
+- A tip empties the vessel that you carry into the one that stands in your bay, and moves neither. That one takes all that it has room for, and only the rest reaches the floor there. None counts as poured away, and no other bay changes.
+- The night's events, from which the sounds and the score are made, report every drop that's caught, spilled, tipped or poured, and no others.
 - The morning's percentage is the share of the rain that's off the floor, rounded down, and is 100 only if the floor is dry.
 
 Only tested: which pulses a leak drips on, that the rafters have drained by morning, and that the ledger, the puddles and the stains show these figures.
@@ -62,15 +63,16 @@ Only tested: which pulses a leak drips on, that the rafters have drained by morn
 Proved (vessel, attic, night, account, mix, schedule):
 
 - Any fuller level has a strictly higher pitch.
-- An event that names a vessel gives its true level, which for a caught drop is the new one.
+- An event that names a vessel gives its true level, which for a caught drop, or a vessel that's tipped into, is the new one.
 - A pulse reports each drip as striking the vessel in its bay, or the floor if there's none.
-- An event in which a vessel catches a drop, runs over, is lifted or is set down has just one note, in that vessel's voice and at that level's pitch.
+- An event in which a vessel catches a drop, runs over, is tipped into, is lifted or is set down has just one note, in that vessel's voice and at that level's pitch.
 - A drip has a gulp just when it's caught at three quarters full or more, a splash just when it runs over, and a tap just when there's no vessel.
-- When an errand is repeated within one instant, dropping the repeats' sounds leaves out no drip, and no other event.
+- A tip has one slosh, which nothing else has, and never the sound of a pour. It has a splash just when it runs over.
+- When an errand is repeated within one instant, dropping the repeats' sounds leaves out no drip or spill, and no other event.
 - An event's sounds are never given zero volume, and from half a bay away or more they're panned to its side.
 - The schedule never starts a sound before an earlier one. After a slow frame, two may start together. Otherwise, a sound that's due in the next 120 ms starts right on the beat.
 
-The proofs stop at those lists of sounds and times. Only tested: that the night passes each pulse's events on unchanged, that lifting and setting down are reported, that the page sends every sound but those repeats to the speaker, that the beat slips by 60 ms at most, in all, at nine frames a second or more, that each voice's samples are loudest at its note, and what Web Audio makes of them. For that, site/test/listen.mjs plays the built page in Chromium and records it. It measures each empty vessel's note and voice, each of a teacup's notes, gulps and splashes until it runs over, the rain between them, the beat, the loudness in each ear, a run of errands, muting, and an interruption.
+The proofs stop at those lists of sounds and times. Only tested: that the night passes each pulse's events on unchanged, that lifting and setting down are reported, that the page sends every sound but those repeats to the speaker, that the beat slips by 60 ms at most, in all, at nine frames a second or more, that each voice's samples are loudest at its note, and what Web Audio makes of them. For that, site/test/listen.mjs plays the built page in Chromium and records it. It measures each empty vessel's note and voice, each of a teacup's notes, gulps and splashes until it runs over, the rain between them, the beat, the loudness in each ear, a tip's note and slosh, a run of errands, muting, and an interruption.
 
 ### Blocked water moves to the next opening downhill, and never runs uphill
 
@@ -92,7 +94,8 @@ Proved (night, turns, walker):
 - An errand joins the end of the queue, and so does a step if anything is waiting. Nothing else joins it, and no press overtakes another.
 - As time passes, the errands that are done or refused, followed by those that are still waiting, are just those that you asked for, in order. Only calling them off, going somewhere else or morning drops any.
 - The presses wait for the walk to end, and none is left waiting while you stand still. Calling them off leaves the walk as it was.
-- Nothing is lifted, set down, poured, patched or pried except by one of those errands, in the bay where you're standing. One that's refused changes nothing.
+- Nothing is lifted, set down, poured, tipped, patched or pried except by one of those errands, in the bay where you're standing. One that's refused changes nothing.
+- When a tip's turn comes, it's done just if you carry some water and a vessel stands there.
 
 Only tested: where a waiting step leads, and that each press's turn comes at the very moment that the last is finished. For that, night.tests compares a rush of random presses, at any frame rate, with a player who waits for each. Held keys, clicks, Backspace, pausing, giving up, the reasons that are given and the row of waiting presses are only tested too.
 
@@ -106,7 +109,9 @@ Proved (diary, playthrough, replay, night_code):
 - A diary's code reads back as that diary. One that's cut short anywhere, or has any one character changed to another of ASCII's, isn't read.
 - A move adds one entry to the diary at most, and a played night's code has at most 303 characters and three for each entry. That's 1,503 for 400.
 
-Only tested: that replaying a diary gives the night that was played. For that, replay.tests compares every event and every frame of random nights, and playthrough.tests and site/test/browse.mjs play a gale on the page and open its link elsewhere. The address round the code is only tested too, and so are held keys, whose repeats add an entry only when they begin a new walk. With 400 presses and the arrows held in turn all night, at 4 to 140 frames a second, the code leaves 80 characters for the address.
+Only tested: that replaying a diary gives the night that was played. For that, replay.tests compares every event and every frame of random nights, and playthrough.tests and site/test/browse.mjs play a gale on the page and open its link elsewhere. The address round the code is only tested too, and so are held keys, whose repeats add an entry only when they begin a new walk. With 400 presses and the arrows held in turn all night, at 4 to 140 frames a second, the code leaves 80 characters for the address, with one exception for tips that's given below.
+
+That a night with no tip plays as it did before there was tipping is only tested as well. replay.tests pins the link, the stains, the score and the sounds of one such night in each storm.
 
 ### Only a night that's played to morning is counted
 
@@ -133,7 +138,7 @@ Only tested: that a night is counted once, reading and writing the storage, the 
 - From a ridge, water takes the steeper side, or the left if they're alike.
 - Pitch climbs a pentatonic scale, and bends up a few cents for each drop between its notes, which keeps the storm in tune. A full vessel stays at its top note.
 - **A tip that doesn't fit runs over.** All of your water still leaves your vessel. The other fills to its brim, and the rest goes on the floor of that bay, as a drip would. You hear one splash as well, the remark says how many drops ran over, and they count in the stain and in the score's floor line.
-- A tip doesn't gulp, however full it leaves the vessel.
+- A tip doesn't gulp, however full it leaves the vessel. Nor does **Show sounds** draw it, since it's done in the light.
 - Swapping two vessels rings only the one that's lifted.
 - Errands take no time, so waiting ones can be done in the same instant. One that's repeated in that instant is heard once.
 - Water that has reached the floor stays there.
@@ -143,7 +148,7 @@ Only tested: that a night is counted once, reading and writing the storage, the 
 - With the needle at 12:00 exactly, you see the attic as you found it, even if you pressed a key before the clock had moved.
 - Past nights are in the order that they were played, whatever the device's clock said. One that can't be read is left in storage, and isn't listed.
 - A link that's opened in a tab where a night is being played gives that night up. Anything after the # that isn't a night is called a damaged link.
-- For a link's length, a held key's repeat counts as a press if it begins a new walk. So holding an arrow all night while clicking against it 399 times made a link of about 2,400 characters, which is over the 2,000 but still works.
+- For a link's length, a held key's repeat counts as a press if it begins a new walk. So holding an arrow all night while clicking against it 399 times made a link of about 2,400 characters, which is over the 2,000 but still works. A tip takes three characters, as a click does. At seven frames a second, where each step of a held arrow is a new walk, holding the arrows all night and tipping 350 times made one of about 2,300.
 - A link's checksum catches accidents. Anyone could write a diary by hand, but only of moves that the rules allow.
 - If the browser stops the sound, the night goes on in silence. Pausing and carrying on asks for it back.
 - Muting turns on Show sounds, and playing the score back turns the sound on again.
