@@ -8,7 +8,7 @@ test "the help can be read before the night, and names the sounds and the keys" 
   tab = open_tab("/")
   tab.click("How to play")
   for sound in ["dull tap", "gulp", "splash"] { expect tab.has_text(role(:dialog), sound) }
-  expect tab.texts(css("dialog kbd.shortcut")) == ["←", "→", "↓", "P", "↑", "Backspace", "Esc"]
+  expect tab.texts(css("dialog kbd.shortcut")) == ["←", "→", "↓", "P", "T", "↑", "Backspace", "Esc"]
 }
 
 test "the help starts nothing, whatever is pressed in it and however it's closed" {
