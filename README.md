@@ -38,41 +38,51 @@ The worse storms have more leaks than you have vessels. A patch doesn't stop any
 - **Try this night** leads to the first screen with the morning's storm and number, and its percentage as the one to beat. The next morning says how you did. Changing the storm or the number drops that target, and so do **Another night** and giving up, which draw a new number.
 - **Past nights**, on the first screen, lists the latest ten nights that you played to morning, and each storm's driest however old. Of two with the same percentage, the earlier is the driest. Only a night that you play to morning changes that list or your bests. An unreadable night costs no other, and if the browser won't save, the morning says so.
 - **Watch the night** puts the attic, wholly lit, in place of the ceiling. It shows the moment at the score's needle, with that moment's clock and ledger.
-- **Copy link** gives an address that opens this morning in any browser, marked as shared, and without calling its percentage or its score yours. The whole night is in the link, so there's no server. One of 400 presses and clicks fits in 2,000 characters, and longer ones work too. A link that's cut short, or has a character changed, is called damaged.
+- **Copy link** gives an address that opens this morning in any browser, marked as shared, and without calling its percentage or its score yours. The whole night is in the link, so there's no server. One of 400 presses and clicks fits in 2,000 characters, though holding an arrow can add to that, and longer ones work too. A link that's cut short, or has a character changed, is called damaged.
 
 A night that's kept, watched or sent is the one that was played, drop for drop and note for note. Whatever a link or the browser's storage holds, a night that's shown obeys the rules below.
 
 ## The rules, and what's proved
 
+The attic is a row of thirteen *bays*. Water moves on each *pulse* of the music, which comes every 150 ms. An *errand* is picking up, setting down, pouring, tipping, patching or prying. An *event* is the night's report of one thing that happened, such as a drip or an errand, and the sounds and the score are made from those. The names in parentheses are the files that have the claims.
+
+Two things are only tested, for every rule below. One is that each key, button or click asks for the right thing, just once. The other is that the page shows and plays what the rules give it.
+
 ### Every drop is counted on the roof, in a vessel, on the floor or poured away
 
 Proved (attic, night, walker, account, verdict):
 
-- Those four always add up to the rain so far. None is negative, and each figure of the tally is the one that it's named for.
+- Those four always add up to the rain so far. None is negative, and each counts just the drops that are in its place.
 - A drop that lands goes into the vessel on that spot if there's room, and otherwise onto the floor there, where it stays.
 - There's always one vessel of each kind, and it stays where it's put until you ask for it there. Picking one up or setting it down spills nothing.
 - Pouring moves just what the vessel held, and happens only when you've asked for it and are at the window.
 - A tip empties the vessel that you carry into the one that stands in your bay, and moves neither. That one takes all that it has room for, and only the rest reaches the floor there. None counts as poured away, and no other bay changes.
-- The night's events, from which the sounds and the score are made, report every drop that's caught, spilled, tipped or poured, and no others.
+- The events report every drop that's caught, spilled, tipped or poured, and no others.
 - The morning's percentage is the share of the rain that's off the floor, rounded down, and is 100 only if the floor is dry.
 
-Only tested: which pulses a leak drips on, that the rafters have drained by morning, and that the ledger, the puddles and the stains show these figures.
+Only tested: where the leaks open and when they drip, and that the rafters have drained by morning.
 
 ### A vessel's pitch always rises with its level
 
 Proved (vessel, attic, night, account, mix, schedule):
 
 - Any fuller level has a strictly higher pitch.
-- An event that names a vessel gives its true level, which for a caught drop, or a vessel that's tipped into, is the new one.
+- An event gives a vessel's true level. For one that catches a drop or is tipped into, that's the new level.
 - A pulse reports each drip as striking the vessel in its bay, or the floor if there's none.
-- An event in which a vessel catches a drop, runs over, is tipped into, is lifted or is set down has just one note, in that vessel's voice and at that level's pitch.
+- When a vessel catches a drop, runs over, is tipped into, is lifted or is set down, the event has one note, in that vessel's voice and at that level's pitch.
 - A drip has a gulp just when it's caught at three quarters full or more, a splash just when it runs over, and a tap just when there's no vessel.
 - A tip has one slosh, which nothing else has, and never the sound of a pour. It has a splash just when it runs over.
-- When an errand is repeated within one instant, dropping the repeats' sounds leaves out no drip or spill, and no other event.
+- An errand that's repeated in one instant is still heard at least once, and no drip or spill is left out with the repeats.
 - An event's sounds are never given zero volume, and from half a bay away or more they're panned to its side.
-- The schedule never starts a sound before an earlier one. After a slow frame, two may start together. Otherwise, a sound that's due in the next 120 ms starts right on the beat.
+- Sounds start in the order that they're sent to the speaker. One that's due in the next 120 ms starts right on the beat, unless that would break the order, as it can after a slow frame.
 
-The proofs stop at those lists of sounds and times. Only tested: that the night passes each pulse's events on unchanged, that lifting and setting down are reported, that the page sends every sound but those repeats to the speaker, that the beat slips by 60 ms at most, in all, at nine frames a second or more, that each voice's samples are loudest at its note, and what Web Audio makes of them. For that, site/test/listen.mjs plays the built page in Chromium and records it. It measures each empty vessel's note and voice, each of a teacup's notes, gulps and splashes until it runs over, the rain between them, the beat, the loudness in each ear, a tip's note and slosh, a run of errands, muting, and an interruption.
+Those proofs are about which sounds are chosen and when, and not about what you hear. Only tested:
+
+- Each pulse's events are passed on unchanged, and lifting and setting down are reported.
+- At nine frames a second or more, the beat slips by 60 ms at most, in all.
+- Each voice is loudest at its own note, and the browser plays it so.
+
+For what you hear, site/test/listen.mjs plays the built page in Chromium and records it. It measures each empty vessel's note and voice, each of a teacup's notes, gulps and splashes until it runs over, the rain between them, the beat, the loudness in each ear, a tip's note and slosh, a run of errands, muting, and an interruption.
 
 ### Blocked water moves to the next opening downhill, and never runs uphill
 
@@ -92,24 +102,25 @@ Only tested: that a night runs each of its pulses once, and that a drop is drawn
 Proved (night, turns, walker):
 
 - An errand joins the end of the queue, and so does a step if anything is waiting. Nothing else joins it, and no press overtakes another.
-- As time passes, the errands that are done or refused, followed by those that are still waiting, are just those that you asked for, in order. Only calling them off, going somewhere else or morning drops any.
+- Each errand in the queue is done or refused once, in order, or is still waiting. Only calling them off, going somewhere else or morning drops any.
 - The presses wait for the walk to end, and none is left waiting while you stand still. Calling them off leaves the walk as it was.
 - Nothing is lifted, set down, poured, tipped, patched or pried except by one of those errands, in the bay where you're standing. One that's refused changes nothing.
 - When a tip's turn comes, it's done just if you carry some water and a vessel stands there.
 
-Only tested: where a waiting step leads, and that each press's turn comes at the very moment that the last is finished. For that, night.tests compares a rush of random presses, at any frame rate, with a player who waits for each. Held keys, clicks, Backspace, pausing, giving up, the reasons that are given and the row of waiting presses are only tested too.
+Only tested: where a waiting step leads, and that each press's turn comes at the very moment that the last is finished. For that, night.tests compares a rush of random presses, at any frame rate, with a player who waits for each. Pausing, giving up and the reasons that are shown are only tested too.
 
 ### A night that's kept, watched or sent is the one that was played
 
-A night is kept and sent as its diary: the storm, the number, and each move with its time. Every morning, and every moment that's watched, is made by playing a diary through the rules above. Nothing else about a night is read from a link or from storage but its date and its place in the list, so what's proved above about the attic holds for any night that's shown.
+A night is kept and sent as its *diary*: the storm, the number, and each move with its time. A link holds the diary as a *code*. Every morning, and every moment that's watched, is made by playing a diary through the rules above. Nothing else about a night is read from a link or from storage but its date and its place in the list, so what's proved above about the attic holds for any night that's shown.
 
 Proved (diary, playthrough, replay, night_code):
 
-- Any diary's morning is a whole night of its storm, and its events have a spill for each drop of each stain, and no others. The moment that's fetched for a time has that time on its clock.
+- Any diary gives a whole night of its storm, up to morning. Its events report each drop of each stain, and no other spill.
+- A moment that's watched has the time that was asked for on its clock.
 - A diary's code reads back as that diary. One that's cut short anywhere, or has any one character changed to another of ASCII's, isn't read.
-- A move adds one entry to the diary at most, and a played night's code has at most 303 characters and three for each entry. That's 1,503 for 400.
+- A played night's code takes at most 303 characters, plus three for each move. That's 1,503 for 400 moves.
 
-Only tested: that replaying a diary gives the night that was played. For that, replay.tests compares every event and every frame of random nights, and playthrough.tests and site/test/browse.mjs play a gale on the page and open its link elsewhere. The address round the code is only tested too, and so are held keys, whose repeats add an entry only when they begin a new walk. With 400 presses and the arrows held in turn all night, at 4 to 140 frames a second, the code leaves 80 characters for the address, with one exception for tips that's given below.
+**The rule in the heading is itself only tested:** no claim says that replaying a diary gives the night that was played. For that, replay.tests compares every event and every frame of random nights, and playthrough.tests and site/test/browse.mjs play a gale on the page and open its link elsewhere. The address round the code is only tested too, and so is the length of a link with held keys. A held arrow counts as another move each time that it begins a new walk, so 400 presses can pass 2,000 characters. There are examples under "Where the brief was silent".
 
 That a night with no tip plays as it did before there was tipping is only tested as well. replay.tests pins the link, the stains, the score and the sounds of one such night in each storm.
 
@@ -117,15 +128,15 @@ That a night with no tip plays as it did before there was tipping is only tested
 
 Proved (app, game, shelf, choice):
 
-- Nothing is saved except by the one function that ends a night, and that's only given a night that has reached morning.
-- Of the nights that are read from storage, just the latest ten and each storm's driest are kept, and the earlier wins a tie. The newest is never dropped, and nor is a night unless one of its storm that's as dry is kept.
+- Nothing is saved except when a night reaches morning.
+- The nights that are chosen to keep are just the latest ten and each storm's driest, and the earlier wins a tie. So the newest is always among them, and so is each storm's best percentage.
 - Choosing a storm or typing a number keeps the target just when the storm and the number are the same as before.
 
-Only tested: that a night is counted once, reading and writing the storage, the nights' order, the bests, what counts as a number, and where a target comes from and what the morning says of it.
+Only tested: that the night that's saved is the one that you played, that it's counted once, that the chosen nights are the ones left in storage, the nights' order, the bests, what counts as a number, and where a target comes from and what the morning says of it.
 
 ### The rest
 
-**Only tested:** how long a step takes, which errand each key or click asks for, pausing, the help, the other drawings, and the score with its hours and its playback. model.tests plays whole nights at random beside a slow, plain version of the rules, and compares every event. A simple simulated player checks that each storm is harder than the last.
+**Only tested:** how long a step takes, the help, the drawings, and the score with its hours and its playback. model.tests plays whole nights at random beside a slow, plain version of the rules, and compares every event. A simple simulated player checks that each storm is harder than the last.
 
 **Checked as it runs:** any index, sum or `require` that the compiler hasn't proved safe. No claim says that the page never panics.
 
@@ -148,7 +159,7 @@ Only tested: that a night is counted once, reading and writing the storage, the 
 - With the needle at 12:00 exactly, you see the attic as you found it, even if you pressed a key before the clock had moved.
 - Past nights are in the order that they were played, whatever the device's clock said. One that can't be read is left in storage, and isn't listed.
 - A link that's opened in a tab where a night is being played gives that night up. Anything after the # that isn't a night is called a damaged link.
-- For a link's length, a held key's repeat counts as a press if it begins a new walk. So holding an arrow all night while clicking against it 399 times made a link of about 2,400 characters, which is over the 2,000 but still works. A tip takes three characters, as a click does. At seven frames a second, where each step of a held arrow is a new walk, holding the arrows all night and tipping 350 times made one of about 2,300.
+- For a link's length, a held key's repeat counts as a press if it begins a new walk. So holding an arrow all night while clicking against it 399 times made a link of about 2,400 characters, which is over the 2,000 but still works. A tip takes three characters, as a click does. Holding the arrows all night and tipping about 350 times made one of about 2,100 at 60 frames a second, and 2,300 at seven.
 - A link's checksum catches accidents. Anyone could write a diary by hand, but only of moves that the rules allow.
 - If the browser stops the sound, the night goes on in silence. Pausing and carrying on asks for it back.
 - Muting turns on Show sounds, and playing the score back turns the sound on again.
