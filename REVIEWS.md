@@ -34,3 +34,36 @@ All of it was on the built page, in Chromium. Nobody listened to it.
 - The ticket's cases 1 and 3. Double and triple clicks, a held Enter, Caps Lock, Escape over and over, and the buttons at 22 sizes of screen, by mouse and by touch.
 - Links that are escaped, malformed, or have a query or a full stop added, and one pasted over a playback. A hand-made one with 100,000 waiting presses opened in a second.
 - Two tabs that finish together, storage that's full and then freed, broken entries, dates in the years 0 and 9999, another time zone, and odd night numbers.
+
+## 2027-01-08, a second review, of 223a7d0
+
+Two more small bugs, both where the picture takes a press that wasn't meant for it. Again I found no miscounted drop, no lost night and no panic. The code hasn't changed since the review above, so its two bugs are still open.
+
+### Bugs, worst first
+
+1. **A double click on "Carry on" throws away the waiting presses.**
+   - Input: at 1920 by 1080, begin "A passing shower", number 1, and at once press ↓, → five times, ↓, Esc. Double-click "Carry on".
+   - Right: you walk on to bay 11 and set the pot down under the leak, as you do after a single click. README.md says that a pause keeps the waiting presses.
+   - Seen: the second click acts on the attic behind the button. You stop in bay 7, still carrying the pot, and the leak drips on the floor. Nothing says that the ↓ was dropped. It's the same with a double tap at 768 by 1024, where you stop in bay 8 or 9. It didn't happen at 1280 by 800, 1440 by 900 or on a phone, where the button isn't over the picture.
+2. **On a small phone held sideways, scrolling back to "Pause" does an errand.**
+   - Input: by touch at 667 by 331, begin shower 1, and tap "Pick up the copper pot". The night has begun with the page scrolled down, so the clock, "Mute" and "Pause" are off the top. Swipe down from the middle of the attic to reach them.
+   - Right: the page scrolls, and you still carry the pot. README.md gives errands to clicks, and this was a scroll.
+   - Seen: the page scrolls, and "You set down the copper pot." It's the same at 640 by 304. Swiping on the sky beside the house is the way round it.
+
+### For the owner to decide
+
+- **On a narrow screen, the "Show sounds" strip hides holes that are in the light.** At 390 by 664, begin the gale, number 1, and at 3:30 tap "Mute". The holes in bays 3 and 5, on either side of you, are behind the strip's dark band. A tap on the strip goes through, and patched bay 5. It covers those two at 768 by 1024 too, the ridge's hole at 412 by 785, and none at 390 by 844. A muted player needs both the strip and the holes.
+- **A press that comes just after a walk wipes out a waiting press's refusal.** In shower 1, at 12:05, press →, ↑, and then ↓ about 0.4 seconds later. "There’s no hole above you" showed for 211 ms. README.md promises the time to read it only beside presses that waited, but a player can hardly tell whether theirs did.
+- **On a phone held sideways, "Watch the night" changes nothing that's in view.** At 844 by 340, the attic is off the top while the switch is on the screen, and the attic and the needle never fit together.
+
+Smaller: in a light high-contrast theme, the chosen storm and any switch that's on are pale orange on white, and the score's legend loses its colors.
+
+### What I tried
+
+All of it was on the released page, in Chromium, with real key, mouse and touch events. Nobody listened to it.
+
+- A whole gale of random keys in real time, with real Web Audio and the processor slowed four times, and then a minute of watching it. It reached morning in 173 seconds. None of its 1,861 sounds was scheduled in the past, the output peaked at 0.82 of full scale, and the heap was 7 MB at morning.
+- Leaving for another page and coming Back, both in mid-night and after playing more nights in a fresh copy of the page. The night came back paused, with its waiting press, and no best or past night was overwritten.
+- Sixteen nights in a row at a phone's size. The list kept the right thirteen, and each row opened the ledger that was played.
+- The keys after the focused button or row has gone, several refusals at once on small screens, and a click on the score at each hour.
+- A link through /index.html, which works. The site is blank if it's served from a subfolder, as Stet's guide says of any site with no `base`.
