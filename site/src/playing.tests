@@ -1,6 +1,6 @@
 // Steps and questions that the page tests share.
 import json
-import test_tabs { BoundingBox, BrowserTab, css, open_tab, role, wait }
+import test_tabs { BoundingBox, BrowserTab, css, open_blank_tab, open_tab, role, wait }
 import ./diary { Diary }
 import ./mix { Cue }
 import ./night_code
@@ -15,6 +15,46 @@ pub fn begin(night: Str = "A passing shower", number: Str? = none) -> BrowserTab
   tab.click(night)
   tab.click("Begin the night")
   tab
+}
+
+// A phone or a tablet is worked by touch, and a desktop by mouse.
+pub data Screen { width: Int, height: Int, is_touch: Bool = true }
+
+// Opens the first screen with night number 1 chosen.
+pub fn open_on(screen: Screen, night: Str = "A passing shower") -> BrowserTab {
+  tab = open_blank_tab()
+  if screen.is_touch { tab.add_touch_screen() }
+  tab.resize(screen.width, screen.height)
+  tab.visit("/")
+  tab.set_frame_rate(10)
+  tab.type("Night number", "1")
+  tab.click(night)
+  tab
+}
+
+pub fn begin_on(screen: Screen, night: Str = "A passing shower") -> BrowserTab {
+  tab = open_on(screen, night: night)
+  tab.click("Begin the night")
+  tab
+}
+
+pub fn middle(box: BoundingBox) -> (F64, F64) {
+  (box.x + box.width / 2.0, box.y + box.height / 2.0)
+}
+
+// Taps or clicks whatever is at this point of the window.
+pub fn press_at(tab: BrowserTab, screen: Screen, point: (F64, F64)) {
+  front = if tab.count(role(:dialog)) == 1 { role(:dialog) } else { css("main") }
+  whole = tab.bounding_box(front)
+  (x, y) = (point.0 - whole.x, point.1 - whole.y)
+  if screen.is_touch {
+    tab.finger_down(front, x, y)
+    tab.finger_up()
+  } else {
+    tab.point_at(front, x, y)
+    tab.pointer_down()
+    tab.pointer_up()
+  }
 }
 
 pub fn click_bay(tab: BrowserTab, bay: Int, y: F64 = 480.0) {
@@ -76,6 +116,16 @@ pub fn heard(sound: Sound) -> List<Cue> {
 pub fn sleep_until_morning(tab: BrowserTab) {
   tab.set_frame_rate(4)
   wait(175s)
+}
+
+fn wait_for_morning(tab: BrowserTab) {
+  while tab.count(css(".morning")) == 0 { wait(10s) }
+  wait(2s)
+}
+
+pub fn expect_morning(tab: BrowserTab, percent: Int, drops: Str) {
+  wait_for_morning(tab)
+  expect tab.is_visible("You kept {percent}% of the rain off the floor.") and ledger(tab) == drops
 }
 
 // Each stain's bay and its drops, from the left.

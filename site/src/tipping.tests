@@ -3,7 +3,7 @@
 import test_tabs { BrowserTab, css, open_tab, role, wait }
 import ./mix { Cue }
 import ./playing {
-  Ear, bay_of, begin, copy_link, expect_apart, heard, ledger, morning_of, play_back, rush, stains,
+  Ear, bay_of, begin, copy_link, expect_apart, expect_morning, heard, ledger, morning_of, play_back, rush, stains,
 }
 import ./sounds { Sound }
 import ./speaker { Speaker }
@@ -21,11 +21,6 @@ fn begin_shower() -> BrowserTab {
 fn wait_for_hour(tab: BrowserTab, hour: Int) {
   while tab.texts(role(:timer)) != ["{hour - 1}:55 am"] { wait(2s) }
   while tab.texts(role(:timer)) != ["{hour}:00 am"] { wait(250ms) }
-}
-
-fn wait_for_morning(tab: BrowserTab) {
-  while tab.count(css(".morning")) == 0 { wait(10s) }
-  wait(2s)
 }
 
 // It's 2:00, and the pot stands full at your feet.
@@ -71,11 +66,6 @@ fn tips_in(played: [Cue]) -> List<(Sound, Int)> {
 }
 
 fn played_so_far() -> List<Cue> { Speaker.play.calls.map(call => call.args.cue) }
-
-fn expect_morning(tab: BrowserTab, percent: Int, drops: Str) {
-  wait_for_morning(tab)
-  expect tab.is_visible("You kept {percent}% of the rain off the floor.") and ledger(tab) == drops
-}
 
 test "the pot is tipped into the pail on the way past, which is heard again but has no dots" {
   set_time_limit(120s)
