@@ -27,7 +27,7 @@ You can press ahead. An errand that you ask for during a walk, by key or by butt
 
 A tip empties the vessel that you carry into the one that stands in your bay, under the window too. You keep yours, and the other stays where it is. You hear a slosh, and that one rings at its new level. Tipped water isn't poured away, and gets no dots in the score. Water is tipped only when you ask, once for each press, and a night with no tip in it plays as it always has.
 
-Clicks on the picture never tip, and never queue. One that asks for an errand, or for a walk somewhere else, takes the place of all that's waiting.
+Clicks on the picture never tip, and never queue. One that asks for an errand, or for a walk somewhere else, takes the place of all that's waiting. After a click or a tap that begins the night or carries it on, another on that spot does nothing for half a second. Keys, and clicks anywhere else, work at once.
 
 Sounds come from the left or right of your candle, and grow louder as you near them. A dull tap is a drip on the floor, a gulp is a vessel that's at least three quarters full, and a splash is one that's running over. **Show sounds** draws them in the dark, so you can play without hearing.
 
@@ -173,7 +173,7 @@ It's all in site/src, apart from the scripts in site/test.
 | The rules, with no vars or views | vessel, roof, drop, attic, tempo, weather, storm, walker, night, account, turns, verdict |
 | The sound | synth and sounds make samples, mix and piece choose what's heard, schedule times it, and speaker plays it |
 | Trying, keeping and sending a night, with no vars or views | choice, diary, playthrough, replay, night_code, shelf |
-| The state and the input | game, frames, records, link, keys, pointer |
+| The state and the input | game, frames, records, link, keys, pointer, second_click |
 | The attic | scene, lit_attic, layout, house, clutter, figure, crockery, water, echoes |
 | The rest of the page | app, evening, past_nights, top_bar, controls, words, ledger, help, pause, morning, bedroom, score |
 

@@ -8,6 +8,7 @@ import ./morning { Morning }
 import ./records
 import ./pause { Pause }
 import ./scene { Scene }
+import ./second_click { Shield }
 import ./speaker { Speaker, WebSpeaker }
 import ./top_bar { TopBar }
 
@@ -34,4 +35,5 @@ view Upstairs() {
     if game.phase == :evening { <Evening/> } else { <Controls/> }
   </footer>
   if game.phase == :paused { <Pause/> }
+  <Shield/>
 }

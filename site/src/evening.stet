@@ -5,6 +5,7 @@ import ./help { HowToPlay }
 import ./link
 import ./past_nights { PastNights }
 import ./records
+import ./second_click
 import ./weather { Weather }
 
 pub view Evening() {
@@ -25,7 +26,7 @@ pub view Evening() {
     </div>
     <div class="choice"><Storms/><Number/></div>
     <div class="begin">
-      <button class="primary" autofocus on.click={game.begin()}>"Begin the night"</button>
+      <button class="primary" autofocus on.click={click_begin(event)}>"Begin the night"</button>
       <button on.click={@shows_help = true}>"How to play"</button>
       <button on.click={@shows_past = true}>"Past nights"</button>
       <small>"Three minutes. Best with headphones."</small>
@@ -33,6 +34,11 @@ pub view Evening() {
   </section>
   if @shows_help { <HowToPlay on.close={@shows_help = false}/> }
   if @shows_past { <PastNights on.close={@shows_past = false}/> }
+}
+
+fn click_begin(click: PointerEvent) {
+  second_click.ignore_after(click)
+  game.begin()
 }
 
 view Storms() {

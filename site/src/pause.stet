@@ -2,12 +2,14 @@
 import widgets/dialog
 import ./game
 import ./help { Help }
+import ./second_click
 
 pub view Pause() {
   <dialog.Dialog
     class="pause"
     aria-label="Paused"
     on.close={game.play()}
+    on.click={second_click.ignore_after(event)}
     on.keydown={ignore_held_escape(event)}
   >
     <h2>"The rain can wait"</h2>

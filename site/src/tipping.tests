@@ -3,7 +3,8 @@
 import test_tabs { BrowserTab, css, open_tab, role, wait }
 import ./mix { Cue }
 import ./playing {
-  Ear, bay_of, begin, copy_link, expect_apart, expect_morning, heard, ledger, morning_of, play_back, rush, stains,
+  Ear, bay_of, begin, copy_link, expect_apart, expect_morning, heard, ledger, morning_of, play_back,
+  rush, stains,
 }
 import ./sounds { Sound }
 import ./speaker { Speaker }
