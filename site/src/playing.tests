@@ -76,6 +76,12 @@ pub fn click_in(tab: BrowserTab, box: BoundingBox, across: F64 = 0.5) {
   tab.pointer_up()
 }
 
+// All that a click could ask for shows in the page's words, or in the mark where a walk ends.
+pub fn state(tab: BrowserTab) -> (Text, Text?) {
+  is_walking = tab.count(css(".destination")) == 1
+  (tab.screen(), if is_walking { tab.attribute(css(".destination"), "cx") } else { none })
+}
+
 // The bay that something is drawn in. Its transform begins "translate(X Y)".
 pub fn bay_of(tab: BrowserTab, selector: Str, text: Str? = none) -> Int {
   transform =

@@ -2,6 +2,7 @@
 import test_tabs { BrowserTab, css, role, wait }
 import ./playing {
   Ear, Screen, bay_of, begin_on, click_bay, expect_morning, middle, open_on, press_at, rush, stains,
+  state,
 }
 import ./speaker { Speaker }
 
@@ -24,12 +25,6 @@ test "a double click or tap on Carry on keeps the waiting presses" {
   tab.set_frame_rate(4)
   expect_morning(tab, 13, "701 0 96 0 605")
   expect stains(tab) == [(2, "133"), (3, "160"), (7, "140"), (11, "172")]
-}
-
-// All that a click could ask for shows in the page's words, or in the mark where a walk ends.
-fn state(tab: BrowserTab) -> (Text, Text?) {
-  is_walking = tab.count(css(".destination")) == 1
-  (tab.screen(), if is_walking { tab.attribute(css(".destination"), "cx") } else { none })
 }
 
 // A hand never comes down twice on quite the same point.

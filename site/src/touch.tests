@@ -1,6 +1,6 @@
 // Fingers on the picture of the attic. Every night is shower 1.
 import test_tabs { BrowserTab, css, role, wait }
-import ./playing { Ear, Screen, bay_of, begin_on, rush }
+import ./playing { Ear, Screen, bay_of, begin_on, rush, state }
 import ./speaker { Speaker }
 
 with test_tabs, Speaker = Ear {}
@@ -43,4 +43,59 @@ test "a swipe across the attic leaves the presses waiting" {
   swipe(tab, (800.0, 480.0), (520.0, 480.0))
   wait(2s)
   expect tab.count(css(".standing-pot")) == 1 and bay_of(tab, ".standing-pot") == 11
+}
+
+type Gesture = swipe_up | swipe_across | there_and_back | pinch | two_fingers | interrupted
+
+fn perform(tab: BrowserTab, gesture: Gesture, x: F64, y: F64) {
+  target = css(picture)
+  tab.finger_down(target, x, y)
+  match gesture {
+    :swipe_up => tab.finger_move(target, x, y - 100.0)
+    :swipe_across => tab.finger_move(target, x + 40.0, y)
+    :there_and_back => {
+      for to in [x - 80.0, x] { tab.finger_move(target, to, y) }
+    }
+    :pinch | :two_fingers => {
+      tab.finger_down(target, x + 60.0, y - 40.0, finger: 2)
+      if gesture == :pinch { tab.finger_move(target, x + 140.0, y - 90.0, finger: 2) }
+      tab.finger_up(finger: 2)
+    }
+    :interrupted => {
+      tab.cancel_touch()
+      return
+    }
+  }
+
+  tab.finger_up()
+}
+
+test "only a tap asks for anything, wherever the finger lands and whatever is waiting" {
+  set_time_limit(120s)
+  tab = begin_on(phone)
+  rush(tab, each("down", "down right right down left up"))
+  before = state(tab)
+
+  // These are your own spot, a vessel, the window and a bare wall.
+  for (x, y) in [(600.0, 600.0), (520.0, 600.0), (600.0, 400.0), (440.0, 480.0)] {
+    for gesture in Gesture.all {
+      perform(tab, gesture, x, y)
+      expect state(tab) == before
+    }
+  }
+
+  tap(tab, 440.0, 480.0)
+  wait(1s)
+  expect bay_of(tab, ".figure") == 4 and tab.count(css(".figure .pot")) == 1
+}
+
+test "a tap is for what the finger landed on, though it wobbles and the picture slides" {
+  tab = begin_on(phone)
+  rush(tab, "right right right")
+  tab.finger_down(css(picture), 520.0, 600.0)
+  tab.finger_move(css(picture), 526.0, 604.0)
+  wait(400ms)
+  tab.finger_up()
+  wait(2s)
+  expect bay_of(tab, ".figure") == 5 and tab.count(css(".figure .crock")) == 1
 }
