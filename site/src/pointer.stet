@@ -9,12 +9,38 @@ import ./roof { Bay }
 // How far the candle shows anything, to each side.
 const lit_bays = 2.5
 
-pub fn press(event: PointerEvent) {
+// How many pixels a finger may wander and still be tapping.
+const wobble = 12.0
+
+// A finger or a pen that's down, and may yet turn out to be a tap. The picture can slide under it,
+// so it asks for what it landed on.
+pub type Tap { id: Int, x: F64, y: F64, bay: Bay, errand: ClickErrand? }
+
+// A mouse can't swipe, so it acts at once.
+pub fn press(edit tap: Tap?, event: PointerEvent) {
   if event.button != 0 { return }
   scale = layout.width / event.width
   (x, y) = (event.x * scale, event.y * scale)
   bay = bay_at(game.tonight, x, y)
-  game.go(bay, errand_at(game.tonight, bay, y))
+  errand = errand_at(game.tonight, bay, y)
+  if not event.touch and not event.pen {
+    game.go(bay, errand)
+  } else if tap is none {
+    tap = Tap { id: event.id, x: event.client_x, y: event.client_y, bay, errand }
+  } else {
+    tap = none  // A second finger makes it a pinch.
+  }
+}
+
+// A browser cancels a touch that scrolls or zooms, but needn't if there's nowhere to scroll to.
+pub fn slide(edit tap: Tap?, event: PointerEvent) {
+  if tap is some(landed) and landed.id == event.id {
+    if (event.client_x - landed.x).hypot(event.client_y - landed.y) > wobble { tap = none }
+  }
+}
+
+pub fn lift(edit tap: Tap?, event: PointerEvent) {
+  if tap.take() is some(landed) and landed.id == event.id { game.go(landed.bay, landed.errand) }
 }
 
 // The figure stands partly in the next bay, behind any vessel that's there.

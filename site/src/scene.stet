@@ -13,6 +13,7 @@ import ./top_bar
 import ./water
 
 pub view Scene() {
+  var tap: pointer.Tap? = none
   live forecast = game.tonight.weather
   live candle_x = layout.x_at(game.tonight.walker.position())
   live flash = lightning(game.recent, game.tonight.elapsed_ms)
@@ -26,7 +27,10 @@ pub view Scene() {
       viewBox="0 0 {layout.width} {layout.height}"
       role="img"
       aria-label="The attic"
-      on.pointerdown={pointer.press(event)}
+      on.pointerdown={pointer.press(edit @tap, event)}
+      on.pointermove={pointer.slide(edit @tap, event)}
+      on.pointerup={pointer.lift(edit @tap, event)}
+      on.pointercancel={@tap = none}
     >
       <house.Inside forecast={@forecast}/>
       <clutter.Clutter/>
