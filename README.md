@@ -29,7 +29,7 @@ A tip empties the vessel that you carry into the one that stands in your bay, un
 
 Clicks on the picture never tip, and never queue. One that asks for an errand, or for a walk somewhere else, takes the place of all that's waiting. After a click or a tap that begins the night or carries it on, another on that spot does nothing for half a second. Keys, and clicks anywhere else, work at once.
 
-A tap does what a click does, once the finger lifts, and is for whatever the finger landed on. A swipe, a pinch or two fingers at once ask for nothing, and leave what's waiting alone.
+A tap does what a click does, once the finger lifts, and is for whatever the finger landed on. A swipe, a pinch or two fingers at once ask for nothing, and leave what's waiting alone. On a phone held sideways, the whole night's page fits without scrolling.
 
 Sounds come from the left or right of your candle, and grow louder as you near them. A dull tap is a drip on the floor, a gulp is a vessel that's at least three quarters full, and a splash is one that's running over. **Show sounds** draws them in the dark, so you can play without hearing.
 

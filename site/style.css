@@ -14,7 +14,7 @@
 }
 
 /* A swipe that has nowhere to scroll would otherwise reload the page or go Back, and lose the night. */
-html:has(.controls) { overscroll-behavior: none }
+html:has(.night) { overscroll-behavior: none }
 
 h1, h2 { font-weight: 400; letter-spacing: 0 }
 button.primary { background: var(--candle); color: #24160a; font-weight: 700 }

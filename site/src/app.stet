@@ -19,7 +19,7 @@ claim never uses Storage.set except [records.enter]
 claim never uses records.enter except [game.finish]
 
 view Page() {
-  <main class="dark" on.keydown={keys.press(event)}>
+  <main class="dark" class.night={game.phase is :playing | :paused} on.keydown={keys.press(event)}>
     if game.morning is some(dawn) {
       <Morning key={router.fragment()} past={dawn.past} source={dawn.source}/>
     } else {

@@ -31,3 +31,12 @@ li { margin: 0; padding: 0 0.4rem; border-radius: 5px; background: #f0b35b26; co
   p { font-size: 1rem }
   .waiting { margin-block: -0.15rem }
 }
+/* A small phone held sideways has no height to spare, so the ledger stays beside the buttons. */
+@media (height < 520px) and (520px <= width < 720px) {
+  .controls { grid-template-columns: minmax(0, 1fr) 14rem; column-gap: 0.5rem }
+  p { min-height: 2lh; font-size: 0.9rem; line-height: 1.15 }
+  .errands { gap: 0.3rem }
+  .errands button { height: 2.75rem; padding: 0 0.2rem; font-size: 0.9rem }
+  .controls :global(dt) { height: 2lh; font-size: 0.7rem; line-height: 1.1; white-space: normal }
+  .controls :global(dd), .controls :global(.ledger div::before) { top: 0; font-size: 0.95rem }
+}
