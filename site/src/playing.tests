@@ -124,6 +124,11 @@ pub fn sleep_until_morning(tab: BrowserTab) {
   wait(175s)
 }
 
+pub fn wait_for_hour(tab: BrowserTab, hour: Int) {
+  while tab.texts(role(:timer)) != ["{hour - 1}:55 am"] { wait(2s) }
+  while tab.texts(role(:timer)) != ["{hour}:00 am"] { wait(250ms) }
+}
+
 fn wait_for_morning(tab: BrowserTab) {
   while tab.count(css(".morning")) == 0 { wait(10s) }
   wait(2s)

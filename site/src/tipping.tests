@@ -4,7 +4,7 @@ import test_tabs { BrowserTab, css, open_tab, role, wait }
 import ./mix { Cue }
 import ./playing {
   Ear, bay_of, begin, copy_link, expect_apart, expect_morning, heard, ledger, morning_of, play_back,
-  rush, stains,
+  rush, stains, wait_for_hour,
 }
 import ./sounds { Sound }
 import ./speaker { Speaker }
@@ -17,11 +17,6 @@ fn begin_shower() -> BrowserTab {
   tab = begin(number: "1")
   tab.set_frame_rate(4)
   tab
-}
-
-fn wait_for_hour(tab: BrowserTab, hour: Int) {
-  while tab.texts(role(:timer)) != ["{hour - 1}:55 am"] { wait(2s) }
-  while tab.texts(role(:timer)) != ["{hour}:00 am"] { wait(250ms) }
 }
 
 // It's 2:00, and the pot stands full at your feet.
