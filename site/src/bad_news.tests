@@ -1,7 +1,11 @@
 // How long a refusal or a spill is shown for, on the page. Every night is shower 1.
-import test_tabs { BrowserTab, becomes_true, css, role, wait }
-import ./playing { Ear, begin, expect_morning, rush, stains, wait_for_hour }
+import random
+import test_tabs { BrowserTab, becomes_true, css, open_tab, role, wait }
+import ./night { Event, Press }
+import ./playing { Ear, begin, expect_morning, ledger, rush, stains, wait_for_hour }
+import ./playthrough { Playthrough }
 import ./speaker { Speaker }
+import ./words
 
 with test_tabs, Speaker = Ear {}
 
@@ -63,4 +67,107 @@ test "a reason is shown once however often it's given, and goes in the end" {
   wait(4s)
   expect remark(tab)
     == "Click or press ← → to walk toward the dripping, and set it down underneath."
+}
+
+table press_of(name: Str) -> Press {
+  "left"  => :step(-1)
+  "right" => :step(1)
+  "down"  => :errand(:swap)
+  "up"    => :errand(:mend)
+  "p"     => :errand(:pour)
+  else    => :errand(:tip)
+}
+
+// Plays a night on the page and off it, a quarter of a second at a time, to know what was said.
+type Reader {
+  tab: BrowserTab,
+  played: Playthrough,
+  // How long the page has been in view since each piece of bad news was last given.
+  ages: Map<Text, Int> = Map(),
+  // The last thing that was said, if it was any other remark.
+  aside: (Text, Int)? = none,
+}
+
+fn Reader.press(edit self, names: Str) {
+  for name in names.words() {
+    @tab.press(name)
+    @check(@played.make(:press(press_of(name))))
+  }
+}
+
+fn Reader.frame(edit self) {
+  wait(250ms)
+  for _, edit age in @ages { age += 250 }
+  if edit @aside is some((_, age)) { age += 250 }
+  @check(@played.advance(250))
+}
+
+fn Reader.check(edit self, events: [Event]) {
+  for event in events {
+    sentence = words.remark(event, @played.night.walker.position()) else continue
+    is_bad = event.what is :refused(_) or sentence.contains("It spills")
+    if is_bad { @ages[sentence] = 0 }
+    @aside = if is_bad { none } else { (sentence, 0) }
+  }
+
+  var rest = remark(@tab)
+  for sentence, age in @ages {
+    times = rest.split_text(sentence).list().size - 1
+    expect times == 1 or (age > 2000 and times == 0)
+    expect age < 4000 or times == 0
+    rest = rest.replace(sentence, "")
+  }
+
+  // All that's beside them is the last remark, until that has had its time.
+  if @aside is some((sentence, age)) and age <= 2000 {
+    expect rest.trim() == sentence
+  } else {
+    expect ["", words.advice(@played.night), @aside?.0 else ""].has(rest.trim())
+  }
+}
+
+test "whatever is pressed, and whenever, bad news can be read for two seconds, just once" {
+  set_time_limit(120s)
+  var rng = random.new(each(1, 2, 3))
+  tab = open_tab("/")
+  tab.set_frame_rate(4)
+  tab.type("Night number", "1")
+  tab.click("Begin the night")
+  var reader = Reader { tab, played: Playthrough(:shower, 1) }
+  reader.press("down right right right right right down")
+  for _ in 0..160 { reader.frame() }
+
+  // The pot now holds more than the teacup can.
+  reader.press("down" + " left".repeat(7) + " t")
+  names = ["left", "right", "down", "down", "up", "p", "t", "t"]
+  for _ in 0..80 {
+    for _ in 0..rng.below(4) { reader.press(names[rng.below(names.size)]) }
+    for _ in 0..rng.below(3).pow(3) { reader.frame() }
+    if rng.below(10) == 0 {
+      tab.press("escape")
+      wait(5s)
+      tab.press("enter")
+      reader.aside = none
+    }
+  }
+
+  expect reader.ages.size >= 4 and reader.ages.any((sentence, _) => sentence.contains("It spills"))
+  expect ledger(tab).starts_with("{reader.played.night.attic.rained} ")
+}
+
+test "morning doesn't cut bad news short" {
+  set_time_limit(120s)
+  tab = begin(number: "1")
+  tab.set_frame_rate(4)
+  wait(172s)
+  tab.set_frame_rate(10)
+  rush(tab, "up down")
+  expect becomes_true(1500ms, () => tab.count(css(".morning")) == 1)
+  for _ in 0..20 {
+    expect tab.is_visible(no_hole)
+    wait(100ms)
+  }
+
+  wait(2s)
+  expect not tab.is_visible(no_hole)
 }
