@@ -2,7 +2,7 @@
 import random
 import test_tabs { BrowserTab, becomes_true, css, open_tab, role, wait }
 import ./night { Event, Press }
-import ./playing { Ear, begin, expect_morning, ledger, rush, stains, wait_for_hour }
+import ./playing { Ear, begin, enter, expect_morning, ledger, rush, stains, wait_for_hour }
 import ./playthrough { Playthrough }
 import ./speaker { Speaker }
 import ./words
@@ -132,7 +132,7 @@ test "whatever is pressed, and whenever, bad news can be read for two seconds, j
   tab = open_tab("/")
   tab.set_frame_rate(4)
   tab.type("Night number", "1")
-  tab.click("Begin the night")
+  enter(tab, "Begin the night")
   var reader = Reader { tab, played: Playthrough(:shower, 1) }
   reader.press("down right right right right right down")
   for _ in 0..160 { reader.frame() }

@@ -1,5 +1,5 @@
 import test_tabs { css }
-import ./playing { Ear, after_night_a, ledger, play_night_a, sleep_until_morning, stains }
+import ./playing { Ear, after_night_a, enter, ledger, play_night_a, sleep_until_morning, stains }
 import ./speaker { Speaker }
 
 fn read(typed: Str) -> NightNumber? {
@@ -24,7 +24,7 @@ test "a night is tried again with its percentage to beat" with test_tabs, Speake
   tab.click("Try this night")
   tab.click("A passing shower")
   expect tab.value("Night number") == "1" and tab.texts(css(".target")) == ["15% to beat"]
-  tab.click("Begin the night")
+  enter(tab, "Begin the night")
   sleep_until_morning(tab)
   expect tab.texts(css(".target")) == ["Your 5% fell short of 15%."]
 
@@ -42,7 +42,7 @@ test "any other night has no target" with test_tabs, Speaker = Ear {} {
     "storm" => for storm in ["A downpour", "A passing shower"] { tab.click(storm) }
     "number" => for typed in ["12", "1"] { tab.type("Night number", typed) }
     "giving up" => for label in ["Begin the night", "Pause", "Give up the night"] {
-      tab.click(label)
+      enter(tab, label)
     }
     else => {}
   }

@@ -1,6 +1,6 @@
 import test_tabs { css, open_tab, role, wait }
 import ./playing {
-  Ear, after_night_a, past_nights, begin, copy_link, ledger, morning_of, night_a, play_back,
+  Ear, after_night_a, begin, copy_link, enter, ledger, morning_of, night_a, past_nights, play_back,
   play_night_a, sleep_until_morning,
 }
 import ./speaker { Speaker }
@@ -51,7 +51,7 @@ test "a shared night can be tried, and only that try is counted" {
     play_night_a(tab)
     expect tab.texts(css(".target")) == ["Your 15% matched 15%."]
   } else {
-    tab.click("Begin the night")
+    enter(tab, "Begin the night")
     sleep_until_morning(tab)
     expect tab.texts(css(".target")) == ["Your 5% fell short of 15%."]
   }
@@ -89,7 +89,7 @@ test "a damaged link opens the first screen, which says so, and a night can be b
   }
 
   expect tab.stored_keys(:local).is_empty()
-  tab.click("Begin the night")
+  enter(tab, "Begin the night")
   wait(3s)
   expect tab.texts(role(:timer)) == ["12:05 am"] and tab.address() == "/"
 }

@@ -1,6 +1,6 @@
 import test_tabs { becomes_true, css, role, wait }
 import ./playing {
-  Ear, bay_of, begin, catch_first_leak, click_in, heard, ledger, sleep_until_morning,
+  Ear, bay_of, begin, catch_first_leak, click_in, enter, heard, ledger, sleep_until_morning,
 }
 import ./speaker { Speaker }
 
@@ -34,7 +34,7 @@ test "the rain stops for the birds, and another night starts afresh" {
   sleep_until_morning(tab)
   expect Speaker.set_rain.calls.last()?.args.gain == 0.0 and not heard(:bird).is_empty()
   tab.click("Another night")
-  tab.click("Begin the night")
+  enter(tab, "Begin the night")
   wait(1s)
   expect tab.texts(role(:timer)) == ["12:00 am"] and ledger(tab) == "0 0 0 0 0"
   expect tab.is_visible("Pick up the copper pot") and tab.count(css(".puddle")) == 0
@@ -70,7 +70,7 @@ test "the score has no notes from a night that was given up" {
   _ = catch_first_leak(tab)
   wait(2s)
   for label in ["Pause", "Give up the night", "Begin the night", "Pick up the copper pot"] {
-    tab.click(label)
+    enter(tab, label)
   }
 
   sleep_until_morning(tab)

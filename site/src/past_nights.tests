@@ -1,8 +1,8 @@
 import test_tabs { BrowserTab, css, open_tab, role, wait }
 import ./diary { Diary }
 import ./playing {
-  Ear, after_night_a, begin, copy_link, expect_apart, ledger, morning_of, night_a, past_nights,
-  play_back, sleep_until_morning, store_night,
+  Ear, after_night_a, begin, copy_link, enter, expect_apart, ledger, morning_of, night_a,
+  past_nights, play_back, sleep_until_morning, store_night,
 }
 import ./speaker { Speaker }
 
@@ -17,7 +17,7 @@ fn open_row(tab: BrowserTab, number: Int) {
 
 fn sleep_through_shower_one(tab: BrowserTab) {
   tab.type("Night number", "1")
-  tab.click("Begin the night")
+  enter(tab, "Begin the night")
   sleep_until_morning(tab)
   tab.click("Another night")
 }
@@ -47,9 +47,9 @@ test "the latest ten are kept with the driest, an old best survives, and giving 
   tab.store(:local, "records", `{"best":{"shower":97}}`)
   tab.click("Another night")
   for _ in 0..11 { sleep_through_shower_one(tab) }
-  tab.click("Begin the night")
+  enter(tab, "Begin the night")
   wait(5s)
-  for label in ["Pause", "Give up the night"] { tab.click(label) }
+  for label in ["Pause", "Give up the night"] { enter(tab, label) }
   expect tab.texts(css(".best")) == ["Best: 97% dry"]
   expect past_nights(tab) == List.filled(10, Text(untouched)) + [row_a]
   expect tab.stored_keys(:local).count(key => key.starts_with("night/")) == 11
@@ -102,7 +102,7 @@ test "if the browser won't save, the morning says so, and nothing that was kept 
 
   // Once there's room, the next night is saved, though it's no better.
   tab.set_storage_full(false)
-  tab.click("Begin the night")
+  enter(tab, "Begin the night")
   sleep_until_morning(tab)
   expect tab.count(role(:alert)) == 0
   tab.reload()

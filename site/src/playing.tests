@@ -7,13 +7,17 @@ import ./night_code
 import ./sounds { Sound }
 import ./speaker { Speaker }
 
+// Presses a button by key. A click that leads into the night has its position read, which moves a
+// test to Chromium, where a whole night takes four times as long.
+pub fn enter(tab: BrowserTab, label: Str) { tab.press_in(label, "enter") }
+
 // Begins a night, at a frame rate that makes a long one quick to test.
 pub fn begin(night: Str = "A passing shower", number: Str? = none) -> BrowserTab {
   tab = open_tab("/")
   tab.set_frame_rate(10)
   if number is some(typed) { tab.type("Night number", typed) }
   tab.click(night)
-  tab.click("Begin the night")
+  enter(tab, "Begin the night")
   tab
 }
 
@@ -154,7 +158,7 @@ pub fn rush(tab: BrowserTab, names: Str) {
 // pot catches the first leak, and is emptied once.
 pub fn play_night_a(tab: BrowserTab) {
   tab.set_frame_rate(4)
-  tab.click("Begin the night")
+  enter(tab, "Begin the night")
   rush(tab, "down right right right right right down left left left left")
   wait(25_500ms)
   tab.press("up")

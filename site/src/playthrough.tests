@@ -54,7 +54,7 @@ test "400 presses at a changing frame rate fit in a link, which is that night at
     if hour is 2 | 4 {
       mine.press("escape")
       wait(5s)
-      mine.click("Carry on")
+      mine.press("enter")
     }
 
     // A frame this short comes before the pulse after the hour.

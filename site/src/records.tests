@@ -14,7 +14,7 @@ test "a worse night doesn't replace the best" {
 }
 
 test "a better night replaces its own storm's best, and no other's" {
-  set_time_limit(120s)
+  set_time_limit(480s)
   tab = begin(night: "The great gale")
   tab.store(:local, "records", `{"best":{"shower":1,"gale":2}}`)
   _ = catch_first_leak(tab)

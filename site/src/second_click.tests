@@ -12,7 +12,7 @@ const desktop = Screen { width: 1920, height: 1080, is_touch: false }
 const tablet = Screen { width: 768, height: 1024 }
 
 test "a double click or tap on Carry on keeps the waiting presses" {
-  set_time_limit(120s)
+  set_time_limit(480s)
   screen = each(desktop, tablet)
   tab = begin_on(screen)
   rush(tab, "down right right right right right down escape")
@@ -38,7 +38,7 @@ fn expect_second_to_do_nothing(tab: BrowserTab, screen: Screen, spot: (F64, F64)
 }
 
 test "however the night is begun or carried on, a second click there does nothing" {
-  set_time_limit(120s)
+  set_time_limit(240s)
   screen = each(
     desktop,
     tablet,
