@@ -23,7 +23,9 @@ Choose one of three storms, and a night's number from 1 to 999999. Those two set
 | Call off all that's waiting | Backspace, and the walk goes on | Call off, or somewhere else to go |
 | Pause, and read the help | Esc | Pause |
 
-You can press ahead. An errand that you ask for during a walk, by key or by button, waits its turn, and so does ← or → while anything is waiting. A pour waits until you reach the window. Each press then acts as if you'd made it just as the one before it finished, and if it's refused, the rest go on, and the reason stays beside their remarks long enough to be read. A held key's repeats never wait. The waiting presses are counted and shown in order above the buttons, in a row that scrolls if it's long, beside **Call off**. A pause keeps them, and morning or giving up drops them.
+You can press ahead. An errand that you ask for during a walk, by key or by button, waits its turn, and so does ← or → while anything is waiting. A pour waits until you reach the window. Each press then acts as if you'd made it just as the one before it finished, and if it's refused, the rest go on. A held key's repeats never wait. The waiting presses are counted and shown in order above the buttons, in a row that scrolls if it's long, beside **Call off**. A pause keeps them, and morning or giving up drops them.
+
+A refusal's reason, and the remark of a tip that spills, stay for two and a half seconds beside whatever is said next. A pause doesn't count toward that, and if morning comes first they're shown there. One that's given again is shown once, and its time starts afresh. Any other remark is replaced by the next.
 
 A tip empties the vessel that you carry into the one that stands in your bay, under the window too. You keep yours, and the other stays where it is. You hear a slosh, and that one rings at its new level. Tipped water isn't poured away, and gets no dots in the score. Water is tipped only when you ask, once for each press, and a night with no tip in it plays as it always has.
 
@@ -172,7 +174,7 @@ It's all in site/src, apart from the scripts in site/test.
 
 | | |
 |-|-|
-| The rules, with no vars or views | vessel, roof, drop, attic, tempo, weather, storm, walker, night, account, turns, verdict |
+| The rules, with no vars or views | vessel, roof, drop, attic, tempo, weather, storm, walker, night, account, turns, bad_news, verdict |
 | The sound | synth and sounds make samples, mix and piece choose what's heard, schedule times it, and speaker plays it |
 | Trying, keeping and sending a night, with no vars or views | choice, diary, playthrough, replay, night_code, shelf |
 | The state and the input | game, frames, records, link, keys, pointer, second_click |

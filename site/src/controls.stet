@@ -7,7 +7,9 @@ import ./words
 
 pub view Controls() {
   <section class="controls">
-    <p role="status">{game.remark else words.advice(game.tonight)}</p>
+    <p role="status">
+      if game.remarks.is_empty() { {words.advice(game.tonight)} } else { {game.remarks.join(" ")} }
+    </p>
     <Waiting presses={game.tonight.waiting}/>
     <div class="errands">
       <ErrandButton errand={:swap} label={words.swap_label(game.tonight)} key_cap="↓"/>

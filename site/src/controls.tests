@@ -73,7 +73,9 @@ test "a mistake is explained, and then the advice comes back" {
   tab.press("p")
   expect tab.texts(role(:status)) == ["Pick up something with water in it first."]
   tab.press("up")
-  expect tab.texts(role(:status)) == ["There’s no hole above you. Stand right under one."]
+  expect tab.texts(role(:status)) == [
+    "Pick up something with water in it first. There’s no hole above you. Stand right under one.",
+  ]
   wait(4s)
   expect tab.texts(role(:status)) == ["Pick up a pot. Click it, or press ↓."]
 }

@@ -1,4 +1,5 @@
 // The night that's being played, and the loop that moves it on.
+import ./bad_news { BadNews }
 import ./choice { Choice, highest_number }
 import ./diary { ClickErrand, Diary, Move }
 import ./frames { Frames }
@@ -32,13 +33,15 @@ pub var chosen = draw_a_night(:shower)
 var current = before_the_storm(:shower)
 pub live tonight = @current.night
 pub var recent: List<Event> = []
-pub var remark: Text? = none
+
+// Bad news stays beside whatever is said next. Any other remark is replaced by the next.
+var troubles = BadNews()
+var aside: Text? = none
+pub live fresh_troubles = @troubles.shown(@tonight.elapsed_ms)
+pub live remarks = if @aside is some(aside) { @fresh_troubles + [aside] } else { @fresh_troubles }
 
 // The night whose morning is showing.
 pub var morning: Dawn? = none
-
-// The refusals of waiting presses that the remark explains.
-var refusals: List<Event> = []
 
 fn draw_a_night(forecast: Weather) -> Choice { Choice(forecast, 1 + Random.below(highest_number)) }
 
@@ -67,8 +70,8 @@ fn show_evening(next: Choice) {
   @current = before_the_storm(next.weather)
   @morning = none
   @recent = []
-  @remark = none
-  @refusals = []
+  @troubles = BadNews()
+  @aside = none
   @phase = :evening
 }
 
@@ -132,47 +135,41 @@ pub fn step(side: Side, is_repeat: Bool) {
 
 pub fn ask(errand: Errand) { make(:press(:errand(errand))) }
 
-// Only an errand that's done at once has an event here, so none of them has waited for a walk.
 fn make(move: Move) {
-  if @phase == :playing { report(@current.make(move), was_walking: false) }
+  if @phase == :playing { report(@current.make(move)) }
 }
 
 action say(sentence: Text) {
   restart if running
 
-  @remark = sentence
+  @aside = sentence
   await sleep(Duration.from_ms(remark_ms))
-  @remark = none
+  @aside = none
 }
 
 fn advance(ms: Int) {
   then_ms = @tonight.elapsed_ms
-  was_walking = not @tonight.walker.has_arrived()
   events = @current.advance(ms)
   for cue in mix.wind(then_ms, @tonight.elapsed_ms) { Speaker.play(cue) }
-  report(events, was_walking)
+  report(events)
 }
 
-fn report(events: [Event], was_walking: Bool) {
+fn report(events: [Event]) {
   now_ms = @tonight.elapsed_ms
   @recent = @recent.filter(event => now_ms - event.at_ms < recent_ms) + events
-  for event in events { announce(event, was_walking) }
+  for event in events { announce(event) }
 }
 
-fn announce(event: Event, was_walking: Bool) {
+fn announce(event: Event) {
   position = @tonight.walker.position()
   for cue in mix.cues(event, position) { Speaker.play(cue) }
   sentence = words.remark(event, position) else return
-
-  // Waiting presses follow each other too fast to read, so a refusal stays beside what comes next.
-  @refusals.retain(
-    earlier => was_walking
-      and words.remark(earlier, position) != sentence
-      and event.at_ms - earlier.at_ms < remark_ms
-  )
-  excuses = @refusals.filter_map(earlier => words.remark(earlier, position))
-  say((excuses + [sentence]).join(" "))
-  if was_walking and event.what is :refused(_) { @refusals.push(event) }
+  if bad_news.is_bad(event) {
+    @troubles.add(sentence, @tonight.elapsed_ms)
+    @aside = none
+  } else {
+    say(sentence)
+  }
 }
 
 live rain_gain = if @phase == :playing { mix.rain_gain(@tonight.elapsed_ms) } else { 0.0 }

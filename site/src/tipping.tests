@@ -107,7 +107,7 @@ test "a tip is refused with no water, and otherwise with nothing to tip it into"
   tab.press("t")
   expect remark(tab) == no_water
   tab.press("down")
-  expect remark(tab) == "The copper pot is empty."
+  expect remark(tab) == "{no_water} The copper pot is empty."
   tab.press("t")
   expect remark(tab) == no_water
   rush(tab, "right right right right right down")
@@ -116,7 +116,8 @@ test "a tip is refused with no water, and otherwise with nothing to tip it into"
   expect remark(tab) == "There’s nothing here to tip it into." and carried(tab, "pot") == 56
   rush(tab, "left left left t t")
   wait(1250ms)
-  expect remark(tab) == no_water and standing(tab, "pail") == 56
+  expect remark(tab) == "There’s nothing here to tip it into. {no_water}"
+  expect standing(tab, "pail") == 56
   expect_morning(tab, 13, "701 0 96 0 605")
 }
 
