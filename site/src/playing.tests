@@ -24,20 +24,20 @@ pub fn begin(night: Str = "A passing shower", number: Str? = none) -> BrowserTab
 // A phone or a tablet is worked by touch, and a desktop by mouse.
 pub data Screen { width: Int, height: Int, is_touch: Bool = true }
 
-// Opens the first screen with night number 1 chosen.
-pub fn open_on(screen: Screen, night: Str = "A passing shower") -> BrowserTab {
+// Opens the first screen, and chooses the night.
+pub fn open_on(screen: Screen, night: Str = "A passing shower", number: Str = "1") -> BrowserTab {
   tab = open_blank_tab()
   if screen.is_touch { tab.add_touch_screen() }
   tab.resize(screen.width, screen.height)
   tab.visit("/")
   tab.set_frame_rate(10)
-  tab.type("Night number", "1")
+  tab.type("Night number", number)
   tab.click(night)
   tab
 }
 
-pub fn begin_on(screen: Screen, night: Str = "A passing shower") -> BrowserTab {
-  tab = open_on(screen, night: night)
+pub fn begin_on(screen: Screen, night: Str = "A passing shower", number: Str = "1") -> BrowserTab {
+  tab = open_on(screen, night: night, number: number)
   tab.click("Begin the night")
   tab
 }
