@@ -1,7 +1,12 @@
 // What's in view during the night, and what covers what, on screens of every shape.
-import test_tabs { BrowserTab, css, role, wait }
+import test_tabs { BoundingBox, BrowserTab, css, open_tab, role, wait }
+import ./diary { Diary }
+import ./layout
+import ./night_code
 import ./playing { Ear, Screen, bay_of, begin_on, expect_apart, middle, press_at, rush }
+import ./roof { bay_count }
 import ./speaker { Speaker }
+import ./weather { Weather }
 
 with test_tabs, Speaker = Ear {}
 
@@ -80,5 +85,70 @@ test "a tap on the hole at the ridge patches it, and presses no button" {
     expect tab.texts(role(:status)) == ["Patched. The water runs down the rafter to your right."]
     rush(tab, "up left left")
     wait(750ms)
+  }
+}
+
+// Where a hole or a patch could be in each bay, if the picture is drawn in this box.
+fn rafter_boxes(forecast: Weather, picture: BoundingBox) -> List<BoundingBox> {
+  scale = min(picture.width / layout.width, picture.height / layout.height)
+  left = middle(picture).0 - scale * layout.width / 2.0
+  List.filled_by(bay_count, bay => BoundingBox {
+    x: left + scale * (layout.x_of(bay) - 30.0),
+    y: picture.y + scale * (layout.rafter_y(forecast.roof(), bay) - 30.0),
+    width: scale * 60.0,
+    height: scale * 50.0,
+  })
+}
+
+const sizes: List<(Int, Int)> = [
+  (320, 480), (360, 560), (375, 553), (390, 664), (412, 785), (480, 320), (500, 560), (568, 320),
+  (600, 480), (640, 304), (700, 600), (768, 1024), (844, 340), (900, 650), (1000, 519), (1000, 720),
+  (1024, 768), (1150, 800), (1280, 800), (1366, 650), (1920, 1080),
+]
+
+test "nothing covers any hole or patch, or the strip, in any storm and on any screen" {
+  set_time_limit(240s)
+  (forecast, is_touch) = (Weather.all[each(0..Weather.all.size)], each(true, false))
+  tab = begin_on(Screen { width: 390, height: 664, is_touch }, night: forecast.title)
+  for _ in ["with the sounds hidden", "and shown"] {
+    for (width, height) in sizes {
+      tab.resize(width, height)
+      picture = tab.bounding_box(css(".attic"))
+      covers = tab.bounding_boxes(css("header > *, .overview, footer"))
+      for at, cover in covers { expect not covers[..at].any(other => other.overlaps(cover)) }
+      for hole in rafter_boxes(forecast, picture) {
+        // A picture that's cropped slides as you walk, so its holes can be anywhere across.
+        is_cropped = picture.width > F64(width) + 0.5
+        path = if is_cropped { BoundingBox { ..hole, x: 0.0, width: F64(width) } } else { hole }
+        expect (width, height, covers.filter(cover => cover.overlaps(path))) == (width, height, [])
+      }
+    }
+
+    tab.click("Show sounds")
+  }
+}
+
+test "nor does the clock cover one when a night is watched" {
+  set_time_limit(120s)
+  forecast = Weather.all[each(0..Weather.all.size)]
+  tab = open_tab("/#night={night_code.write(Diary { weather: forecast, number: 1 })}")
+  tab.click("Watch the night")
+  for (width, height) in sizes {
+    tab.resize(width, height)
+    clock = tab.bounding_box(role(:timer))
+    holes = rafter_boxes(forecast, tab.bounding_box(css(".lit svg")))
+    expect (width, height, holes.filter(hole => hole.overlaps(clock))) == (width, height, [])
+  }
+}
+
+test "the attic keeps its size on a screen that has room" {
+  (screen, width) = each(
+    (Screen { width: 390, height: 844 }, 858.0),
+    (Screen { width: 1280, height: 800, is_touch: false }, 1129.0),
+  )
+  tab = begin_on(screen)
+  for _ in ["with the sounds hidden", "and shown"] {
+    expect tab.bounding_box(css(".attic")).width.is_near(width, 1.0)
+    tab.click("Show sounds")
   }
 }
