@@ -33,7 +33,7 @@ Clicks on the picture never tip, and never queue. One that asks for an errand, o
 
 A tap does what a click does, once the finger lifts, and is for whatever the finger landed on. A swipe, a pinch or two fingers at once ask for nothing, and leave what's waiting alone. On a phone held sideways, the whole night's page fits without scrolling.
 
-Sounds come from the left or right of your candle, and grow louder as you near them. A dull tap is a drip on the floor, a gulp is a vessel that's at least three quarters full, and a splash is one that's running over. **Show sounds** draws them in the dark, so you can play without hearing.
+Sounds come from the left or right of your candle, and grow louder as you near them. A dull tap is a drip on the floor, a gulp is a vessel that's at least three quarters full, and a splash is one that's running over. **Show sounds** draws them in the dark, so you can play without hearing. A narrow screen shows only part of the attic, so it also gets a strip of the whole attic's sounds. The attic shrinks if it must, so that neither the strip, the clock nor the top buttons cover a hole or a patch.
 
 The worse storms have more leaks than you have vessels. A patch doesn't stop any water, but it can join two leaks over one pail.
 

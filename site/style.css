@@ -11,6 +11,15 @@
   --candle: #f0b35b;
   --water: #9fd8f2;
   --spill: #f5806f;
+
+  /* The room that the attic leaves for the top bar: its height, and the width of each of its ends. */
+  --bar-height: 3.4rem;
+  --bar-end: 19rem;
+}
+
+/* The top buttons have no words here. */
+@media (width < 1000px) {
+  :root { --bar-end: 8rem }
 }
 
 /* A swipe that has nowhere to scroll would otherwise reload the page or go Back, and lose the night. */

@@ -8,8 +8,16 @@
     linear-gradient(#0d1322, #1b2740 70%, #111829);
 }
 
+/* During the night, the attic keeps clear of all that's drawn along the top. */
+.stage { --headroom: 0px }
+:global(.night) .stage { --headroom: var(--bar-height) }
+
+/* It stays under the bar, or else its high rafters fit between the bar's ends. Those are within 350
+   of the picture's middle. */
 .attic {
-  --width: min(100cqw, 100cqh * 1200 / 680);
+  --under-bar: calc((100cqh - var(--headroom)) * 1200 / 680);
+  --between-ends: calc((50cqw - var(--bar-end)) * 1200 / 350);
+  --width: min(100cqw, 100cqh * 1200 / 680, max(var(--under-bar), var(--between-ends)));
   position: absolute;
   bottom: 0;
   left: calc(50cqw - var(--width) / 2);
@@ -21,15 +29,17 @@
   -webkit-tap-highlight-color: transparent;
 }
 
-.overview { display: none; position: absolute; top: 3.4rem; width: 100%; background: #06070cc0; pointer-events: none }
+.overview { display: none; position: absolute; top: var(--bar-height); width: 100%; background: #06070cc0 }
 
 /* A narrow screen shows part of the attic, and follows the candle. */
 @container (aspect-ratio < 1.2) {
   .overview { display: block }
   .attic {
-    --width: min(220cqw, 100cqh * 1200 / 680);
-    left: clamp(100cqw - var(--width), 50cqw - var(--candle-at) * var(--width), 0px);
+    --width: min(220cqw, var(--under-bar));
+    --spare: calc(100cqw - var(--width));
+    left: clamp(min(var(--spare), var(--spare) / 2), 50cqw - var(--candle-at) * var(--width), 0px);
   }
+  .attic:has(+ .overview) { --headroom: calc(var(--bar-height) + 100cqw * 190 / 1200) }
 }
 
 .rain { position: absolute; inset: -240px -20% 0; background: url(./rain.svg); transform: skewX(-10deg); opacity: 0.5 }
