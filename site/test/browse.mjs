@@ -175,3 +175,31 @@ test("the help's paragraph on the sounds is as bright as the rest", async () => 
   })
   assert.deepEqual(colors, Array(4).fill(colors[0]))
 })
+
+// Chromium cancels every swipe itself, so a page test can't make one that the page has to notice.
+test("a swipe that the browser doesn't cancel asks for nothing, by finger or by pen", async () => {
+  const labels = await browse(async () => {
+    await click("Begin the night")
+    const [picture] = all(".attic"), box = picture.getBoundingClientRect(), seen = []
+    const send = (name, pointerType, slid) => picture.dispatchEvent(new PointerEvent(name, {
+      clientX: box.x + box.width / 2 + slid,
+      clientY: box.y + box.height * 600 / 680,
+      pointerId: 1,
+      pointerType,
+      bubbles: true,
+    }))
+    for (const pointerType of ["touch", "pen"]) {
+      for (const path of [[30], [30, 0], [5]]) {
+        send("pointerdown", pointerType, 0)
+        for (const slid of path) send("pointermove", pointerType, slid)
+        send("pointerup", pointerType, path.at(-1))
+        await settle()
+        seen.push(all(".errands button")[0].ariaLabel)
+      }
+    }
+
+    return seen
+  })
+  const [standing, carried] = ["Pick up the copper pot", "Set down the copper pot"]
+  assert.deepEqual(labels, [standing, standing, carried, carried, carried, standing])
+})
