@@ -38,3 +38,12 @@ pub fn BadNews.shown(self, now_ms: Int) -> List<Text> {
 
   fresh
 }
+
+// A tip that fits can say just what the last one said before it spilled, and isn't shown twice.
+pub fn beside(troubles: [Text], aside: Text?) -> List<Text> {
+  if aside is some(remark) and not troubles.any(trouble => trouble.starts_with(remark)) {
+    return troubles + [remark]
+  }
+
+  troubles
+}

@@ -46,6 +46,12 @@ test "a tip's spill stays beside what's said next, whether or not it had to wait
   expect stains(tab).has((4, "32"))
 }
 
+test "a tip that fits doesn't repeat a sentence of the spill beside it" {
+  expect beside([spill], "You tip 56 drops into the teacup.") == [spill]
+  expect beside([spill], "You tip 5 drops into the teacup.")
+    == [spill, "You tip 5 drops into the teacup."]
+}
+
 test "a new leak's remark joins a refusal's reason" {
   tab = begin(number: "1")
   rush(tab, "right up")

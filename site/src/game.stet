@@ -38,7 +38,7 @@ pub var recent: List<Event> = []
 var troubles = BadNews()
 var aside: Text? = none
 pub live fresh_troubles = @troubles.shown(@tonight.elapsed_ms)
-pub live remarks = if @aside is some(aside) { @fresh_troubles + [aside] } else { @fresh_troubles }
+pub live remarks = bad_news.beside(@fresh_troubles, @aside)
 
 // The night whose morning is showing.
 pub var morning: Dawn? = none
