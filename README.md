@@ -111,7 +111,19 @@ Proved (night, turns, walker):
 - Nothing is lifted, set down, poured, tipped, patched or pried except by one of those errands, in the bay where you're standing. One that's refused changes nothing.
 - When a tip's turn comes, it's done just if you carry some water and a vessel stands there.
 
-Only tested: where a waiting step leads, and that each press's turn comes at the very moment that the last is finished. For that, night.tests compares a rush of random presses, at any frame rate, with a player who waits for each. Pausing, giving up and the reasons that are shown are only tested too.
+Only tested: where a waiting step leads, and that each press's turn comes at the very moment that the last is finished. For that, night.tests compares a rush of random presses, at any frame rate, with a player who waits for each. Pausing and giving up are only tested too.
+
+### Every refusal, and every tip that spills, is said for long enough to read
+
+Proved (bad_news):
+
+- A remark that's been noted as bad news is listed for at least two seconds of the night from when it was last made, whatever is noted after it, and for less than four. None is listed twice.
+
+Only tested: that each refusal and spill is noted, what's shown beside them, and what becomes of them in a pause or at morning. For that, bad_news.tests presses keys at random, and reads the page after every key and frame.
+
+### Only what's meant for the attic starts a walk or an errand, or drops what's waiting
+
+This is only tested, in Chromium. second_click.tests tries double clicks and taps on each way into the night, and touch.tests tries swipes, pinches and taps.
 
 ### A night that's kept, watched or sent is the one that was played
 
@@ -140,11 +152,11 @@ Only tested: that the night that's saved is the one that you played, that it's c
 
 ### The rest
 
-**Only tested:** how long a step takes, the help, the drawings, and the score with its hours and its playback. model.tests plays whole nights at random beside a slow, plain version of the rules, and compares every event. A simple simulated player checks that each storm is harder than the last.
+**Only tested:** how long a step takes, what fits on each screen and what covers what, the help, the drawings, and the score with its hours and its playback. model.tests plays whole nights at random beside a slow, plain version of the rules, and compares every event. A simple simulated player checks that each storm is harder than the last.
 
 **Checked as it runs:** any index, sum or `require` that the compiler hasn't proved safe. No claim says that the page never panics.
 
-**Neither:** nobody has listened to it, so the timbres and the mix haven't been judged. It hasn't been tried in any browser but Chromium.
+**Neither:** nobody has listened to it, so the timbres and the mix haven't been judged. It hasn't been tried on a real phone, or in any browser but Chromium.
 
 ## Where the brief was silent
 
@@ -157,6 +169,9 @@ Only tested: that the night that's saved is the one that you played, that it's c
 - Swapping two vessels rings only the one that's lifted.
 - Errands take no time, so waiting ones can be done in the same instant. One that's repeated in that instant is heard once.
 - Water that has reached the floor stays there.
+- Two different spills are both shown whole, even if they have a sentence in common, such as "It spills 32 on the floor." Leaving it out would hide one of them.
+- The spot that ignores a second click reaches 40 pixels to each side of the first.
+- A finger that wanders by 12 pixels or less is still tapping, however long it stays down.
 - Leaving the tab pauses the night.
 - The morning of a night that you've just played ignores clicks for a second and a half, while it fades in.
 - A night's number may have spaces round it, or zeros in front.
@@ -183,4 +198,4 @@ It's all in site/src, apart from the scripts in site/test.
 
 A change to the rules or the leaks would change the nights that people have kept and sent, since those are replayed. Such a change needs a new form of code, and the old rules kept for the old one.
 
-It uses Stet's look, icons, dialog and shortcuts, and data_table for the past nights. It leaves out toasts, since remarks come every second or two, and each should replace the last without covering the attic. Nor should "The link is copied" cover the score. It leaves out tabs, since "Watch the night" is one switch, down by the needle. The ledger isn't a data_table, since it's one sum of five figures, and has no rows.
+It uses Stet's look, icons, dialog and shortcuts, and data_table for the past nights. It leaves out toasts, since remarks come every second or two, and most should replace the last, without covering the attic. Nor should "The link is copied" cover the score. It leaves out tabs, since "Watch the night" is one switch, down by the needle. The ledger isn't a data_table, since it's one sum of five figures, and has no rows.
