@@ -183,6 +183,17 @@ Only tested: that the night that's saved is the one that you played, that it's c
 - If the browser stops the sound, the night goes on in silence. Pausing and carrying on asks for it back.
 - Muting turns on Show sounds, and playing the score back turns the sound on again.
 
+## Known limits
+
+- Back gives up a night without asking, in a tab that has opened two links.
+- If the browser stops the sound, the page doesn't say that pausing brings it back.
+- On a phone, the watched attic and the score's needle may not fit on the screen together.
+- T and P do nothing on a Russian keyboard layout.
+- On small phones, the ledger's labels run together, "Patch (2 left)" breaks after the 2, and long remarks shrink the attic while they show.
+- In a light high-contrast theme, the chosen storm is pale orange on white.
+- One best that's out of range in storage hides the others.
+- A tall standing vessel hides most of the carried one.
+
 ## The code
 
 It's all in site/src, apart from the scripts in site/test.
