@@ -1,5 +1,5 @@
 import test_tabs { css, open_tab, role, wait }
-import ./playing { bay_of, begin, click_bay, ledger }
+import ./helpers { bay_of, begin, click_bay, ledger }
 
 with test_tabs
 

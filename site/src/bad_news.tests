@@ -1,18 +1,17 @@
 // How long a refusal or a spill is shown for, on the page. Every night is shower 1.
 import random
-import test_tabs { BrowserTab, becomes_true, css, open_tab, role, wait }
+import test_tabs { BrowserTab, becomes_true, css, role, wait }
 import ./night { Event, Press }
-import ./playing { Ear, begin, enter, expect_morning, ledger, rush, stains, wait_for_hour }
+import ./helpers {
+  Ear, begin, expect_morning, ledger, no_hole, no_water, remark, rush, stains, wait_until,
+}
 import ./playthrough { Playthrough }
 import ./speaker { Speaker }
 import ./words
 
 with test_tabs, Speaker = Ear {}
 
-const no_hole = "There’s no hole above you. Stand right under one."
 const spill = "You tip 56 drops into the teacup. It spills 32 on the floor."
-
-fn remark(tab: BrowserTab) -> Text { tab.texts(role(:status))[0] }
 
 fn expect_for_two_seconds(tab: BrowserTab, expected: Str) {
   for _ in 0..20 {
@@ -27,13 +26,13 @@ test "a tip's spill stays beside what's said next, whether or not it had to wait
   set_time_limit(120s)
   (next, said, is_after_the_walk) = each(
     ("down", "The teacup is 100% full.", false),
-    ("t", "Pick up something with water in it first.", false),
+    ("t", no_water, false),
     ("down", "The teacup is 100% full.", true),
   )
   tab = begin(number: "1")
   rush(tab, "down right right right right right down")
   tab.set_frame_rate(4)
-  wait_for_hour(tab, 2)
+  wait_until(tab, "2:00")
   tab.set_frame_rate(10)
   rush(tab, "down" + " left".repeat(7))
   if is_after_the_walk { wait(2s) }
@@ -135,10 +134,7 @@ fn Reader.check(edit self, events: [Event]) {
 test "whatever is pressed, and whenever, bad news can be read for two seconds, just once" {
   set_time_limit(120s)
   var rng = random.new(each(1, 2, 3))
-  tab = open_tab("/")
-  tab.set_frame_rate(4)
-  tab.type("Night number", "1")
-  enter(tab, "Begin the night")
+  tab = begin(number: "1", frame_rate: 4)
   var reader = Reader { tab, played: Playthrough(:shower, 1) }
   reader.press("down right right right right right down")
   for _ in 0..160 { reader.frame() }
@@ -163,8 +159,7 @@ test "whatever is pressed, and whenever, bad news can be read for two seconds, j
 
 test "morning doesn't cut bad news short" {
   set_time_limit(120s)
-  tab = begin(number: "1")
-  tab.set_frame_rate(4)
+  tab = begin(number: "1", frame_rate: 4)
   wait(172s)
   tab.set_frame_rate(10)
   rush(tab, "up down")

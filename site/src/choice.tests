@@ -1,5 +1,5 @@
 import test_tabs { css }
-import ./playing { Ear, after_night_a, enter, ledger, play_night_a, sleep_until_morning, stains }
+import ./helpers { Ear, after_night_a, enter, ledger, play_night_a, sleep_until_morning, stains }
 import ./speaker { Speaker }
 
 fn read(typed: Str) -> NightNumber? {

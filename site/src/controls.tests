@@ -1,5 +1,7 @@
 import test_tabs { css, role, wait }
-import ./playing { bay_of, begin, catch_first_leak, click_bay, click_on, ledger }
+import ./helpers {
+  bay_of, begin, catch_first_leak, click_bay, click_on, ledger, no_hole, no_water, remark,
+}
 
 with test_tabs
 
@@ -15,10 +17,10 @@ test "a pot catches a leak, fills, and is poured out of the window" {
   expect height.is_near(34.0 * 9.0 / 56.0, 0.01)
 
   tab.click("Pick up the copper pot")
-  expect tab.texts(role(:status)) == ["The copper pot is 16% full."]
+  expect remark(tab) == "The copper pot is 16% full."
   tab.click("Pour it out")
   wait(1500ms)
-  expect tab.texts(role(:status)) == ["You pour 9 drops out of the window."]
+  expect remark(tab) == "You pour 9 drops out of the window."
   expect bay_of(tab, ".figure") == 6 and ledger(tab) == "11 0 0 9 2"
 }
 
@@ -56,11 +58,11 @@ test "a patch moves the leak down to the eaves, and prying it off brings it back
   wait(700ms)
   leak = bay_of(tab, ".hole")
   (eaves, side) = if leak < 6 { (0, "left") } else { (12, "right") }
-  expect tab.texts(role(:status)) == ["A slate gives way, to your {side}."]
+  expect remark(tab) == "A slate gives way, to your {side}."
   click_bay(tab, leak)
   tab.click("Patch (2 left)")
   wait(3200ms)
-  expect tab.texts(role(:status)) == ["Patched. The water runs down the rafter to your {side}."]
+  expect remark(tab) == "Patched. The water runs down the rafter to your {side}."
   expect bay_of(tab, ".patch") == leak and bay_of(tab, ".puddle") == eaves
   tab.click("Pry off the patch")
   wait(2s)
@@ -71,13 +73,11 @@ test "a mistake is explained, and then the advice comes back" {
   tab = begin()
   wait(1s)
   tab.press("p")
-  expect tab.texts(role(:status)) == ["Pick up something with water in it first."]
+  expect remark(tab) == no_water
   tab.press("up")
-  expect tab.texts(role(:status)) == [
-    "Pick up something with water in it first. There’s no hole above you. Stand right under one.",
-  ]
+  expect remark(tab) == "{no_water} {no_hole}"
   wait(4s)
-  expect tab.texts(role(:status)) == ["Pick up a pot. Click it, or press ↓."]
+  expect remark(tab) == "Pick up a pot. Click it, or press ↓."
 }
 
 test "a click on a lit hole patches it, and a click on the window pours" {
@@ -89,7 +89,7 @@ test "a click on a lit hole patches it, and a click on the window pours" {
   expect bay_of(tab, ".patch") == leak
   click_bay(tab, 6, y: 400.0)
   wait(1500ms)
-  expect tab.texts(role(:status)) == ["You pour 2 drops out of the window."]
+  expect remark(tab) == "You pour 2 drops out of the window."
   expect tab.is_visible("Patch (1 left)")
 }
 

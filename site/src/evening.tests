@@ -1,5 +1,5 @@
 import test_tabs { css, open_tab, role, wait }
-import ./playing { Ear, begin, ledger, sleep_until_morning, stains }
+import ./helpers { Ear, begin, ledger, sleep_until_morning, stains }
 import ./speaker { Speaker }
 
 with test_tabs, Speaker = Ear {}
@@ -42,7 +42,7 @@ test "a number settles the leaks, and is kept when a storm is chosen" {
   set_time_limit(120s)
   (storm, percent, drops) =
     each(("A passing shower", 5, "701 0 40 0 661"), ("A downpour", 16, "1,163 0 192 0 971"))
-  tab = begin(night: storm, number: "1")
+  tab = begin(storm: storm, number: "1")
   sleep_until_morning(tab)
   expect tab.is_visible("You kept {percent}% of the rain off the floor.") and ledger(tab) == drops
   if percent == 5 {

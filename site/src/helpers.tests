@@ -1,4 +1,279 @@
+// All that more than one file of tests needs.
+import json
+import test_tabs { BoundingBox, BrowserTab, css, open_blank_tab, role, wait }
+import ./diary { Diary }
+import ./mix { Cue }
+import ./night_code
 import ./roof { Bay, Roof }
+import ./sounds { Sound }
+import ./speaker { Speaker }
+
+// Presses a button by key. A click that leads into the night has its position read, which moves a
+// test to Chromium, where a whole night takes four times as long.
+pub fn enter(tab: BrowserTab, label: Str) { tab.press_in(label, "enter") }
+
+// A phone or a tablet is worked by touch, and a desktop by mouse.
+pub data Screen { width: Int, height: Int, is_touch: Bool = true }
+
+pub const phone = Screen { width: 390, height: 664 }
+
+// Opens the first screen, and chooses a night. A test that relies on where the leaks are gives a
+// number, and any other takes the one that's drawn. A low frame rate makes a long night quick to
+// test, and 4 is the lowest that keeps its time.
+pub fn choose_night(
+  storm: Str = "A passing shower",
+  number: Str? = none,
+  screen: Screen? = none,
+  frame_rate: Int = 10,
+) -> BrowserTab {
+  tab = open_blank_tab()
+  if screen is some(device) {
+    if device.is_touch { tab.add_touch_screen() }
+    tab.resize(device.width, device.height)
+  }
+
+  tab.visit("/")
+  tab.set_frame_rate(frame_rate)
+  if number is some(typed) { tab.type("Night number", typed) }
+  tab.click(storm)
+  tab
+}
+
+// A test that gives a screen is in Chromium anyway, so it loses nothing by a click.
+pub fn begin(
+  storm: Str = "A passing shower",
+  number: Str? = none,
+  screen: Screen? = none,
+  frame_rate: Int = 10,
+) -> BrowserTab {
+  tab = choose_night(storm: storm, number: number, screen: screen, frame_rate: frame_rate)
+  if screen is none { enter(tab, "Begin the night") } else { tab.click("Begin the night") }
+  tab
+}
+
+pub fn middle(box: BoundingBox) -> (F64, F64) {
+  (box.x + box.width / 2.0, box.y + box.height / 2.0)
+}
+
+// Taps or clicks whatever is at this point of the window.
+pub fn press_at(tab: BrowserTab, screen: Screen, point: (F64, F64)) {
+  front = if tab.count(role(:dialog)) == 1 { role(:dialog) } else { css("main") }
+  whole = tab.bounding_box(front)
+  (x, y) = (point.0 - whole.x, point.1 - whole.y)
+  if screen.is_touch {
+    tab.finger_down(front, x, y)
+    tab.finger_up()
+  } else {
+    tab.point_at(front, x, y)
+    tab.pointer_down()
+    tab.pointer_up()
+  }
+}
+
+pub fn click_bay(tab: BrowserTab, bay: Int, y: F64 = 480.0) {
+  tab.point_at(role(:img, "The attic"), 120.0 + 80.0 * F64(bay), y)
+  tab.pointer_down()
+  tab.pointer_up()
+}
+
+// Clicks something where it's really drawn, this far across it and halfway down.
+pub fn click_on(tab: BrowserTab, selector: Str, across: F64 = 0.5) {
+  click_in(tab, tab.bounding_box(css(selector)), across: across)
+}
+
+pub fn click_in(tab: BrowserTab, box: BoundingBox, across: F64 = 0.5) {
+  whole = tab.bounding_box(css("main"))
+  (x, y) = (box.x + box.width * across, box.y + box.height / 2.0)
+  tab.point_at(css("main"), x - whole.x, y - whole.y)
+  tab.pointer_down()
+  tab.pointer_up()
+}
+
+// All that a click could ask for shows in the page's words, or in the mark where a walk ends.
+pub fn state(tab: BrowserTab) -> (Text, Text?) {
+  is_walking = tab.count(css(".destination")) == 1
+  (tab.screen(), if is_walking { tab.attribute(css(".destination"), "cx") } else { none })
+}
+
+// The bay that something is drawn in. Its transform begins "translate(X Y)".
+pub fn bay_of(tab: BrowserTab, selector: Str, text: Str? = none) -> Int {
+  transform =
+    tab.attribute(css(selector, text: text), "transform") else panic("it has no transform")
+  (x, _) = transform["translate(".size..].cut(' ')
+  (((x.to_float() else panic("it has no x")) - 120.0) / 80.0).round().to_int_clamped()
+}
+
+// The line under the attic, which is the night's only status.
+pub fn remark(tab: BrowserTab) -> Text {
+  [line] = tab.texts(role(:status)) else panic("there should be one status")
+  line
+}
+
+pub const no_hole = "There’s no hole above you. Stand right under one."
+pub const no_water = "Pick up something with water in it first."
+
+// The drops of rain, and then those on the roof, in vessels, poured away and on the floor.
+pub fn ledger(tab: BrowserTab) -> Text { tab.texts(css(".ledger dd")).join(" ") }
+
+// Takes the copper pot to the first leak before a drop has landed, and returns the leak's bay. This
+// uses the night's first 2.7 seconds.
+pub fn catch_first_leak(tab: BrowserTab) -> Int {
+  tab.click("Pick up the copper pot")
+  wait(700ms)
+  leak = bay_of(tab, ".hole")
+  click_bay(tab, leak)
+  tab.click("Set down the copper pot")
+  wait(2s)
+  leak
+}
+
+// It stands in for the browser's audio, and the test reads back its calls.
+pub data Ear {}
+
+pub Ear is Speaker {
+  fn wake(self) {}
+  fn play(self, _cue: Cue) {}
+  fn set_rain(self, _gain: F64) {}
+  fn set_muted(self, _is_muted: Bool) {}
+}
+
+pub fn played_so_far() -> List<Cue> { Speaker.play.calls.map(call => call.args.cue) }
+
+pub fn heard(sound: Sound) -> List<Cue> { played_so_far().filter(cue => cue.sound == sound) }
+
+pub fn sleep_until_morning(tab: BrowserTab) {
+  tab.set_frame_rate(4)
+  wait(175s)
+}
+
+// Waits until the clock shows a time such as "3:25", and has done for a quarter of a second at
+// most.
+pub fn wait_until(tab: BrowserTab, time: Str) {
+  while minutes_to(clock(tab)) + 5 < minutes_to(time) { wait(2s) }
+  while clock(tab) != time { wait(250ms) }
+}
+
+fn minutes_to(time: Str) -> Int {
+  [hour, minute] =
+    time.split(':').list().filter_map(part => part.to_int()) else panic("it isn't a time")
+  hour % 12 * 60 + minute
+}
+
+// The morning has no clock, and comes at six.
+pub fn clock(tab: BrowserTab) -> Text {
+  shown = tab.texts(role(:timer)).first() else return "6:00"
+  shown.strip_suffix(" am") else panic("it isn't a time of night")
+}
+
+fn wait_for_morning(tab: BrowserTab) {
+  while tab.count(css(".morning")) == 0 { wait(10s) }
+  wait(2s)
+}
+
+pub fn expect_morning(tab: BrowserTab, percent: Int, drops: Str) {
+  wait_for_morning(tab)
+  expect tab.is_visible("You kept {percent}% of the rain off the floor.") and ledger(tab) == drops
+}
+
+// Each stain's bay and its drops, from the left.
+pub fn stains(tab: BrowserTab) -> List<(Int, Text)> {
+  counts = tab.texts(css(".stain-count"))
+  List.filled_by(counts.size, at => (bay_of(tab, ".stain-count:nth-of-type({at + 1})"), counts[at]))
+}
+
+// Presses each of these keys, with no gap between them.
+pub fn rush(tab: BrowserTab, names: Str) {
+  for name in names.words() { tab.press(name) }
+}
+
+// Begins the night that's chosen, which should be shower 1, and plays it to a morning of 15%. The
+// pot catches the first leak, and is emptied once.
+pub fn play_night_a(tab: BrowserTab) {
+  tab.set_frame_rate(4)
+  enter(tab, "Begin the night")
+  rush(tab, "down right right right right right down left left left left")
+  wait(25_500ms)
+  tab.press("up")
+  wait(61_500ms)
+  expect tab.texts(role(:timer)) == ["3:00 am"]
+  rush(tab, "right right right right down p right right right right right down")
+  wait(89s)
+}
+
+pub fn after_night_a() -> BrowserTab {
+  tab = choose_night(number: "1")
+  play_night_a(tab)
+  tab
+}
+
+// Copies the morning's link, and returns it from its path on.
+pub fn copy_link(tab: BrowserTab) -> Text {
+  tab.click("Copy link")
+  copied = tab.copied() else panic("nothing was copied")
+
+  // Each of a test's browsers has a host of its own under this one.
+  (host, path) = copied.cut_text("page.test")
+  expect host.starts_with("https://")
+  path else panic("the link isn't to this site")
+}
+
+// All that a morning shows of its night, with every note of the score. The words round the
+// percentage are left out, since a shared morning has its own.
+pub fn morning_of(tab: BrowserTab) -> List<Text> {
+  parts = ["cup", "jar", "pot", "crock", "pail", "floor"]
+  score = parts.map(part => tab.attribute(css("path.voice-{part}"), "d") else panic("no {part}"))
+  tab.texts(css(".name span, h1"))
+    + tab.texts(css("h1 + p"))[0]
+      .words()
+      .list()
+      .filter(word => word.ends_with("%"))
+      .map(word => Text(word))
+    + [ledger(tab)]
+    + score
+    + stains(tab).map(((bay, drops)) => "{drops} in bay {bay}")
+}
+
+// Plays the whole score, and returns what was heard.
+pub fn play_back(tab: BrowserTab) -> List<Cue> {
+  wait(4s)
+  earlier = Speaker.play.calls.size
+  tab.set_frame_rate(4)
+  tab.click("Play it back")
+  wait(174s)
+  played_so_far()[earlier..]
+}
+
+// Night A's link, for tests that don't need to play it.
+pub const night_a = "/#night=shower-1-00o0l00U0U0U0U0zzzzzzzzzzzzzzzzzzzzzzzzzzzzzzzzzzzzzzzzzBIzzzzzzzzzzzzzzzzzzzzzzzzzzzzzzzzzzzzzzzzzzzzzzzzzzzzzzzzzzzzzzzzzzzzzzzzzzzzzzzzzzzzzzzzzzzzzzzzzzzpwl00K0e0e0e0e0e000.db6d8ffe"
+
+// Opens "Past nights", and returns its rows.
+pub fn past_nights(tab: BrowserTab) -> List<Text> {
+  tab.click("Past nights")
+  tab.texts(css("dialog tbody tr:has(button)"))
+}
+
+// Stores a night as if it had been played on this browser.
+pub fn store_night(tab: BrowserTab, serial: Int, diary: Diary, day: Str = "2027-02-14") {
+  entry = json.fill(
+    `{"serial": ?, "played_at": ?, "code": ?}`,
+    serial,
+    "{day}T12:00:00Z",
+    night_code.write(diary),
+  )
+  tab.store(:local, "night/{serial}", entry)
+}
+
+// Each of these is inside `frame`, and none overlaps another.
+pub fn expect_apart(tab: BrowserTab, selector: Str, frame: Str) {
+  (boxes, edge) = (tab.bounding_boxes(css(selector)), tab.bounding_box(css(frame)))
+  for at, box in boxes {
+    expect edge.x <= box.x and box.x + box.width <= edge.x + edge.width + 0.5
+    expect edge.y <= box.y and box.y + box.height <= edge.y + edge.height + 0.5
+    expect not boxes[..at].any(other => other.overlaps(box))
+  }
+
+  expect not tab.overflows_horizontally(css("html, {frame}"))
+}
 
 // There are ridges at 3 and 9, and a valley at 6. The second ridge is steeper on its right.
 pub fn twin_gables(holes: [Bay], patches: u8 = 2) -> Roof {

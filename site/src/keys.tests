@@ -1,5 +1,5 @@
 import test_tabs { BrowserTab, css, role, wait }
-import ./playing { Ear, bay_of, begin, click_bay, rush }
+import ./helpers { Ear, bay_of, begin, click_bay, no_hole, no_water, remark, rush }
 import ./speaker { Speaker }
 
 with test_tabs, Speaker = Ear {}
@@ -50,13 +50,11 @@ test "a step after a pick-up doesn't lose it" {
   expect bay_of(tab, ".standing-pot") == 6 and bay_of(tab, ".standing-pail") == 8
 }
 
-const no_hole = "There’s no hole above you. Stand right under one."
-
 test "a press that's refused says why, and the rest go on" {
   tab = begin()
   rush(tab, "right up down")
   wait(500ms)
-  expect tab.texts(role(:status)) == ["{no_hole} The jam jar is empty."]
+  expect remark(tab) == "{no_hole} The jam jar is empty."
   wait(2500ms)
   expect stands_holding(tab, 7, "jar") and tab.count("Patch (2 left)") == 1
 }
@@ -67,18 +65,16 @@ test "each reason is given once, and outlasts the next remarks until it's had it
   rush(tab, "right up p up right down")
   rush(tab, "left right ".repeat(5) + "down")
   wait(1s)
-  expect tab.texts(role(:status))
-    == ["Pick up something with water in it first. {no_hole} The tin pail is empty."]
+  expect remark(tab) == "{no_water} {no_hole} The tin pail is empty."
   wait(2500ms)
-  expect tab.texts(role(:status)) == ["You set down the tin pail."]
+  expect remark(tab) == "You set down the tin pail."
 }
 
 test "a pour and a tip that are refused alike give their reason once" {
   tab = begin()
   rush(tab, "right p t p t down")
   wait(500ms)
-  expect tab.texts(role(:status))
-    == ["Pick up something with water in it first. The jam jar is empty."]
+  expect remark(tab) == "{no_water} The jam jar is empty."
 }
 
 test "a pot is fetched, poured and set down by four quick keys" {
@@ -90,7 +86,7 @@ test "a pot is fetched, poured and set down by four quick keys" {
   wait(3s)
   expect bay_of(tab, ".standing-pot") == 6 and has_poured(tab, 10)
   tab.press("down")
-  expect tab.texts(role(:status)) == ["The copper pot is empty."]
+  expect remark(tab) == "The copper pot is empty."
 }
 
 test "keys pressed on the way to the window wait for the pour" {

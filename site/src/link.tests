@@ -1,5 +1,5 @@
 import test_tabs { css, open_tab, role, wait }
-import ./playing {
+import ./helpers {
   Ear, after_night_a, begin, copy_link, enter, ledger, morning_of, night_a, past_nights, play_back,
   play_night_a, sleep_until_morning,
 }

@@ -1,5 +1,5 @@
 import test_tabs { BrowserTab, css, open_tab, role, wait }
-import ./playing {
+import ./helpers {
   Ear, after_night_a, bay_of, expect_apart, ledger, morning_of, night_a, play_back, rush,
 }
 import ./speaker { Speaker }

@@ -1,5 +1,5 @@
 import test_tabs { becomes_true, css, role, wait }
-import ./playing {
+import ./helpers {
   Ear, bay_of, begin, catch_first_leak, click_in, enter, heard, ledger, sleep_until_morning,
 }
 import ./speaker { Speaker }

@@ -1,6 +1,6 @@
 import test_tabs { BrowserTab, css, open_tab, role, wait }
 import ./diary { Diary }
-import ./playing {
+import ./helpers {
   Ear, after_night_a, begin, copy_link, enter, expect_apart, ledger, morning_of, night_a,
   past_nights, play_back, sleep_until_morning, store_night,
 }
@@ -114,7 +114,7 @@ test "nights that end together in two tabs are both kept, and a third tab's list
   onlooker = open_tab("/")
   expect past_nights(onlooker).is_empty()
   for storm in ["A passing shower", "A downpour"] {
-    begin(night: storm, number: "1").set_frame_rate(4)
+    _ = begin(storm: storm, number: "1", frame_rate: 4)
   }
 
   wait(175s)

@@ -1,9 +1,9 @@
 // A whole gale, played at random on the page, beside what its link shows. Clicks on the picture
 // would make this take minutes, so site/test/browse.mjs has those.
 import random { Rng }
-import test_tabs { BrowserTab, css, open_tab, role, wait }
+import test_tabs { BrowserTab, css, open_tab, wait }
 import ./mix { Cue }
-import ./playing { Ear, begin, copy_link, ledger, morning_of, play_back }
+import ./helpers { Ear, begin, clock, copy_link, ledger, morning_of, play_back, played_so_far }
 import ./sounds { Sound }
 import ./speaker { Speaker }
 
@@ -29,8 +29,6 @@ fn fidget(tab: BrowserTab, edit rng: Rng) {
   }
 }
 
-fn clock(tab: BrowserTab) -> Text { tab.texts(role(:timer)).first() else "6:00 am" }
-
 // The playback is heard from the middle of the attic, so only its loudness and its side differ.
 fn notes(heard: [Cue]) -> List<(Sound, Int, Int)> {
   heard.filter(cue => cue.sound is not :hum | :bird).map(cue => (cue.sound, cue.cents, cue.at_ms))
@@ -38,10 +36,10 @@ fn notes(heard: [Cue]) -> List<(Sound, Int, Int)> {
 
 test "400 presses at a changing frame rate fit in a link, which is that night at every hour" {
   set_time_limit(240s)
-  mine = begin(night: "The great gale")
+  mine = begin(storm: "The great gale")
   var rng = random.new(7), presses = 0, ledgers = List<Text>()
   for hour in 1..=6 {
-    while not clock(mine).ends_with(":55 am") {
+    while not clock(mine).ends_with(":55") {
       mine.set_frame_rate([4, 5, 7, 9, 13][rng.below(5)])
       for _ in 0..min(1 + rng.below(3), 400 - presses) {
         fidget(mine, edit rng)
@@ -59,11 +57,11 @@ test "400 presses at a changing frame rate fit in a link, which is that night at
 
     // A frame this short comes before the pulse after the hour.
     mine.set_frame_rate(10)
-    while clock(mine) != "{hour}:00 am" { wait(100ms) }
+    while clock(mine) != "{hour}:00" { wait(100ms) }
     ledgers.push(ledger(mine))
   }
 
-  heard = notes(Speaker.play.calls.map(call => call.args.cue))
+  heard = notes(played_so_far())
   wait(2s)
   (address, morning) = (copy_link(mine), morning_of(mine))
   expect presses == 400 and (mine.copied() else "").size <= 2000

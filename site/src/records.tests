@@ -1,5 +1,5 @@
 import test_tabs { css, open_tab }
-import ./playing { Ear, begin, catch_first_leak, ledger, sleep_until_morning }
+import ./helpers { Ear, begin, catch_first_leak, ledger, sleep_until_morning }
 import ./speaker { Speaker }
 
 with test_tabs, Speaker = Ear {}
@@ -15,7 +15,7 @@ test "a worse night doesn't replace the best" {
 
 test "a better night replaces its own storm's best, and no other's" {
   set_time_limit(480s)
-  tab = begin(night: "The great gale")
+  tab = begin(storm: "The great gale")
   tab.store(:local, "records", `{"best":{"shower":1,"gale":2}}`)
   _ = catch_first_leak(tab)
   sleep_until_morning(tab)

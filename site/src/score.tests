@@ -1,15 +1,13 @@
-import test_tabs { BoundingBox, BrowserTab, css }
-import ./playing { Ear, begin, sleep_until_morning }
+import test_tabs { BrowserTab, css }
+import ./helpers { Ear, begin, middle, sleep_until_morning }
 
 with test_tabs, Speaker = Ear {}
-
-fn middle(box: BoundingBox) -> F64 { box.x + box.width / 2.0 }
 
 fn expect_hours_under_lines(tab: BrowserTab, width: Int) {
   tab.resize(width, 900)
   (labels, lines) = (tab.bounding_boxes(css(".hours span")), tab.bounding_boxes(css(".hour")))
   for hour in 1..=5 {
-    expect (middle(labels[hour]) - middle(lines[hour])).abs() <= 2.0
+    expect (middle(labels[hour]).0 - middle(lines[hour]).0).abs() <= 2.0
   }
 
   // No label runs into the next, or off the score.

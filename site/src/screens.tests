@@ -3,7 +3,9 @@ import test_tabs { BoundingBox, BrowserTab, css, open_tab, role, wait }
 import ./diary { Diary }
 import ./layout
 import ./night_code
-import ./playing { Ear, Screen, bay_of, begin_on, expect_apart, middle, press_at, rush }
+import ./helpers {
+  Ear, Screen, bay_of, begin, expect_apart, middle, phone, press_at, remark, rush, wait_until,
+}
 import ./roof { bay_count }
 import ./speaker { Speaker }
 import ./weather { Weather }
@@ -21,12 +23,16 @@ test "on a phone held sideways, the night begins with all that it's played with 
   set_time_limit(120s)
   (width, height) = each((667, 331), (640, 304), (568, 320), (844, 340))
   screen = Screen { width, height }
-  expect_in_view(begin_on(screen), screen, "[role=timer], header button, .attic, .errands button")
+  expect_in_view(
+    begin(number: "1", screen: screen),
+    screen,
+    "[role=timer], header button, .attic, .errands button",
+  )
 }
 
 test "on any sideways screen it all fits, with the longest label and two reasons" {
   set_time_limit(120s)
-  tab = begin_on(Screen { width: 844, height: 340 })
+  tab = begin(number: "1", screen: Screen { width: 844, height: 340 })
   rush(tab, "down left up p")
   wait(400ms)
   expect tab.is_visible("Swap for the clay crock")
@@ -45,17 +51,11 @@ test "on any sideways screen it all fits, with the longest label and two reasons
   }
 }
 
-// Frames are slow in Chromium, so the night passes at the fewest that keep its time.
-fn wait_until(tab: BrowserTab, time: Str) {
-  tab.set_frame_rate(4)
-  while tab.texts(role(:timer)) != ["{time} am"] { wait(2s) }
-}
-
 fn hole_in(bay: Int) -> Text { css(".hole[transform^='translate({120 + 80 * bay} ']") }
 
 test "the strip of sounds covers neither hole beside you, and a tap on one patches it" {
   set_time_limit(240s)
-  tab = begin_on(Screen { width: 390, height: 664 }, night: "The great gale")
+  tab = begin(storm: "The great gale", number: "1", screen: phone, frame_rate: 4)
   wait_until(tab, "3:30")
   tab.tap("Mute")
   for (width, height) in [(390, 664), (412, 785), (768, 1024)] {
@@ -74,7 +74,7 @@ test "the strip of sounds covers neither hole beside you, and a tap on one patch
 
 test "a tap on the hole at the ridge patches it, and presses no button" {
   set_time_limit(240s)
-  tab = begin_on(Screen { width: 390, height: 664 }, night: "A downpour", number: "2")
+  tab = begin(storm: "A downpour", number: "2", screen: phone, frame_rate: 4)
   rush(tab, "left left")
   wait_until(tab, "3:25")
   for (width, height) in [(390, 664), (375, 600), (375, 553), (360, 560)] {
@@ -82,7 +82,7 @@ test "a tap on the hole at the ridge patches it, and presses no button" {
     press_at(tab, Screen { width, height }, middle(tab.bounding_box(hole_in(9))))
     wait(750ms)
     expect tab.attribute("Show sounds", "aria-pressed") == "false" and bay_of(tab, ".figure") == 9
-    expect tab.texts(role(:status)) == ["Patched. The water runs down the rafter to your right."]
+    expect remark(tab) == "Patched. The water runs down the rafter to your right."
     rush(tab, "up left left")
     wait(750ms)
   }
@@ -109,7 +109,7 @@ const sizes: List<(Int, Int)> = [
 test "nothing covers any hole or patch, or the strip, in any storm and on any screen" {
   set_time_limit(240s)
   (forecast, is_touch) = (Weather.all[each(0..Weather.all.size)], each(true, false))
-  tab = begin_on(Screen { width: 390, height: 664, is_touch }, night: forecast.title)
+  tab = begin(storm: forecast.title, number: "1", screen: Screen { ..phone, is_touch })
   for _ in ["with the sounds hidden", "and shown"] {
     for (width, height) in sizes {
       tab.resize(width, height)
@@ -146,7 +146,7 @@ test "the attic keeps its size on a screen that has room" {
     (Screen { width: 390, height: 844 }, 858.0),
     (Screen { width: 1280, height: 800, is_touch: false }, 1129.0),
   )
-  tab = begin_on(screen)
+  tab = begin(number: "1", screen: screen)
   for _ in ["with the sounds hidden", "and shown"] {
     expect tab.bounding_box(css(".attic")).width.is_near(width, 1.0)
     tab.click("Show sounds")

@@ -1,8 +1,8 @@
 // A double click on something that goes away at the first click. Every night is shower 1.
 import test_tabs { BrowserTab, css, role, wait }
-import ./playing {
-  Ear, Screen, bay_of, begin_on, click_bay, expect_morning, middle, open_on, press_at, rush, stains,
-  state,
+import ./helpers {
+  Ear, Screen, bay_of, begin, choose_night, click_bay, expect_morning, middle, phone, press_at,
+  rush, stains, state,
 }
 import ./speaker { Speaker }
 
@@ -14,7 +14,7 @@ const tablet = Screen { width: 768, height: 1024 }
 test "a double click or tap on Carry on keeps the waiting presses" {
   set_time_limit(480s)
   screen = each(desktop, tablet)
-  tab = begin_on(screen)
+  tab = begin(number: "1", screen: screen)
   rush(tab, "down right right right right right down escape")
   spot = middle(tab.bounding_box("Carry on"))
   press_at(tab, screen, spot)
@@ -43,10 +43,10 @@ test "however the night is begun or carried on, a second click there does nothin
     desktop,
     tablet,
     Screen { width: 1280, height: 800, is_touch: false },
-    Screen { width: 390, height: 664 },
+    phone,
     Screen { width: 667, height: 331 },
   )
-  tab = open_on(screen)
+  tab = choose_night(number: "1", screen: screen)
   for across in [0.1, 0.5, 0.9] {
     tab.focus("Begin the night")
     start = tab.bounding_box("Begin the night")
@@ -70,24 +70,23 @@ test "however the night is begun or carried on, a second click there does nothin
 }
 
 test "a second tap does nothing, even if the finger lifts after the half second" {
-  screen = Screen { width: 390, height: 664 }
-  tab = open_on(screen)
+  tab = choose_night(number: "1", screen: phone)
   (x, y) = middle(tab.bounding_box("Begin the night"))
-  press_at(tab, screen, (x, y))
+  press_at(tab, phone, (x, y))
   wait(450ms)
   tab.finger_down(css("main"), x, y)
   wait(300ms)
   before = state(tab)
   tab.finger_up()
   expect state(tab) == before
-  press_at(tab, screen, (x, y))
+  press_at(tab, phone, (x, y))
   expect state(tab) != before
 }
 
 test "after Carry on, keys and clicks elsewhere work at once, and that spot in a second" {
   set_time_limit(120s)
   screen = each(desktop, tablet)
-  tab = begin_on(screen)
+  tab = begin(number: "1", screen: screen)
   tab.press("escape")
   spot = middle(tab.bounding_box("Carry on"))
   for _ in 0..2 { press_at(tab, screen, spot) }

@@ -1,5 +1,5 @@
 import test_tabs { wait }
-import ./playing { Ear, bay_of, begin, catch_first_leak, click_bay, heard, ledger }
+import ./helpers { Ear, bay_of, begin, catch_first_leak, click_bay, heard, ledger, played_so_far }
 
 with test_tabs, Speaker = Ear {}
 
@@ -24,14 +24,14 @@ test "a leak is heard from its own side, until you stand under it" {
 
 test "every drop in the ledger was heard, even when several land in one frame" {
   set_time_limit(120s)
-  tab = begin(night: "The great gale")
+  tab = begin(storm: "The great gale")
   _ = catch_first_leak(tab)
   tab.set_frame_rate(4)
   wait(55s)
   tab.click("Pause")
 
   // Lifting the pot and setting it down rang it twice, and knocked once.
-  played = Speaker.play.calls.map(call => call.args.cue.sound)
+  played = played_so_far().map(cue => cue.sound)
   run_over = heard(:splash).size
   in_vessels = played.count(sound => sound is :ring(_)) - 2 - run_over
   on_floor = heard(:tap).size - 1 + run_over
@@ -46,6 +46,6 @@ test "an errand that's repeated within an instant is heard once" {
   for detour in ["left", "p", "right"] { tab.press(detour) }
   for _ in 0..9 { tab.press(name) }
   wait(1s)
-  played = Speaker.play.calls.map(call => call.args.cue)
+  played = played_so_far()
   expect played.all(cue => played.count(other => other == cue) == 1)
 }

@@ -2,32 +2,22 @@
 // bay 11.
 import test_tabs { BrowserTab, css, open_tab, role, wait }
 import ./mix { Cue }
-import ./playing {
-  Ear, bay_of, begin, copy_link, expect_apart, expect_morning, heard, ledger, morning_of, play_back,
-  rush, stains, wait_for_hour,
+import ./helpers {
+  Ear, Screen, bay_of, begin, choose_night, copy_link, expect_apart, expect_morning, heard,
+  morning_of, no_water, play_back, played_so_far, remark, rush, stains, wait_until,
 }
 import ./sounds { Sound }
 import ./speaker { Speaker }
 
 with test_tabs, Speaker = Ear {}
 
-const no_water = "Pick up something with water in it first."
-
-fn begin_shower() -> BrowserTab {
-  tab = begin(number: "1")
-  tab.set_frame_rate(4)
-  tab
-}
-
 // It's 2:00, and the pot stands full at your feet.
 fn by_the_full_pot() -> BrowserTab {
-  tab = begin_shower()
+  tab = begin(number: "1", frame_rate: 4)
   rush(tab, "down right right right right right down")
-  wait_for_hour(tab, 2)
+  wait_until(tab, "2:00")
   tab
 }
-
-fn remark(tab: BrowserTab) -> Text { tab.texts(role(:status))[0] }
 
 // How high the water is drawn in a full vessel, and how many drops that is.
 table brim(vessel: Str) -> (F64, F64) {
@@ -61,8 +51,6 @@ fn tips_in(played: [Cue]) -> List<(Sound, Int)> {
     .map(cue => (cue.sound, cue.cents))
 }
 
-fn played_so_far() -> List<Cue> { Speaker.play.calls.map(call => call.args.cue) }
-
 test "the pot is tipped into the pail on the way past, which is heard again but has no dots" {
   set_time_limit(120s)
   tab = by_the_full_pot()
@@ -84,16 +72,16 @@ test "the pot is tipped into the pail on the way past, which is heard again but 
 
 test "the teacup is tipped into the pail each hour, and the pail is emptied once" {
   set_time_limit(120s)
-  tab = begin_shower()
+  tab = begin(number: "1", frame_rate: 4)
   rush(tab, "left left down" + " right".repeat(7) + " down left left left down")
-  wait_for_hour(tab, 2)
+  wait_until(tab, "2:00")
   expect bay_of(tab, ".standing-cup") == 11 and carried(tab, "pail") == 0
   rush(tab, "right right right down t down")
   while tab.count(css(".waiting li")) > 0 { wait(250ms) }
   expect carried(tab, "pail") == 24 and standing(tab, "cup") == 0
-  wait_for_hour(tab, 3)
+  wait_until(tab, "3:00")
   rush(tab, "down t down")
-  wait_for_hour(tab, 4)
+  wait_until(tab, "4:00")
   rush(tab, "down t down p")
   wait(1750ms)
   expect remark(tab) == "You pour 72 drops out of the window."
@@ -103,7 +91,7 @@ test "the teacup is tipped into the pail each hour, and the pail is emptied once
 
 test "a tip is refused with no water, and otherwise with nothing to tip it into" {
   set_time_limit(120s)
-  tab = begin_shower()
+  tab = begin(number: "1", frame_rate: 4)
   tab.press("t")
   expect remark(tab) == no_water
   tab.press("down")
@@ -111,7 +99,7 @@ test "a tip is refused with no water, and otherwise with nothing to tip it into"
   tab.press("t")
   expect remark(tab) == no_water
   rush(tab, "right right right right right down")
-  wait_for_hour(tab, 2)
+  wait_until(tab, "2:00")
   rush(tab, "down t")
   expect remark(tab) == "There’s nothing here to tip it into." and carried(tab, "pot") == 56
   rush(tab, "left left left t t")
@@ -196,15 +184,12 @@ fn tap_along(tab: BrowserTab, bays: [Int]) {
 
 test "on a phone, the pot is tipped into the pail by taps alone" {
   set_time_limit(240s)
-  tab = open_tab("/")
-  tab.resize(390, 800)
-  tab.set_frame_rate(10)
-  tab.type("Night number", "1")
+  tab = choose_night(number: "1", screen: Screen { width: 390, height: 800 })
   for label in ["Begin the night", "Pick up the copper pot"] { tab.tap(label) }
   tap_along(tab, [8, 10, 11])
   tab.tap("Set down the copper pot")
   tab.set_frame_rate(4)
-  wait_for_hour(tab, 2)
+  wait_until(tab, "2:00")
   tab.set_frame_rate(20)
   tab.tap("Pick up the copper pot")
   tap_along(tab, [9, 8])

@@ -1,5 +1,5 @@
 import test_tabs { css, role, wait }
-import ./playing { Ear, bay_of, begin, catch_first_leak, ledger }
+import ./helpers { Ear, bay_of, begin, catch_first_leak, ledger, remark }
 
 with test_tabs, Speaker = Ear {}
 
@@ -32,7 +32,7 @@ test "giving up halfway through an errand leaves nothing of it for the next nigh
   tab.click("Pause")
   tab.click("Give up the night")
   tab.click("Begin the night")
-  expect tab.texts(role(:status)) == ["Pick up a pot. Click it, or press ↓."]
+  expect remark(tab) == "Pick up a pot. Click it, or press ↓."
   wait(2s)
   expect bay_of(tab, ".figure") == 6 and tab.is_visible("Pick up the copper pot")
 }

@@ -1,12 +1,11 @@
 // Fingers on the picture of the attic. Every night is shower 1.
-import test_tabs { BrowserTab, css, role, wait }
-import ./playing { Ear, Screen, bay_of, begin_on, rush, state }
+import test_tabs { BrowserTab, css, wait }
+import ./helpers { Ear, Screen, bay_of, begin, phone, remark, rush, state }
 import ./speaker { Speaker }
 
 with test_tabs, Speaker = Ear {}
 
 const picture = ".attic"
-const phone = Screen { width: 390, height: 664 }
 
 // The points are the picture's own.
 fn swipe(tab: BrowserTab, from: (F64, F64), to: (F64, F64)) {
@@ -23,7 +22,7 @@ fn tap(tab: BrowserTab, x: F64, y: F64) {
 test "a swipe doesn't set down the pot, and a tap does" {
   set_time_limit(120s)
   (width, height) = each((667, 331), (640, 304), (568, 320), (844, 340))
-  tab = begin_on(Screen { width, height })
+  tab = begin(number: "1", screen: Screen { width, height })
   tab.tap("Pick up the copper pot")
   for y in [600.0, 80.0] {
     swipe(tab, (600.0, 340.0), (600.0, y))
@@ -33,11 +32,11 @@ test "a swipe doesn't set down the pot, and a tap does" {
 
   tap(tab, 600.0, 600.0)
   expect bay_of(tab, ".standing-pot") == 6
-  expect tab.texts(role(:status)) == ["You set down the copper pot."]
+  expect remark(tab) == "You set down the copper pot."
 }
 
 test "a swipe across the attic leaves the presses waiting" {
-  tab = begin_on(phone)
+  tab = begin(number: "1", screen: phone)
   rush(tab, "down right right right right right down")
   wait(300ms)
   swipe(tab, (800.0, 480.0), (520.0, 480.0))
@@ -72,7 +71,7 @@ fn perform(tab: BrowserTab, gesture: Gesture, x: F64, y: F64) {
 
 test "only a tap asks for anything, wherever the finger lands and whatever is waiting" {
   set_time_limit(120s)
-  tab = begin_on(phone)
+  tab = begin(number: "1", screen: phone)
   rush(tab, each("down", "down right right down left up"))
   before = state(tab)
 
@@ -90,7 +89,7 @@ test "only a tap asks for anything, wherever the finger lands and whatever is wa
 }
 
 test "a tap is for what the finger landed on, though it wobbles and the picture slides" {
-  tab = begin_on(phone)
+  tab = begin(number: "1", screen: phone)
   rush(tab, "right right right")
   tab.finger_down(css(picture), 520.0, 600.0)
   tab.finger_move(css(picture), 526.0, 604.0)

@@ -1,6 +1,5 @@
 import test_tabs { BrowserTab, css, wait }
-import ./helpers { twin_gables }
-import ./playing { Ear, bay_of, begin, click_bay, ledger }
+import ./helpers { Ear, bay_of, begin, click_bay, ledger, twin_gables }
 import ./speaker { Speaker }
 import ./weather { Weather }
 
