@@ -1,11 +1,11 @@
 import test_tabs { css, open_tab, role, wait }
-import ./helpers { bay_of, begin, click_bay, ledger }
+import ./helpers { bay_of, begin, ledger, press_bay }
 
 with test_tabs
 
 test "nothing moves until the night begins" {
   tab = open_tab("/")
-  click_bay(tab, 2)
+  press_bay(tab, 2)
   tab.press("left")
   wait(5s)
   tab.click("Begin the night")
@@ -16,7 +16,7 @@ test "nothing moves until the night begins" {
 
 test "a click sends the candle to that bay, at a walk" {
   tab = begin()
-  click_bay(tab, 1)
+  press_bay(tab, 1)
   wait(600ms)
   expect 1 < bay_of(tab, ".figure") < 6
   wait(1s)
@@ -77,7 +77,7 @@ test "lightning lifts the darkness for a moment when the roof cracks" {
 
 test "the other arrow turns a long walk round at once" {
   tab = begin()
-  click_bay(tab, 12)
+  press_bay(tab, 12)
   wait(700ms)
   tab.press("left")
   wait(2s)
@@ -88,8 +88,7 @@ test "a phone's picture follows the candle, and a strip shows the sounds that it
   tab = begin()
   tab.resize(360, 740)
   tab.click("Show sounds")
-  tab.finger_down(role(:img, "The attic"), 760.0, 480.0)
-  tab.finger_up()
+  press_bay(tab, 8, by: :finger)
   wait(1s)
   expect bay_of(tab, ".figure") == 8
   for _ in 0..4 { tab.press("right") }

@@ -1,6 +1,7 @@
-import test_tabs { css, role, wait }
+import test_tabs { css, wait }
 import ./helpers {
-  bay_of, begin, catch_first_leak, click_bay, click_on, ledger, no_hole, no_water, remark,
+  at_floor, at_window, bay_of, bay_x, begin, catch_first_leak, ledger, middle, no_hole, no_water,
+  picture, press_bay, press_point, press_window, remark,
 }
 
 with test_tabs
@@ -43,13 +44,13 @@ test "holding the key picks a vessel up just once" {
 
 test "a click on a vessel fetches it, and a click at your feet sets it down" {
   tab = begin()
-  click_bay(tab, 8, y: 600.0)
+  press_bay(tab, 8, y: at_floor)
   wait(700ms)
   expect tab.is_visible("Set down the tin pail")
-  click_bay(tab, 10, y: 600.0)
+  press_bay(tab, 10, y: at_floor)
   wait(700ms)
   expect tab.is_visible("Set down the tin pail")
-  click_bay(tab, 10, y: 600.0)
+  press_bay(tab, 10, y: at_floor)
   expect bay_of(tab, ".standing-pail") == 10
 }
 
@@ -59,7 +60,7 @@ test "a patch moves the leak down to the eaves, and prying it off brings it back
   leak = bay_of(tab, ".hole")
   (eaves, side) = if leak < 6 { (0, "left") } else { (12, "right") }
   expect remark(tab) == "A slate gives way, to your {side}."
-  click_bay(tab, leak)
+  press_bay(tab, leak)
   tab.click("Patch (2 left)")
   wait(3200ms)
   expect remark(tab) == "Patched. The water runs down the rafter to your {side}."
@@ -85,9 +86,9 @@ test "a click on a lit hole patches it, and a click on the window pours" {
   leak = catch_first_leak(tab)
   wait(1400ms)
   tab.press("down")
-  click_bay(tab, leak, y: 60.0 + 60.0 * F64((leak - 6).abs()))
+  press_bay(tab, leak, y: 60.0 + 60.0 * F64((leak - 6).abs()))
   expect bay_of(tab, ".patch") == leak
-  click_bay(tab, 6, y: 400.0)
+  press_bay(tab, 6, y: at_window)
   wait(1500ms)
   expect remark(tab) == "You pour 2 drops out of the window."
   expect tab.is_visible("Patch (1 left)")
@@ -95,9 +96,9 @@ test "a click on a lit hole patches it, and a click on the window pours" {
 
 test "a click on a vessel in the dark only walks there" {
   tab = begin()
-  click_bay(tab, 0)
+  press_bay(tab, 0)
   wait(2s)
-  click_bay(tab, 8, y: 600.0)
+  press_bay(tab, 8, y: at_floor)
   wait(2500ms)
   expect tab.is_visible("Pick up the tin pail")
 }
@@ -105,11 +106,9 @@ test "a click on a vessel in the dark only walks there" {
 test "a click on your slippers sets a vessel down, and doesn't walk you back a bay" {
   tab = begin()
   tab.press("down")
-  click_bay(tab, 11)
+  press_bay(tab, 11)
   wait(2s)
-  tab.point_at(role(:img, "The attic"), 952.0, 610.0)
-  tab.pointer_down()
-  tab.pointer_up()
+  press_point(tab, picture(), (bay_x(11) - 48.0, 610.0))
   wait(1s)
   expect bay_of(tab, ".figure") == 11 and bay_of(tab, ".standing-pot") == 11
 }
@@ -119,12 +118,12 @@ test "a click on any part of the figure sets a vessel down there, whichever way 
   tab = begin()
   tab.press("down")
   for bay in [11, 1] {
-    click_bay(tab, bay)
+    press_bay(tab, bay)
     wait(3s)
     for part in [".slipper.back", ".stripes", ".face", ".flame", ".wall"] {
-      click_on(tab, ".figure {part}")
+      press_window(tab, middle(tab.bounding_box(css(".figure {part}"))))
       expect bay_of(tab, ".standing-pot") == bay
-      click_on(tab, ".standing-pot .wall")
+      press_window(tab, middle(tab.bounding_box(css(".standing-pot .wall"))))
       expect tab.is_visible("Set down the copper pot")
     }
   }
@@ -133,7 +132,7 @@ test "a click on any part of the figure sets a vessel down there, whichever way 
 test "a vessel that stands in front of the figure can still be clicked" {
   tab = begin()
   tab.press("down")
-  click_on(tab, ".standing-crock .wall", across: 0.9)
+  press_window(tab, middle(tab.bounding_box(css(".standing-crock .wall")), across: 0.9))
   wait(500ms)
   expect bay_of(tab, ".standing-pot") == 5 and tab.count(css(".figure .crock")) == 1
 }

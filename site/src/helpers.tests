@@ -12,8 +12,10 @@ import ./speaker { Speaker }
 // test to Chromium, where a whole night takes four times as long.
 pub fn enter(tab: BrowserTab, label: Str) { tab.press_in(label, "enter") }
 
-// A phone or a tablet is worked by touch, and a desktop by mouse.
-pub data Screen { width: Int, height: Int, is_touch: Bool = true }
+pub type Pointer = mouse | finger
+
+// A phone or a tablet is worked by finger, and a desktop by mouse.
+pub data Screen { width: Int, height: Int, pointer: Pointer = :finger }
 
 pub const phone = Screen { width: 390, height: 664 }
 
@@ -28,7 +30,7 @@ pub fn choose_night(
 ) -> BrowserTab {
   tab = open_blank_tab()
   if screen is some(device) {
-    if device.is_touch { tab.add_touch_screen() }
+    if device.pointer == :finger { tab.add_touch_screen() }
     tab.resize(device.width, device.height)
   }
 
@@ -51,42 +53,55 @@ pub fn begin(
   tab
 }
 
-pub fn middle(box: BoundingBox) -> (F64, F64) {
-  (box.x + box.width / 2.0, box.y + box.height / 2.0)
+// Where things are in the picture of the attic. These figures aren't taken from layout.stet, so
+// that the tests would notice a slip there.
+pub const picture_width = 1200.0
+const first_bay_x = 120.0
+const bay_width = 80.0
+pub const at_window = 400.0
+pub const at_wall = 480.0
+pub const at_floor = 600.0
+
+pub fn bay_x(bay: Int) -> F64 { first_bay_x + bay_width * F64(bay) }
+
+pub fn bay_under(x: F64) -> Int { ((x - first_bay_x) / bay_width).round().to_int_clamped() }
+
+// The target for whatever matches `selector` in one bay.
+pub fn in_bay(selector: Str, bay: Int) -> Text {
+  css("{selector}[transform^='translate({bay_x(bay).to_fixed(0)} ']")
 }
 
-// Taps or clicks whatever is at this point of the window.
-pub fn press_at(tab: BrowserTab, screen: Screen, point: (F64, F64)) {
-  front = if tab.count(role(:dialog)) == 1 { role(:dialog) } else { css("main") }
-  whole = tab.bounding_box(front)
-  (x, y) = (point.0 - whole.x, point.1 - whole.y)
-  if screen.is_touch {
-    tab.finger_down(front, x, y)
-    tab.finger_up()
-  } else {
-    tab.point_at(front, x, y)
-    tab.pointer_down()
-    tab.pointer_up()
+// Clicks or taps a point of the target. A picture's points are its own, and any other's are pixels.
+pub fn press_point(tab: BrowserTab, target: Str, point: (F64, F64), by: Pointer = :mouse) {
+  match by {
+    :mouse => {
+      tab.point_at(target, point.0, point.1)
+      tab.pointer_down()
+      tab.pointer_up()
+    }
+    :finger => {
+      tab.finger_down(target, point.0, point.1)
+      tab.finger_up()
+    }
   }
 }
 
-pub fn click_bay(tab: BrowserTab, bay: Int, y: F64 = 480.0) {
-  tab.point_at(role(:img, "The attic"), 120.0 + 80.0 * F64(bay), y)
-  tab.pointer_down()
-  tab.pointer_up()
+pub fn picture() -> Text { role(:img, "The attic") }
+
+pub fn press_bay(tab: BrowserTab, bay: Int, y: F64 = at_wall, by: Pointer = :mouse) {
+  press_point(tab, picture(), (bay_x(bay), y), by: by)
 }
 
-// Clicks something where it's really drawn, this far across it and halfway down.
-pub fn click_on(tab: BrowserTab, selector: Str, across: F64 = 0.5) {
-  click_in(tab, tab.bounding_box(css(selector)), across: across)
+// Presses whatever is in front at this point of the window.
+pub fn press_window(tab: BrowserTab, point: (F64, F64), by: Pointer = :mouse) {
+  front = if tab.count(role(:dialog)) == 1 { role(:dialog) } else { css("main") }
+  whole = tab.bounding_box(front)
+  press_point(tab, front, (point.0 - whole.x, point.1 - whole.y), by: by)
 }
 
-pub fn click_in(tab: BrowserTab, box: BoundingBox, across: F64 = 0.5) {
-  whole = tab.bounding_box(css("main"))
-  (x, y) = (box.x + box.width * across, box.y + box.height / 2.0)
-  tab.point_at(css("main"), x - whole.x, y - whole.y)
-  tab.pointer_down()
-  tab.pointer_up()
+// The point that's halfway down a box, and this far across it.
+pub fn middle(box: BoundingBox, across: F64 = 0.5) -> (F64, F64) {
+  (box.x + box.width * across, box.y + box.height / 2.0)
 }
 
 // All that a click could ask for shows in the page's words, or in the mark where a walk ends.
@@ -100,7 +115,7 @@ pub fn bay_of(tab: BrowserTab, selector: Str, text: Str? = none) -> Int {
   transform =
     tab.attribute(css(selector, text: text), "transform") else panic("it has no transform")
   (x, _) = transform["translate(".size..].cut(' ')
-  (((x.to_float() else panic("it has no x")) - 120.0) / 80.0).round().to_int_clamped()
+  bay_under(x.to_float() else panic("it has no x"))
 }
 
 // The line under the attic, which is the night's only status.
@@ -121,7 +136,7 @@ pub fn catch_first_leak(tab: BrowserTab) -> Int {
   tab.click("Pick up the copper pot")
   wait(700ms)
   leak = bay_of(tab, ".hole")
-  click_bay(tab, leak)
+  press_bay(tab, leak)
   tab.click("Set down the copper pot")
   wait(2s)
   leak

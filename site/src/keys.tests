@@ -1,5 +1,5 @@
 import test_tabs { BrowserTab, css, role, wait }
-import ./helpers { Ear, bay_of, begin, click_bay, no_hole, no_water, remark, rush }
+import ./helpers { Ear, at_floor, bay_of, begin, no_hole, no_water, press_bay, remark, rush }
 import ./speaker { Speaker }
 
 with test_tabs, Speaker = Ear {}
@@ -172,16 +172,16 @@ test "a click elsewhere calls off all that's waiting" {
   tab = carry_nine_drops_to_bay_nine()
   rush(tab, "p down")
   wait(300ms)
-  click_bay(tab, 12, y: 600.0)
+  press_bay(tab, 12, y: at_floor)
   wait(3s)
   expect stands_holding(tab, 12, "pot") and has_poured(tab, 0)
 }
 
 test "a click's errand takes the place of all that's waiting" {
   tab = begin()
-  click_bay(tab, 8, y: 600.0)
+  press_bay(tab, 8, y: at_floor)
   rush(tab, each("", "left down"))
-  click_bay(tab, 8, y: 600.0)
+  press_bay(tab, 8, y: at_floor)
   wait(3s)
   expect stands_holding(tab, 8, "pail")
 }
@@ -189,7 +189,7 @@ test "a click's errand takes the place of all that's waiting" {
 test "a click that only asks for the same walk leaves it all waiting" {
   tab = begin()
   rush(tab, "right right down left")
-  click_bay(tab, 8)
+  press_bay(tab, 8)
   wait(3s)
   expect stands_holding(tab, 7, "pail")
 }

@@ -1,6 +1,7 @@
 import test_tabs { BrowserTab, css, open_tab, role, wait }
 import ./helpers {
-  Ear, after_night_a, bay_of, expect_apart, ledger, morning_of, night_a, play_back, rush,
+  Ear, after_night_a, bay_of, bay_x, expect_apart, in_bay, ledger, morning_of, night_a, play_back,
+  press_point, rush,
 }
 import ./speaker { Speaker }
 
@@ -14,10 +15,6 @@ fn watch(tab: BrowserTab) -> BrowserTab {
 // The needle stops at every bar, and an hour has twelve.
 fn drag_to(tab: BrowserTab, hour: Int) { tab.type("Time of night", "{12 * hour}") }
 
-fn is_in_bay(tab: BrowserTab, selector: Str, bay: Int) -> Bool {
-  tab.count(css("{selector}[transform^='translate({120 + 80 * bay} ']")) == 1
-}
-
 fn water_height(tab: BrowserTab, vessel: Str) -> Text? {
   tab.attribute(css(".{vessel} .water"), "height")
 }
@@ -29,10 +26,10 @@ fn expect_two_oclock(tab: BrowserTab, sentence: Str) {
   expect tab.texts(role(:timer)) == ["2:00 am"] and ledger(tab) == "102 2 56 0 44"
   expect bay_of(tab, ".figure") == 7 and tab.count(css(".figure .vessel")) == 0
   expect bay_of(tab, ".patch") == 7 and tab.count(css(".hole")) == 2
-  expect is_in_bay(tab, ".hole", 3) and is_in_bay(tab, ".hole", 11)
+  expect tab.count(in_bay(".hole", 3)) == 1 and tab.count(in_bay(".hole", 11)) == 1
   expect bay_of(tab, ".standing-pot") == 11 and water_height(tab, "pot") == "34"
   expect water_height(tab, "jar") == "0" and tab.count(css(".drop")) == 2
-  expect is_in_bay(tab, ".puddle", 3) and is_in_bay(tab, ".puddle", 11)
+  expect tab.count(in_bay(".puddle", 3)) == 1 and tab.count(in_bay(".puddle", 11)) == 1
   expect tab.texts(css("h1, h1 + p")) == ["Send for the plasterer", sentence]
 }
 
@@ -67,9 +64,7 @@ test "the game's keys and clicks change nothing in it" {
   drag_to(tab, 2)
   tab.focus(css("h1"))
   rush(tab, "down p t up left backspace escape")
-  tab.point_at(role(:img, "The attic, lit"), 1000.0, 605.0)
-  tab.pointer_down()
-  tab.pointer_up()
+  press_point(tab, role(:img, "The attic, lit"), (bay_x(11), 605.0))
   wait(2s)
   expect_two_oclock(tab, shared)
 }

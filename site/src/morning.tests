@@ -1,6 +1,7 @@
 import test_tabs { becomes_true, css, role, wait }
 import ./helpers {
-  Ear, bay_of, begin, catch_first_leak, click_in, enter, heard, ledger, sleep_until_morning,
+  Ear, bay_of, begin, catch_first_leak, enter, heard, ledger, middle, press_window,
+  sleep_until_morning,
 }
 import ./speaker { Speaker }
 
@@ -87,12 +88,12 @@ test "a click that was meant for the attic works none of the morning's controls"
   wait(300ms)
   (untouched, boxes) = (tab.screen(), tab.bounding_boxes(css(".morning :is(a, button, input)")))
   for box in boxes {
-    click_in(tab, box)
+    press_window(tab, middle(box))
     expect tab.screen() == untouched
   }
 
   // Once it can be seen, the same click starts another night.
   wait(1500ms)
-  click_in(tab, boxes[0])
+  press_window(tab, middle(boxes[0]))
   expect tab.is_visible("Begin the night")
 }

@@ -2,7 +2,7 @@ import test_tabs { BrowserTab, css, open_tab, role, wait }
 import ./diary { Diary }
 import ./helpers {
   Ear, after_night_a, begin, copy_link, enter, expect_apart, ledger, morning_of, night_a,
-  past_nights, play_back, sleep_until_morning, store_night,
+  past_nights, play_back, press_point, sleep_until_morning, store_night,
 }
 import ./speaker { Speaker }
 
@@ -154,8 +154,6 @@ test "a click anywhere on a row opens its night" {
 
   _ = past_nights(tab)
   row = css("dialog tbody tr:nth-child(3)")
-  tab.point_at(row, tab.bounding_box(row).width - 10.0, 10.0)
-  tab.pointer_down()
-  tab.pointer_up()
+  press_point(tab, row, (tab.bounding_box(row).width - 10.0, 10.0))
   expect tab.is_visible("The great gale, number 1")
 }

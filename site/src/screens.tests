@@ -4,7 +4,8 @@ import ./diary { Diary }
 import ./layout
 import ./night_code
 import ./helpers {
-  Ear, Screen, bay_of, begin, expect_apart, middle, phone, press_at, remark, rush, wait_until,
+  Ear, Pointer, Screen, bay_of, begin, expect_apart, in_bay, middle, phone, press_window, remark,
+  rush, wait_until,
 }
 import ./roof { bay_count }
 import ./speaker { Speaker }
@@ -51,8 +52,6 @@ test "on any sideways screen it all fits, with the longest label and two reasons
   }
 }
 
-fn hole_in(bay: Int) -> Text { css(".hole[transform^='translate({120 + 80 * bay} ']") }
-
 test "the strip of sounds covers neither hole beside you, and a tap on one patches it" {
   set_time_limit(240s)
   tab = begin(storm: "The great gale", number: "1", screen: phone, frame_rate: 4)
@@ -63,8 +62,11 @@ test "the strip of sounds covers neither hole beside you, and a tap on one patch
     tab.resize(width, height)
     expect_in_view(tab, screen, ".overview")
     strip = tab.bounding_box(css(".overview"))
-    for bay in [3, 5] { expect not strip.overlaps(tab.bounding_box(hole_in(bay))) }
-    press_at(tab, screen, middle(tab.bounding_box(hole_in(5))))
+    for bay in [3, 5] {
+      expect not strip.overlaps(tab.bounding_box(in_bay(".hole", bay)))
+    }
+
+    press_window(tab, middle(tab.bounding_box(in_bay(".hole", 5))), by: :finger)
     wait(500ms)
     expect bay_of(tab, ".patch") == 5
     rush(tab, "up left")
@@ -79,7 +81,7 @@ test "a tap on the hole at the ridge patches it, and presses no button" {
   wait_until(tab, "3:25")
   for (width, height) in [(390, 664), (375, 600), (375, 553), (360, 560)] {
     tab.resize(width, height)
-    press_at(tab, Screen { width, height }, middle(tab.bounding_box(hole_in(9))))
+    press_window(tab, middle(tab.bounding_box(in_bay(".hole", 9))), by: :finger)
     wait(750ms)
     expect tab.attribute("Show sounds", "aria-pressed") == "false" and bay_of(tab, ".figure") == 9
     expect remark(tab) == "Patched. The water runs down the rafter to your right."
@@ -89,12 +91,12 @@ test "a tap on the hole at the ridge patches it, and presses no button" {
 }
 
 // Where a hole or a patch could be in each bay, if the picture is drawn in this box.
-fn rafter_boxes(forecast: Weather, picture: BoundingBox) -> List<BoundingBox> {
-  scale = min(picture.width / layout.width, picture.height / layout.height)
-  left = middle(picture).0 - scale * layout.width / 2.0
+fn rafter_boxes(forecast: Weather, frame: BoundingBox) -> List<BoundingBox> {
+  scale = min(frame.width / layout.width, frame.height / layout.height)
+  left = middle(frame).0 - scale * layout.width / 2.0
   List.filled_by(bay_count, bay => BoundingBox {
     x: left + scale * (layout.x_of(bay) - 30.0),
-    y: picture.y + scale * (layout.rafter_y(forecast.roof(), bay) - 30.0),
+    y: frame.y + scale * (layout.rafter_y(forecast.roof(), bay) - 30.0),
     width: scale * 60.0,
     height: scale * 50.0,
   })
@@ -108,17 +110,18 @@ const sizes: List<(Int, Int)> = [
 
 test "nothing covers any hole or patch, or the strip, in any storm and on any screen" {
   set_time_limit(240s)
-  (forecast, is_touch) = (Weather.all[each(0..Weather.all.size)], each(true, false))
-  tab = begin(storm: forecast.title, number: "1", screen: Screen { ..phone, is_touch })
+  (forecast, pointer) =
+    (Weather.all[each(0..Weather.all.size)], each(Pointer.finger, Pointer.mouse))
+  tab = begin(storm: forecast.title, number: "1", screen: Screen { ..phone, pointer })
   for _ in ["with the sounds hidden", "and shown"] {
     for (width, height) in sizes {
       tab.resize(width, height)
-      picture = tab.bounding_box(css(".attic"))
+      frame = tab.bounding_box(css(".attic"))
       covers = tab.bounding_boxes(css("header > *, .overview, footer"))
       for at, cover in covers { expect not covers[..at].any(other => other.overlaps(cover)) }
-      for hole in rafter_boxes(forecast, picture) {
+      for hole in rafter_boxes(forecast, frame) {
         // A picture that's cropped slides as you walk, so its holes can be anywhere across.
-        is_cropped = picture.width > F64(width) + 0.5
+        is_cropped = frame.width > F64(width) + 0.5
         path = if is_cropped { BoundingBox { ..hole, x: 0.0, width: F64(width) } } else { hole }
         expect (width, height, covers.filter(cover => cover.overlaps(path))) == (width, height, [])
       }
@@ -144,7 +147,7 @@ test "nor does the clock cover one when a night is watched" {
 test "the attic keeps its size on a screen that has room" {
   (screen, width) = each(
     (Screen { width: 390, height: 844 }, 858.0),
-    (Screen { width: 1280, height: 800, is_touch: false }, 1129.0),
+    (Screen { width: 1280, height: 800, pointer: :mouse }, 1129.0),
   )
   tab = begin(number: "1", screen: screen)
   for _ in ["with the sounds hidden", "and shown"] {

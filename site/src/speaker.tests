@@ -1,5 +1,5 @@
 import test_tabs { wait }
-import ./helpers { Ear, bay_of, begin, catch_first_leak, click_bay, heard, ledger, played_so_far }
+import ./helpers { Ear, bay_of, begin, catch_first_leak, heard, ledger, played_so_far, press_bay }
 
 with test_tabs, Speaker = Ear {}
 
@@ -17,7 +17,7 @@ test "a leak is heard from its own side, until you stand under it" {
   wait(3s)
   leak = bay_of(tab, ".hole")
   expect heard(:tap).map(cue => cue.pan.sign()) == [F64(leak - 6).sign()]
-  click_bay(tab, leak)
+  press_bay(tab, leak)
   wait(3s)
   expect heard(:tap).last()?.pan == 0.0
 }

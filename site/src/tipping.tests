@@ -1,10 +1,11 @@
 // Tipping one vessel into another, on the page. Every night is shower 1, whose first leak is in
 // bay 11.
-import test_tabs { BrowserTab, css, open_tab, role, wait }
+import test_tabs { BrowserTab, css, open_tab, wait }
 import ./mix { Cue }
 import ./helpers {
-  Ear, Screen, bay_of, begin, choose_night, copy_link, expect_apart, expect_morning, heard,
-  morning_of, no_water, play_back, played_so_far, remark, rush, stains, wait_until,
+  Ear, Screen, bay_of, bay_x, begin, choose_night, copy_link, expect_apart, expect_morning, heard,
+  morning_of, no_water, picture, picture_width, play_back, played_so_far, press_bay, remark, rush,
+  stains, wait_until,
 }
 import ./sounds { Sound }
 import ./speaker { Speaker }
@@ -172,12 +173,11 @@ test "the four errands' buttons are in view, with all of their words" {
 }
 
 // A phone shows only the bays round the candle, so a long walk takes several taps.
-fn tap_along(tab: BrowserTab, bays: [Int]) {
+fn walk_in_view(tab: BrowserTab, bays: [Int]) {
   for bay in bays {
-    box = tab.bounding_box(role(:img, "The attic"))
-    expect 0.0 < box.x + box.width * (120.0 + 80.0 * F64(bay)) / 1200.0 < 390.0
-    tab.finger_down(role(:img, "The attic"), 120.0 + 80.0 * F64(bay), 480.0)
-    tab.finger_up()
+    box = tab.bounding_box(picture())
+    expect 0.0 < box.x + box.width * bay_x(bay) / picture_width < 390.0
+    press_bay(tab, bay, by: :finger)
     while tab.count(css(".figure.walking")) == 1 { wait(50ms) }
   }
 }
@@ -186,16 +186,16 @@ test "on a phone, the pot is tipped into the pail by taps alone" {
   set_time_limit(240s)
   tab = choose_night(number: "1", screen: Screen { width: 390, height: 800 })
   for label in ["Begin the night", "Pick up the copper pot"] { tab.tap(label) }
-  tap_along(tab, [8, 10, 11])
+  walk_in_view(tab, [8, 10, 11])
   tab.tap("Set down the copper pot")
   tab.set_frame_rate(4)
   wait_until(tab, "2:00")
   tab.set_frame_rate(20)
   tab.tap("Pick up the copper pot")
-  tap_along(tab, [9, 8])
+  walk_in_view(tab, [9, 8])
   tab.tap("Tip it in")
   expect remark(tab) == "You tip 56 drops into the tin pail."
-  tap_along(tab, [10, 11])
+  walk_in_view(tab, [10, 11])
   tab.tap("Set down the copper pot")
   tab.set_frame_rate(4)
   expect_morning(tab, 21, "701 0 152 0 549")

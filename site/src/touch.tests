@@ -1,21 +1,17 @@
 // Fingers on the picture of the attic. Every night is shower 1.
 import test_tabs { BrowserTab, css, wait }
-import ./helpers { Ear, Screen, bay_of, begin, phone, remark, rush, state }
+import ./helpers {
+  Ear, Screen, at_floor, at_wall, at_window, bay_of, bay_x, begin, phone, picture, press_bay,
+  remark, rush, state,
+}
 import ./speaker { Speaker }
 
 with test_tabs, Speaker = Ear {}
 
-const picture = ".attic"
-
 // The points are the picture's own.
 fn swipe(tab: BrowserTab, from: (F64, F64), to: (F64, F64)) {
-  tab.finger_down(css(picture), from.0, from.1)
-  tab.finger_move(css(picture), to.0, to.1)
-  tab.finger_up()
-}
-
-fn tap(tab: BrowserTab, x: F64, y: F64) {
-  tab.finger_down(css(picture), x, y)
+  tab.finger_down(picture(), from.0, from.1)
+  tab.finger_move(picture(), to.0, to.1)
   tab.finger_up()
 }
 
@@ -25,12 +21,12 @@ test "a swipe doesn't set down the pot, and a tap does" {
   tab = begin(number: "1", screen: Screen { width, height })
   tab.tap("Pick up the copper pot")
   for y in [600.0, 80.0] {
-    swipe(tab, (600.0, 340.0), (600.0, y))
+    swipe(tab, (bay_x(6), 340.0), (bay_x(6), y))
     wait(500ms)
     expect tab.count(css(".figure .pot")) == 1 and bay_of(tab, ".figure") == 6
   }
 
-  tap(tab, 600.0, 600.0)
+  press_bay(tab, 6, y: at_floor, by: :finger)
   expect bay_of(tab, ".standing-pot") == 6
   expect remark(tab) == "You set down the copper pot."
 }
@@ -39,7 +35,7 @@ test "a swipe across the attic leaves the presses waiting" {
   tab = begin(number: "1", screen: phone)
   rush(tab, "down right right right right right down")
   wait(300ms)
-  swipe(tab, (800.0, 480.0), (520.0, 480.0))
+  swipe(tab, (bay_x(8) + 40.0, at_wall), (bay_x(5), at_wall))
   wait(2s)
   expect tab.count(css(".standing-pot")) == 1 and bay_of(tab, ".standing-pot") == 11
 }
@@ -47,7 +43,7 @@ test "a swipe across the attic leaves the presses waiting" {
 type Gesture = swipe_up | swipe_across | there_and_back | pinch | two_fingers | interrupted
 
 fn perform(tab: BrowserTab, gesture: Gesture, x: F64, y: F64) {
-  target = css(picture)
+  target = picture()
   tab.finger_down(target, x, y)
   match gesture {
     :swipe_up => tab.finger_move(target, x, y - 100.0)
@@ -76,14 +72,14 @@ test "only a tap asks for anything, wherever the finger lands and whatever is wa
   before = state(tab)
 
   // These are your own spot, a vessel, the window and a bare wall.
-  for (x, y) in [(600.0, 600.0), (520.0, 600.0), (600.0, 400.0), (440.0, 480.0)] {
+  for (bay, y) in [(6, at_floor), (5, at_floor), (6, at_window), (4, at_wall)] {
     for gesture in Gesture.all {
-      perform(tab, gesture, x, y)
+      perform(tab, gesture, bay_x(bay), y)
       expect state(tab) == before
     }
   }
 
-  tap(tab, 440.0, 480.0)
+  press_bay(tab, 4, by: :finger)
   wait(1s)
   expect bay_of(tab, ".figure") == 4 and tab.count(css(".figure .pot")) == 1
 }
@@ -91,8 +87,8 @@ test "only a tap asks for anything, wherever the finger lands and whatever is wa
 test "a tap is for what the finger landed on, though it wobbles and the picture slides" {
   tab = begin(number: "1", screen: phone)
   rush(tab, "right right right")
-  tab.finger_down(css(picture), 520.0, 600.0)
-  tab.finger_move(css(picture), 526.0, 604.0)
+  tab.finger_down(picture(), bay_x(5), at_floor)
+  tab.finger_move(picture(), bay_x(5) + 6.0, at_floor + 4.0)
   wait(400ms)
   tab.finger_up()
   wait(2s)

@@ -1,5 +1,5 @@
 import test_tabs { BrowserTab, css, wait }
-import ./helpers { Ear, bay_of, begin, click_bay, ledger, twin_gables }
+import ./helpers { Ear, bay_of, begin, ledger, press_bay, twin_gables }
 import ./speaker { Speaker }
 import ./weather { Weather }
 
@@ -73,7 +73,7 @@ test "a drop is seen to run down from a patch to the eaves" with test_tabs, Spea
   tab = begin()
   wait(700ms)
   leak = bay_of(tab, ".hole")
-  click_bay(tab, leak)
+  press_bay(tab, leak)
   tab.press("up")
   points = follow_first_drop(tab)
   eaves_x = x_of(if leak < 6 { 0 } else { 12 })
@@ -83,7 +83,7 @@ test "a drop is seen to run down from a patch to the eaves" with test_tabs, Spea
 test "prying a patch off doesn't pull a drop back up" with test_tabs, Speaker = Ear {} {
   tab = begin()
   wait(700ms)
-  click_bay(tab, bay_of(tab, ".hole"))
+  press_bay(tab, bay_of(tab, ".hole"))
   tab.press("up")
 
   // One frame after it's let in, the first drop is partway through its first pulse.
