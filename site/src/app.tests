@@ -14,41 +14,6 @@ test "nothing moves until the night begins" {
   expect tab.texts(role(:timer)) == ["12:10 am"] and bay_of(tab, ".figure") == 6
 }
 
-test "a click sends the candle to that bay, at a walk" {
-  tab = begin()
-  press_bay(tab, 1)
-  wait(600ms)
-  expect 1 < bay_of(tab, ".figure") < 6
-  wait(1s)
-  expect bay_of(tab, ".figure") == 1
-  light = tab.attribute(css("#candlelight"), "gradientTransform") else ""
-  expect light.starts_with("translate(200 ")
-}
-
-test "each press of an arrow is one bay, as far as the wall" {
-  tab = begin()
-  for _ in 0..2 { tab.press("left") }
-  wait(1s)
-  expect bay_of(tab, ".figure") == 4
-  for _ in 0..20 { tab.press("right") }
-  wait(4s)
-  expect bay_of(tab, ".figure") == 12
-}
-
-test "a held arrow stops walking soon after it's let go" {
-  set_time_limit(120s)
-  tab = begin()
-  tab.key_down("right")
-  for _ in 0..20 {
-    tab.key_repeat("right")
-    wait(30ms)
-  }
-
-  tab.key_up("right")
-  wait(2s)
-  expect bay_of(tab, ".figure") == 9
-}
-
 // The first leak lets drops in at 2.4, 3.3, 4.2 and 4.8 seconds, and each lands 0.45 later.
 test "a leak that's left alone makes a puddle below it, and every drop is in the ledger" {
   tab = begin()
@@ -73,15 +38,6 @@ test "lightning lifts the darkness for a moment when the roof cracks" {
   expect tab.attribute(css(".darkness"), "fill-opacity") != "1"
   wait(1s)
   expect tab.attribute(css(".darkness"), "fill-opacity") == "1"
-}
-
-test "the other arrow turns a long walk round at once" {
-  tab = begin()
-  press_bay(tab, 12)
-  wait(700ms)
-  tab.press("left")
-  wait(2s)
-  expect bay_of(tab, ".figure") == 8
 }
 
 test "a phone's picture follows the candle, and a strip shows the sounds that it crops" {

@@ -1,4 +1,4 @@
-// How long a refusal or a spill is shown for, on the page. Every night is shower 1.
+// How long each remark is shown for, and beside which others.
 import random
 import test_tabs { BrowserTab, becomes_true, css, role, wait }
 import ./night { Event, Press }
@@ -171,4 +171,33 @@ test "morning doesn't cut bad news short" {
 
   wait(2s)
   expect not tab.is_visible(no_hole)
+}
+
+test "a mistake is explained, and then the advice comes back" {
+  tab = begin()
+  wait(1s)
+  tab.press("p")
+  expect remark(tab) == no_water
+  tab.press("up")
+  expect remark(tab) == "{no_water} {no_hole}"
+  wait(4s)
+  expect remark(tab) == "Pick up a pot. Click it, or press ↓."
+}
+
+test "each reason is given once, and outlasts the next remarks until it's had its time" {
+  tab = begin()
+  wait(1s)
+  rush(tab, "right up p up right down")
+  rush(tab, "left right ".repeat(5) + "down")
+  wait(1s)
+  expect remark(tab) == "{no_water} {no_hole} The tin pail is empty."
+  wait(2500ms)
+  expect remark(tab) == "You set down the tin pail."
+}
+
+test "a pour and a tip that are refused alike give their reason once" {
+  tab = begin()
+  rush(tab, "right p t p t down")
+  wait(500ms)
+  expect remark(tab) == "{no_water} The jam jar is empty."
 }

@@ -127,6 +127,12 @@ pub fn remark(tab: BrowserTab) -> Text {
 pub const no_hole = "There’s no hole above you. Stand right under one."
 pub const no_water = "Pick up something with water in it first."
 
+pub fn stands_holding(tab: BrowserTab, bay: Int, vessel: Str) -> Bool {
+  bay_of(tab, ".figure") == bay and tab.count(css(".figure:not(.walking) .{vessel}")) == 1
+}
+
+pub fn waiting(tab: BrowserTab) -> List<Text> { tab.texts(css(".waiting li")) }
+
 // The drops of rain, and then those on the roof, in vessels, poured away and on the floor.
 pub fn ledger(tab: BrowserTab) -> Text { tab.texts(css(".ledger dd")).join(" ") }
 

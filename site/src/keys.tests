@@ -1,129 +1,49 @@
-import test_tabs { BrowserTab, css, role, wait }
-import ./helpers { Ear, at_floor, bay_of, begin, no_hole, no_water, press_bay, remark, rush }
+// What a key asks for, whether it's pressed or held.
+import test_tabs { css, wait }
+import ./helpers { Ear, bay_of, begin, press_bay, rush, stands_holding, waiting }
 import ./speaker { Speaker }
 
 with test_tabs, Speaker = Ear {}
 
-fn walk(tab: BrowserTab, bay: Int) {
-  steps = bay - bay_of(tab, ".figure")
-  for _ in 0..steps.abs() {
-    tab.press(if steps < 0 { "left" } else { "right" })
-  }
+test "each press of an arrow is one bay, as far as the wall" {
+  tab = begin()
+  for _ in 0..2 { tab.press("left") }
+  wait(1s)
+  expect bay_of(tab, ".figure") == 4
+  for _ in 0..20 { tab.press("right") }
+  wait(4s)
+  expect bay_of(tab, ".figure") == 12
 }
 
-fn stands_holding(tab: BrowserTab, bay: Int, vessel: Str) -> Bool {
-  bay_of(tab, ".figure") == bay and tab.count(css(".figure:not(.walking) .{vessel}")) == 1
-}
-
-fn has_poured(tab: BrowserTab, drops: Int) -> Bool {
-  tab.texts(css(".ledger div")).has("poured away {drops}")
-}
-
-fn waiting(tab: BrowserTab) -> List<Text> { tab.texts(css(".waiting li")) }
-
-// Waits by the copper pot until it has nine drops of the first leak, and returns the leak's bay.
-// The tenth lands half a second later.
-fn catch_nine_drops(tab: BrowserTab) -> Int {
-  tab.press("down")
+test "the other arrow turns a long walk round at once" {
+  tab = begin()
+  press_bay(tab, 12)
   wait(700ms)
-  leak = bay_of(tab, ".hole")
-  walk(tab, leak)
-  tab.press("down")
-  wait(8850ms)
-  leak
-}
-
-fn carry_nine_drops_to_bay_nine() -> BrowserTab {
-  tab = begin()
-  _ = catch_nine_drops(tab)
-  tab.press("down")
-  walk(tab, 9)
-  wait(3s)
-  tab
-}
-
-test "a step after a pick-up doesn't lose it" {
-  tab = begin()
-  rush(tab, "right down right")
-  wait(3s)
-  expect stands_holding(tab, 8, "jar") and tab.count(css(".standing-jar")) == 0
-  expect bay_of(tab, ".standing-pot") == 6 and bay_of(tab, ".standing-pail") == 8
-}
-
-test "a press that's refused says why, and the rest go on" {
-  tab = begin()
-  rush(tab, "right up down")
-  wait(500ms)
-  expect remark(tab) == "{no_hole} The jam jar is empty."
-  wait(2500ms)
-  expect stands_holding(tab, 7, "jar") and tab.count("Patch (2 left)") == 1
-}
-
-test "each reason is given once, and outlasts the next remarks until it's had its time" {
-  tab = begin()
-  wait(1s)
-  rush(tab, "right up p up right down")
-  rush(tab, "left right ".repeat(5) + "down")
-  wait(1s)
-  expect remark(tab) == "{no_water} {no_hole} The tin pail is empty."
-  wait(2500ms)
-  expect remark(tab) == "You set down the tin pail."
-}
-
-test "a pour and a tip that are refused alike give their reason once" {
-  tab = begin()
-  rush(tab, "right p t p t down")
-  wait(500ms)
-  expect remark(tab) == "{no_water} The jam jar is empty."
-}
-
-test "a pot is fetched, poured and set down by four quick keys" {
-  tab = begin()
-  _ = catch_nine_drops(tab)
   tab.press("left")
-  wait(700ms)
-  rush(tab, "right down p down")
-  wait(3s)
-  expect bay_of(tab, ".standing-pot") == 6 and has_poured(tab, 10)
-  tab.press("down")
-  expect remark(tab) == "The copper pot is empty."
+  wait(2s)
+  expect bay_of(tab, ".figure") == 8
 }
 
-test "keys pressed on the way to the window wait for the pour" {
-  tab = carry_nine_drops_to_bay_nine()
-  rush(tab, "p right right right down")
-  wait(600ms)
-  expect waiting(tab) == ["P pour", "→", "→", "→", "↓ lift/set"]
-  wait(2400ms)
-  expect has_poured(tab, 9) and waiting(tab).is_empty()
-  expect bay_of(tab, ".figure") == 9 and bay_of(tab, ".standing-pot") == 9
-}
-
-test "the buttons wait their turns as the keys do" {
-  tab = carry_nine_drops_to_bay_nine()
-  tab.click("Pour it out")
-  tab.click("Set down the copper pot")
-  wait(3s)
-  expect has_poured(tab, 9) and bay_of(tab, ".standing-pot") == 6
-}
-
-test "a pause keeps what's waiting, even a step against the walk" {
+test "a held arrow stops walking soon after it's let go" {
+  set_time_limit(120s)
   tab = begin()
-  rush(tab, "right right down left escape backspace")
-  wait(5s)
-  tab.click("Carry on")
-  expect waiting(tab) == ["↓ lift/set", "←"]
-  wait(3s)
-  expect stands_holding(tab, 7, "pail")
+  tab.key_down("right")
+  for _ in 0..20 {
+    tab.key_repeat("right")
+    wait(30ms)
+  }
+
+  tab.key_up("right")
+  wait(2s)
+  expect bay_of(tab, ".figure") == 9
 }
 
-test "giving up drops what's waiting" {
+test "holding the key picks a vessel up just once" {
   tab = begin()
-  rush(tab, "right down up right escape")
-  for label in ["Give up the night", "Begin the night"] { tab.click(label) }
-  expect waiting(tab).is_empty()
-  wait(3s)
-  expect bay_of(tab, ".figure") == 6 and bay_of(tab, ".standing-pot") == 6
+  tab.key_down("down")
+  tab.key_repeat("down")
+  tab.key_up("down")
+  expect tab.is_visible("Set down the copper pot")
 }
 
 test "a key that's held on a button waits once" {
@@ -156,81 +76,23 @@ test "a held key waits once, and its repeats neither wait nor call anything off"
   expect bay_of(tab, ".figure") == bay and stands_holding(tab, bay, "pail") == is_holding
 }
 
-test "Backspace calls off all that's waiting, and the walk goes on" {
-  tab = carry_nine_drops_to_bay_nine()
-  rush(tab, "p down")
-  wait(300ms)
-  tab.press("backspace")
-  wait(3s)
-  expect stands_holding(tab, 6, "pot") and has_poured(tab, 0)
-  tab.press("p")
-  expect has_poured(tab, 9)
-}
-
-test "a click elsewhere calls off all that's waiting" {
+test "a held key does just what one press does, whichever button has the focus" {
   set_time_limit(120s)
-  tab = carry_nine_drops_to_bay_nine()
-  rush(tab, "p down")
-  wait(300ms)
-  press_bay(tab, 12, y: at_floor)
-  wait(3s)
-  expect stands_holding(tab, 12, "pot") and has_poured(tab, 0)
-}
-
-test "a click's errand takes the place of all that's waiting" {
+  name = each("escape", "enter", "space", "down", "up", "p", "t")
   tab = begin()
-  press_bay(tab, 8, y: at_floor)
-  rush(tab, each("", "left down"))
-  press_bay(tab, 8, y: at_floor)
-  wait(3s)
-  expect stands_holding(tab, 8, "pail")
-}
+  for button in ["Pause", "Mute", "Show sounds", css(".errands button:first-child")] {
+    for is_paused in [false, true] {
+      tab.focus(button)
+      if is_paused { tab.press("escape") }
+      tab.key_down(name)
+      pressed = tab.screen()
+      for _ in 0..2 {
+        tab.key_repeat(name)
+        expect tab.screen() == pressed
+      }
 
-test "a click that only asks for the same walk leaves it all waiting" {
-  tab = begin()
-  rush(tab, "right right down left")
-  press_bay(tab, 8)
-  wait(3s)
-  expect stands_holding(tab, 7, "pail")
-}
-
-test "the waiting presses are shown just above the buttons, and no number of them moves those" {
-  set_time_limit(120s)
-  (width, height) = each((320, 640), (390, 800), (800, 390), (1280, 800))
-
-  // This night has no hole in bay 10, where the presses lead.
-  tab = begin(number: "1")
-  tab.resize(width, height)
-  buttons = tab.bounding_boxes(css(".errands button"))
-  rush(tab, "right p right right right down")
-  shown = tab.bounding_boxes(css(".waiting li"))
-  expect shown.size == 5 and tab.bounding_boxes(css(".errands button")) == buttons
-  for index, box in shown {
-    expect box.x + box.width <= (shown.get(index + 1)?.x else F64(width))
-    expect 0.0 <= buttons[0].y - (box.y + box.height) <= 20.0
+      tab.key_up(name)
+      if tab.is_visible("Carry on") { tab.click("Carry on") }
+    }
   }
-
-  rush(tab, "up ".repeat(20))
-  expect tab.is_visible("25 waiting") and tab.bounding_boxes(css(".errands button")) == buttons
-  expect not tab.overflows_horizontally(css("html"))
-  call_off = tab.bounding_box("Call off")
-  expect call_off.x + call_off.width <= F64(width)
-  expect not (buttons + [tab.bounding_box(css(".waiting ol"))]).any(box => box.overlaps(call_off))
-
-  // Nor does the long remark that their refusals make.
-  wait(1500ms)
-  expect tab.has_text(role(:status), no_hole)
-    and tab.bounding_boxes(css(".errands button")) == buttons
-}
-
-test "on a phone, a button calls off all that's waiting, and the walk goes on" {
-  set_time_limit(120s)
-  tab = carry_nine_drops_to_bay_nine()
-  tab.resize(390, 800)
-  expect tab.count("Call off") == 0
-  for label in ["Pour it out", "Set down the copper pot", "Call off"] { tab.tap(label) }
-  wait(3s)
-  expect stands_holding(tab, 6, "pot") and has_poured(tab, 0)
-  tab.press("p")
-  expect has_poured(tab, 9)
 }

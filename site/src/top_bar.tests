@@ -68,27 +68,6 @@ test "holding Escape leaves the night paused" {
   expect tab.is_visible("The rain can wait")
 }
 
-test "a held key does just what one press does, whichever button has the focus" {
-  set_time_limit(120s)
-  name = each("escape", "enter", "space", "down", "up", "p", "t")
-  tab = begin()
-  for button in ["Pause", "Mute", "Show sounds", css(".errands button:first-child")] {
-    for is_paused in [false, true] {
-      tab.focus(button)
-      if is_paused { tab.press("escape") }
-      tab.key_down(name)
-      pressed = tab.screen()
-      for _ in 0..2 {
-        tab.key_repeat(name)
-        expect tab.screen() == pressed
-      }
-
-      tab.key_up(name)
-      if tab.is_visible("Carry on") { tab.click("Carry on") }
-    }
-  }
-}
-
 test "on a short screen the pause opens at its top, and Enter still carries on" {
   (width, height) = each((375, 600), (800, 390))
   tab = begin()

@@ -1,12 +1,91 @@
-// Fingers on the picture of the attic. Every night is shower 1.
+// What a click or a tap on the picture of the attic asks for.
 import test_tabs { BrowserTab, css, wait }
 import ./helpers {
-  Ear, Screen, at_floor, at_wall, at_window, bay_of, bay_x, begin, phone, picture, press_bay,
-  remark, rush, state,
+  Ear, Screen, at_floor, at_wall, at_window, bay_of, bay_x, begin, catch_first_leak, middle, phone,
+  picture, press_bay, press_point, press_window, remark, rush, state,
 }
 import ./speaker { Speaker }
 
 with test_tabs, Speaker = Ear {}
+
+test "a click sends the candle to that bay, at a walk" {
+  tab = begin()
+  press_bay(tab, 1)
+  wait(600ms)
+  expect 1 < bay_of(tab, ".figure") < 6
+  wait(1s)
+  expect bay_of(tab, ".figure") == 1
+  light = tab.attribute(css("#candlelight"), "gradientTransform") else ""
+  expect light.starts_with("translate(200 ")
+}
+
+test "a click on a vessel fetches it, and a click at your feet sets it down" {
+  tab = begin()
+  press_bay(tab, 8, y: at_floor)
+  wait(700ms)
+  expect tab.is_visible("Set down the tin pail")
+  press_bay(tab, 10, y: at_floor)
+  wait(700ms)
+  expect tab.is_visible("Set down the tin pail")
+  press_bay(tab, 10, y: at_floor)
+  expect bay_of(tab, ".standing-pail") == 10
+}
+
+test "a click on a lit hole patches it, and a click on the window pours" {
+  tab = begin()
+  leak = catch_first_leak(tab)
+  wait(1400ms)
+  tab.press("down")
+  press_bay(tab, leak, y: 60.0 + 60.0 * F64((leak - 6).abs()))
+  expect bay_of(tab, ".patch") == leak
+  press_bay(tab, 6, y: at_window)
+  wait(1500ms)
+  expect remark(tab) == "You pour 2 drops out of the window."
+  expect tab.is_visible("Patch (1 left)")
+}
+
+test "a click on a vessel in the dark only walks there" {
+  tab = begin()
+  press_bay(tab, 0)
+  wait(2s)
+  press_bay(tab, 8, y: at_floor)
+  wait(2500ms)
+  expect tab.is_visible("Pick up the tin pail")
+}
+
+test "a click on your slippers sets a vessel down, and doesn't walk you back a bay" {
+  tab = begin()
+  tab.press("down")
+  press_bay(tab, 11)
+  wait(2s)
+  press_point(tab, picture(), (bay_x(11) - 48.0, 610.0))
+  wait(1s)
+  expect bay_of(tab, ".figure") == 11 and bay_of(tab, ".standing-pot") == 11
+}
+
+test "a click on any part of the figure sets a vessel down there, whichever way it faces" {
+  set_time_limit(120s)
+  tab = begin()
+  tab.press("down")
+  for bay in [11, 1] {
+    press_bay(tab, bay)
+    wait(3s)
+    for part in [".slipper.back", ".stripes", ".face", ".flame", ".wall"] {
+      press_window(tab, middle(tab.bounding_box(css(".figure {part}"))))
+      expect bay_of(tab, ".standing-pot") == bay
+      press_window(tab, middle(tab.bounding_box(css(".standing-pot .wall"))))
+      expect tab.is_visible("Set down the copper pot")
+    }
+  }
+}
+
+test "a vessel that stands in front of the figure can still be clicked" {
+  tab = begin()
+  tab.press("down")
+  press_window(tab, middle(tab.bounding_box(css(".standing-crock .wall")), across: 0.9))
+  wait(500ms)
+  expect bay_of(tab, ".standing-pot") == 5 and tab.count(css(".figure .crock")) == 1
+}
 
 // The points are the picture's own.
 fn swipe(tab: BrowserTab, from: (F64, F64), to: (F64, F64)) {
