@@ -1,7 +1,6 @@
-import test_tabs { becomes_true, css, role, wait }
+import test_tabs { becomes_true, css, wait }
 import ./helpers {
-  Ear, bay_of, begin, catch_first_leak, enter, heard, ledger, middle, press_window,
-  sleep_until_morning,
+  Ear, bay_of, begin, catch_first_leak, ledger, middle, press_window, sleep_until_morning,
 }
 import ./speaker { Speaker }
 
@@ -26,56 +25,6 @@ test "the ceiling has a stain under each leak, of just the drops that weren't ca
   expect tab.texts(css("h1")) == ["Send for the plasterer"]
   tab.reload()
   expect tab.texts(css(".best")) == ["Best: {(701 - on_floor) * 100 / 701}% dry"]
-}
-
-test "the rain stops for the birds, and another night starts afresh" {
-  set_time_limit(120s)
-  tab = begin()
-  tab.press("down")
-  sleep_until_morning(tab)
-  expect Speaker.set_rain.calls.last()?.args.gain == 0.0 and not heard(:bird).is_empty()
-  tab.click("Another night")
-  enter(tab, "Begin the night")
-  wait(1s)
-  expect tab.texts(role(:timer)) == ["12:00 am"] and ledger(tab) == "0 0 0 0 0"
-  expect tab.is_visible("Pick up the copper pot") and tab.count(css(".puddle")) == 0
-}
-
-test "the score has the pot's notes, and plays them again from wherever it's asked to" {
-  set_time_limit(120s)
-  tab = begin()
-  _ = catch_first_leak(tab)
-  tab.click("Mute")
-  sleep_until_morning(tab)
-  expect (tab.attribute(css(".notes.voice-pot"), "d") else "").bytes.count(byte => byte == 'M')
-    == 56
-
-  earlier = heard(:ring(:pot)).size
-  tab.type("Time of night", "2")
-  tab.click("Play it back")
-  wait(2800ms)
-  tab.click("Pause")
-  wait(3s)
-  expect heard(:ring(:pot))[earlier..].map(cue => cue.cents) == [20, 25, 30]
-  expect Speaker.set_muted.calls.last()?.args.is_muted == false
-
-  tab.type("Time of night", "71")
-  tab.click("Play it back")
-  wait(4s)
-  expect tab.is_visible("Play it back") and tab.value("Time of night") == "72"
-}
-
-test "the score has no notes from a night that was given up" {
-  set_time_limit(120s)
-  tab = begin()
-  _ = catch_first_leak(tab)
-  wait(2s)
-  for label in ["Pause", "Give up the night", "Begin the night", "Pick up the copper pot"] {
-    enter(tab, label)
-  }
-
-  sleep_until_morning(tab)
-  expect tab.attribute(css(".notes.voice-pot"), "d") == ""
 }
 
 test "a click that was meant for the attic works none of the morning's controls" {

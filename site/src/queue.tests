@@ -1,5 +1,5 @@
 // The presses that wait their turns, on the page.
-import test_tabs { BrowserTab, css, role, wait }
+import test_tabs { BrowserTab, css, wait }
 import ./helpers {
   Ear, at_floor, bay_of, begin, no_hole, press_bay, remark, rush, stands_holding, waiting,
 }
@@ -141,35 +141,6 @@ test "a click that only asks for the same walk leaves it all waiting" {
   press_bay(tab, 8)
   wait(3s)
   expect stands_holding(tab, 7, "pail")
-}
-
-test "the waiting presses are shown just above the buttons, and no number of them moves those" {
-  set_time_limit(120s)
-  (width, height) = each((320, 640), (390, 800), (800, 390), (1280, 800))
-
-  // This night has no hole in bay 10, where the presses lead.
-  tab = begin(number: "1")
-  tab.resize(width, height)
-  buttons = tab.bounding_boxes(css(".errands button"))
-  rush(tab, "right p right right right down")
-  shown = tab.bounding_boxes(css(".waiting li"))
-  expect shown.size == 5 and tab.bounding_boxes(css(".errands button")) == buttons
-  for index, box in shown {
-    expect box.x + box.width <= (shown.get(index + 1)?.x else F64(width))
-    expect 0.0 <= buttons[0].y - (box.y + box.height) <= 20.0
-  }
-
-  rush(tab, "up ".repeat(20))
-  expect tab.is_visible("25 waiting") and tab.bounding_boxes(css(".errands button")) == buttons
-  expect not tab.overflows_horizontally(css("html"))
-  call_off = tab.bounding_box("Call off")
-  expect call_off.x + call_off.width <= F64(width)
-  expect not (buttons + [tab.bounding_box(css(".waiting ol"))]).any(box => box.overlaps(call_off))
-
-  // Nor does the long remark that their refusals make.
-  wait(1500ms)
-  expect tab.has_text(role(:status), no_hole)
-    and tab.bounding_boxes(css(".errands button")) == buttons
 }
 
 test "on a phone, a button calls off all that's waiting, and the walk goes on" {

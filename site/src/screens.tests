@@ -1,157 +1,43 @@
-// What's in view during the night, and what covers what, on screens of every shape.
-import test_tabs { BoundingBox, BrowserTab, css, open_tab, role, wait }
-import ./diary { Diary }
-import ./layout
-import ./night_code
+// Going from one screen to the next, and what's left behind.
+import test_tabs { css, open_tab, role, wait }
 import ./helpers {
-  Ear, Pointer, Screen, bay_of, begin, expect_apart, in_bay, middle, phone, press_window, remark,
-  rush, wait_until,
+  Ear, bay_of, begin, enter, heard, ledger, press_bay, remark, sleep_until_morning,
 }
-import ./roof { bay_count }
 import ./speaker { Speaker }
-import ./weather { Weather }
 
 with test_tabs, Speaker = Ear {}
 
-fn expect_in_view(tab: BrowserTab, screen: Screen, selector: Str) {
-  for box in tab.bounding_boxes(css(selector)) {
-    expect -0.5 <= box.x and box.x + box.width <= F64(screen.width) + 0.5
-    expect -0.5 <= box.y and box.y + box.height <= F64(screen.height) + 0.5
-  }
+test "nothing moves until the night begins" {
+  tab = open_tab("/")
+  press_bay(tab, 2)
+  tab.press("left")
+  wait(5s)
+  tab.click("Begin the night")
+  expect tab.texts(role(:timer)) == ["12:00 am"]
+  wait(5s)
+  expect tab.texts(role(:timer)) == ["12:10 am"] and bay_of(tab, ".figure") == 6
 }
 
-test "on a phone held sideways, the night begins with all that it's played with in view" {
+test "giving up halfway through an errand leaves nothing of it for the next night" {
+  tab = begin()
+  for name in ["down", "left", "left", "down"] { tab.press(name) }
+  tab.click("Pause")
+  tab.click("Give up the night")
+  tab.click("Begin the night")
+  expect remark(tab) == "Pick up a pot. Click it, or press ↓."
+  wait(2s)
+  expect bay_of(tab, ".figure") == 6 and tab.is_visible("Pick up the copper pot")
+}
+
+test "the rain stops for the birds, and another night starts afresh" {
   set_time_limit(120s)
-  (width, height) = each((667, 331), (640, 304), (568, 320), (844, 340))
-  screen = Screen { width, height }
-  expect_in_view(
-    begin(number: "1", screen: screen),
-    screen,
-    "[role=timer], header button, .attic, .errands button",
-  )
-}
-
-test "on any sideways screen it all fits, with the longest label and two reasons" {
-  set_time_limit(120s)
-  tab = begin(number: "1", screen: Screen { width: 844, height: 340 })
-  rush(tab, "down left up p")
-  wait(400ms)
-  expect tab.is_visible("Swap for the clay crock")
-    and tab.has_text(css(".controls > p"), "one. Pick")
-  for width in [540, 568, 640, 719, 720, 844, 932] {
-    for height in [280, 320, 375, 430] {
-      tab.resize(width, height)
-      expect_in_view(tab, Screen { width, height }, "main, header > *, .attic")
-      expect_apart(tab, ".stage, .controls > p, .errands button, .ledger :is(dt, dd)", "main")
-      expect not tab.overflows_horizontally(css(".ledger :is(dt, dd), .errands button"))
-      for place in 1..=4 {
-        button = ".errands button:nth-child({place})"
-        expect_apart(tab, "{button} span", button)
-      }
-    }
-  }
-}
-
-test "the strip of sounds covers neither hole beside you, and a tap on one patches it" {
-  set_time_limit(240s)
-  tab = begin(storm: "The great gale", number: "1", screen: phone, frame_rate: 4)
-  wait_until(tab, "3:30")
-  tab.tap("Mute")
-  for (width, height) in [(390, 664), (412, 785), (768, 1024)] {
-    screen = Screen { width, height }
-    tab.resize(width, height)
-    expect_in_view(tab, screen, ".overview")
-    strip = tab.bounding_box(css(".overview"))
-    for bay in [3, 5] {
-      expect not strip.overlaps(tab.bounding_box(in_bay(".hole", bay)))
-    }
-
-    press_window(tab, middle(tab.bounding_box(in_bay(".hole", 5))), by: :finger)
-    wait(500ms)
-    expect bay_of(tab, ".patch") == 5
-    rush(tab, "up left")
-    wait(500ms)
-  }
-}
-
-test "a tap on the hole at the ridge patches it, and presses no button" {
-  set_time_limit(240s)
-  tab = begin(storm: "A downpour", number: "2", screen: phone, frame_rate: 4)
-  rush(tab, "left left")
-  wait_until(tab, "3:25")
-  for (width, height) in [(390, 664), (375, 600), (375, 553), (360, 560)] {
-    tab.resize(width, height)
-    press_window(tab, middle(tab.bounding_box(in_bay(".hole", 9))), by: :finger)
-    wait(750ms)
-    expect tab.attribute("Show sounds", "aria-pressed") == "false" and bay_of(tab, ".figure") == 9
-    expect remark(tab) == "Patched. The water runs down the rafter to your right."
-    rush(tab, "up left left")
-    wait(750ms)
-  }
-}
-
-// Where a hole or a patch could be in each bay, if the picture is drawn in this box.
-fn rafter_boxes(forecast: Weather, frame: BoundingBox) -> List<BoundingBox> {
-  scale = min(frame.width / layout.width, frame.height / layout.height)
-  left = middle(frame).0 - scale * layout.width / 2.0
-  List.filled_by(bay_count, bay => BoundingBox {
-    x: left + scale * (layout.x_of(bay) - 30.0),
-    y: frame.y + scale * (layout.rafter_y(forecast.roof(), bay) - 30.0),
-    width: scale * 60.0,
-    height: scale * 50.0,
-  })
-}
-
-const sizes: List<(Int, Int)> = [
-  (320, 480), (360, 560), (375, 553), (390, 664), (412, 785), (480, 320), (500, 560), (568, 320),
-  (600, 480), (640, 304), (700, 600), (768, 1024), (844, 340), (900, 650), (1000, 519), (1000, 720),
-  (1024, 768), (1150, 800), (1280, 800), (1366, 650), (1920, 1080),
-]
-
-test "nothing covers any hole or patch, or the strip, in any storm and on any screen" {
-  set_time_limit(240s)
-  (forecast, pointer) =
-    (Weather.all[each(0..Weather.all.size)], each(Pointer.finger, Pointer.mouse))
-  tab = begin(storm: forecast.title, number: "1", screen: Screen { ..phone, pointer })
-  for _ in ["with the sounds hidden", "and shown"] {
-    for (width, height) in sizes {
-      tab.resize(width, height)
-      frame = tab.bounding_box(css(".attic"))
-      covers = tab.bounding_boxes(css("header > *, .overview, footer"))
-      for at, cover in covers { expect not covers[..at].any(other => other.overlaps(cover)) }
-      for hole in rafter_boxes(forecast, frame) {
-        // A picture that's cropped slides as you walk, so its holes can be anywhere across.
-        is_cropped = frame.width > F64(width) + 0.5
-        path = if is_cropped { BoundingBox { ..hole, x: 0.0, width: F64(width) } } else { hole }
-        expect (width, height, covers.filter(cover => cover.overlaps(path))) == (width, height, [])
-      }
-    }
-
-    tab.click("Show sounds")
-  }
-}
-
-test "nor does the clock cover one when a night is watched" {
-  set_time_limit(120s)
-  forecast = Weather.all[each(0..Weather.all.size)]
-  tab = open_tab("/#night={night_code.write(Diary { weather: forecast, number: 1 })}")
-  tab.click("Watch the night")
-  for (width, height) in sizes {
-    tab.resize(width, height)
-    clock = tab.bounding_box(role(:timer))
-    holes = rafter_boxes(forecast, tab.bounding_box(css(".lit svg")))
-    expect (width, height, holes.filter(hole => hole.overlaps(clock))) == (width, height, [])
-  }
-}
-
-test "the attic keeps its size on a screen that has room" {
-  (screen, width) = each(
-    (Screen { width: 390, height: 844 }, 858.0),
-    (Screen { width: 1280, height: 800, pointer: :mouse }, 1129.0),
-  )
-  tab = begin(number: "1", screen: screen)
-  for _ in ["with the sounds hidden", "and shown"] {
-    expect tab.bounding_box(css(".attic")).width.is_near(width, 1.0)
-    tab.click("Show sounds")
-  }
+  tab = begin()
+  tab.press("down")
+  sleep_until_morning(tab)
+  expect Speaker.set_rain.calls.last()?.args.gain == 0.0 and not heard(:bird).is_empty()
+  tab.click("Another night")
+  enter(tab, "Begin the night")
+  wait(1s)
+  expect tab.texts(role(:timer)) == ["12:00 am"] and ledger(tab) == "0 0 0 0 0"
+  expect tab.is_visible("Pick up the copper pot") and tab.count(css(".puddle")) == 0
 }

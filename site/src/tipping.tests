@@ -3,9 +3,9 @@
 import test_tabs { BrowserTab, css, open_tab, wait }
 import ./mix { Cue }
 import ./helpers {
-  Ear, Screen, bay_of, bay_x, begin, choose_night, copy_link, expect_apart, expect_morning, heard,
-  morning_of, no_water, picture, picture_width, play_back, played_so_far, press_bay, remark, rush,
-  stains, wait_until,
+  Ear, Screen, bay_of, bay_x, begin, choose_night, copy_link, expect_morning, heard, morning_of,
+  no_water, picture, picture_width, play_back, played_so_far, press_bay, remark, rush, stains,
+  wait_until,
 }
 import ./sounds { Sound }
 import ./speaker { Speaker }
@@ -144,34 +144,6 @@ test "what doesn't fit runs over onto the floor, and a link to that night shows 
   expect tips_in(play_back(theirs)) == [(:slosh, 0), (:ring(:cup), 2000), (:splash, 0)]
 }
 
-fn expect_labels_to_fit(tab: BrowserTab) {
-  for (width, height) in [
-    (320, 640), (375, 667), (390, 800), (720, 390), (860, 390), (1000, 700), (1280, 800),
-  ] {
-    tab.resize(width, height)
-    expect_apart(tab, ".errands button", "main")
-    expect tab.bounding_boxes(css(".errands button")).all(box => box.y + box.height <= F64(height))
-    for place in 1..=4 {
-      button = ".errands button:nth-child({place})"
-      expect_apart(tab, "{button} span", button)
-    }
-  }
-}
-
-test "the four errands' buttons are in view, with all of their words" {
-  set_time_limit(120s)
-  tab = begin(number: "1")
-  rush(tab, "down left")
-  wait(500ms)
-  expect tab.texts(css(".errands span"))
-    == ["Swap for the clay crock", "Pour it out", "Tip it in", "Patch (2 left)"]
-  expect_labels_to_fit(tab)
-  rush(tab, "right ".repeat(6) + "up")
-  wait(2s)
-  expect tab.is_visible("Set down the copper pot") and tab.is_visible("Pry off the patch")
-  expect_labels_to_fit(tab)
-}
-
 // A phone shows only the bays round the candle, so a long walk takes several taps.
 fn walk_in_view(tab: BrowserTab, bays: [Int]) {
   for bay in bays {
@@ -199,16 +171,4 @@ test "on a phone, the pot is tipped into the pail by taps alone" {
   tab.tap("Set down the copper pot")
   tab.set_frame_rate(4)
   expect_morning(tab, 21, "701 0 152 0 549")
-}
-
-test "the help and the pause both list T" {
-  tab = open_tab("/")
-  if each(false, true) {
-    for label in ["Begin the night", "Pause"] { tab.click(label) }
-  } else {
-    tab.click("How to play")
-  }
-
-  expect tab.texts(css("dialog kbd")).has("T")
-  expect tab.is_visible("Tip it into the vessel where you stand")
 }

@@ -93,3 +93,15 @@ test "prying a patch off doesn't pull a drop back up" with test_tabs, Speaker = 
   tab.click("Pry off the patch")
   expect drawn_drop(tab) == before
 }
+
+// The first leak lets drops in at 2.4, 3.3, 4.2 and 4.8 seconds, and each lands 0.45 later.
+test "a leak that's left alone makes a puddle below it, and every drop is in the ledger"
+    with test_tabs {
+  tab = begin()
+  expect ledger(tab) == "0 0 0 0 0" and tab.count(css(".hole, .puddle")) == 0
+  wait(5100ms)
+  expect tab.texts(css(".ledger div"))
+    == ["drops of rain 4", "on the roof 1", "in vessels 0", "poured away 0", "on the floor 3"]
+  leak = bay_of(tab, ".hole")
+  expect bay_of(tab, ".puddle") == leak and bay_of(tab, ".drop") == leak
+}
