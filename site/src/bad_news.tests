@@ -3,7 +3,8 @@ import random
 import test_tabs { BrowserTab, becomes_true, css, role, wait }
 import ./night { Event, Press }
 import ./helpers {
-  Ear, begin, expect_morning, ledger, no_hole, no_water, remark, rush, stains, wait_until,
+  Ear, begin, enter, expect_morning, ledger, no_hole, no_water, pot_to_first_leak, remark, rush,
+  stains, wait_until,
 }
 import ./playthrough { Playthrough }
 import ./speaker { Speaker }
@@ -30,7 +31,7 @@ test "a tip's spill stays beside what's said next, whether or not it had to wait
     ("down", "The teacup is 100% full.", true),
   )
   tab = begin(number: "1")
-  rush(tab, "down right right right right right down")
+  rush(tab, pot_to_first_leak)
   tab.set_frame_rate(4)
   wait_until(tab, "2:00")
   tab.set_frame_rate(10)
@@ -109,7 +110,7 @@ fn Reader.frame(edit self) {
 
 fn Reader.check(edit self, events: [Event]) {
   for event in events {
-    sentence = words.remark(event, @played.night.walker.position()) else continue
+    sentence = words.remark_on(event, @played.night.walker.position()) else continue
     is_bad = event.what is :refused(_) or sentence.contains("It spills")
     if is_bad { @ages[sentence] = 0 }
     @aside = if is_bad { none } else { (sentence, 0) }
@@ -136,7 +137,7 @@ test "whatever is pressed, and whenever, bad news can be read for two seconds, j
   var rng = random.new(each(1, 2, 3))
   tab = begin(number: "1", frame_rate: 4)
   var reader = Reader { tab, played: Playthrough(:shower, 1) }
-  reader.press("down right right right right right down")
+  reader.press(pot_to_first_leak)
   for _ in 0..160 { reader.frame() }
 
   // The pot now holds more than the teacup can.
@@ -200,4 +201,47 @@ test "a pour and a tip that are refused alike give their reason once" {
   rush(tab, "right p t p t down")
   wait(500ms)
   expect remark(tab) == "{no_water} The jam jar is empty."
+}
+
+test "two spills are both shown whole, and each goes in its own time" {
+  set_time_limit(120s)
+  second = "You tip 24 drops into the jam jar. It spills 24 on the floor."
+  tab = begin(number: "1", frame_rate: 4)
+  rush(tab, pot_to_first_leak)
+  wait_until(tab, "3:00")
+  rush(tab, "down" + " left".repeat(7) + " t down right right right t")
+  wait(3s)
+  expect remark(tab) == "{spill} {second}"
+  wait(1750ms)
+  expect remark(tab) == second
+  expect_morning(tab, 5, "701 0 40 0 661")
+  expect stains(tab) == [(2, "133"), (3, "160"), (4, "32"), (7, "164"), (11, "172")]
+  expect tab.count(role(:img, "The bedroom ceiling, with 5 stains")) == 1
+}
+
+test "a pause uses up a passing remark's time, and none of bad news's" {
+  tab = begin(number: "1")
+  wait(4s)
+  rush(tab, "up down escape")
+  wait(2400ms)
+  expect tab.texts(css(".controls > p")) == ["{no_hole} The copper pot is empty."]
+  wait(200ms)
+  tab.press("enter")
+  expect remark(tab) == no_hole
+  wait(2400ms)
+  expect remark(tab) == no_hole
+  wait(300ms)
+  expect not remark(tab).contains(no_hole)
+}
+
+test "the morning repeats only bad news, and the next night doesn't" {
+  set_time_limit(120s)
+  is_refused = each(false, true)
+  tab = begin(number: "1", frame_rate: 4)
+  wait(172s)
+  rush(tab, if is_refused { "up down" } else { "down" })
+  expect becomes_true(1500ms, () => tab.count(css(".morning")) == 1)
+  expect tab.texts(css(".last-word")) == if is_refused { [no_hole] } else { [] }
+  for label in ["Another night", "Begin the night"] { enter(tab, label) }
+  expect remark(tab) == "Pick up a pot. Click it, or press ↓."
 }

@@ -1,6 +1,6 @@
 // Lifting, setting down, pouring and patching, on the page. tipping.tests has the other errand.
 import test_tabs { css, wait }
-import ./helpers { bay_of, begin, catch_first_leak, ledger, press_bay, remark }
+import ./helpers { bay_of, begin, catch_first_leak, ledger, press_bay, remark, rush, wait_until }
 
 with test_tabs
 
@@ -46,4 +46,31 @@ test "a patch moves the leak down to the eaves, and prying it off brings it back
   tab.click("Pry off the patch")
   wait(2s)
   expect tab.is_visible("Patch (2 left)") and tab.count(css(".puddle")) == 2
+}
+
+test "there's nothing to pick up in a bare bay, and no patching the eaves" {
+  tab = begin(number: "1")
+  wait_until(tab, "12:10")
+  rush(tab, "left left left down")
+  wait(1s)
+  expect remark(tab) == "There’s nothing here to pick up."
+  wait(3s)
+  rush(tab, "left left left up")
+  wait(1s)
+  expect remark(tab) == "Water can run no lower than this, so it can’t be patched. Catch it here."
+}
+
+test "the patches run out, and prying one off gives it back" {
+  set_time_limit(120s)
+  tab = begin(number: "1", frame_rate: 4)
+  wait_until(tab, "2:00")
+  rush(tab, "right ".repeat(5) + "up" + " left left left left up".repeat(2))
+  wait(4s)
+  expect bay_of(tab, ".figure") == 3 and tab.is_visible("Patch (0 left)")
+  expect remark(tab) == "You’re out of patches, but you can pry one off and use it again."
+  wait(4s)
+  rush(tab, "right right right right up")
+  wait(1500ms)
+  expect bay_of(tab, ".figure") == 7 and tab.is_visible("Patch (1 left)")
+  expect remark(tab) == "You have the patch back, and the hole is open again."
 }

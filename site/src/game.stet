@@ -163,7 +163,7 @@ fn report(events: [Event]) {
 fn announce(event: Event) {
   position = @tonight.walker.position()
   for cue in mix.cues(event, position) { Speaker.play(cue) }
-  sentence = words.remark(event, position) else return
+  sentence = words.remark_on(event, position) else return
   if bad_news.is_bad(event) {
     @troubles.add(sentence, @tonight.elapsed_ms)
     @aside = none

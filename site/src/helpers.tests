@@ -207,12 +207,15 @@ pub fn rush(tab: BrowserTab, names: Str) {
   for name in names.words() { tab.press(name) }
 }
 
+// In shower 1, these keys take the copper pot to the first leak, which is in bay 11.
+pub const pot_to_first_leak = "down right right right right right down"
+
 // Begins the night that's chosen, which should be shower 1, and plays it to a morning of 15%. The
 // pot catches the first leak, and is emptied once.
 pub fn play_night_a(tab: BrowserTab) {
   tab.set_frame_rate(4)
   enter(tab, "Begin the night")
-  rush(tab, "down right right right right right down left left left left")
+  rush(tab, "{pot_to_first_leak} left left left left")
   wait(25_500ms)
   tab.press("up")
   wait(61_500ms)

@@ -2,7 +2,7 @@
 import test_tabs { BrowserTab, css, wait }
 import ./helpers {
   Ear, Screen, at_floor, at_wall, at_window, bay_of, bay_x, begin, catch_first_leak, middle, phone,
-  picture, press_bay, press_point, press_window, remark, rush, state,
+  picture, pot_to_first_leak, press_bay, press_point, press_window, remark, rush, state,
 }
 import ./speaker { Speaker }
 
@@ -112,7 +112,7 @@ test "a swipe doesn't set down the pot, and a tap does" {
 
 test "a swipe across the attic leaves the presses waiting" {
   tab = begin(number: "1", screen: phone)
-  rush(tab, "down right right right right right down")
+  rush(tab, pot_to_first_leak)
   wait(300ms)
   swipe(tab, (bay_x(8) + 40.0, at_wall), (bay_x(5), at_wall))
   wait(2s)

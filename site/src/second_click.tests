@@ -2,7 +2,7 @@
 import test_tabs { BrowserTab, css, role, wait }
 import ./helpers {
   Ear, Screen, bay_of, bay_under, begin, choose_night, expect_morning, middle, phone, picture,
-  picture_width, press_bay, press_window, rush, stains, state,
+  picture_width, pot_to_first_leak, press_bay, press_window, rush, stains, state,
 }
 import ./speaker { Speaker }
 
@@ -15,7 +15,7 @@ test "a double click or tap on Carry on keeps the waiting presses" {
   set_time_limit(480s)
   screen = each(desktop, tablet)
   tab = begin(number: "1", screen: screen)
-  rush(tab, "down right right right right right down escape")
+  rush(tab, "{pot_to_first_leak} escape")
   spot = middle(tab.bounding_box("Carry on"))
   press_window(tab, spot, by: screen.pointer)
   wait(150ms)

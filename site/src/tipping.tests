@@ -4,8 +4,8 @@ import test_tabs { BrowserTab, css, open_tab, wait }
 import ./mix { Cue }
 import ./helpers {
   Ear, Screen, bay_of, bay_x, begin, choose_night, copy_link, expect_morning, heard, morning_of,
-  no_water, picture, picture_width, play_back, played_so_far, press_bay, remark, rush, stains,
-  wait_until,
+  no_water, picture, picture_width, play_back, played_so_far, pot_to_first_leak, press_bay, remark,
+  rush, stains, wait_until,
 }
 import ./sounds { Sound }
 import ./speaker { Speaker }
@@ -15,7 +15,7 @@ with test_tabs, Speaker = Ear {}
 // It's 2:00, and the pot stands full at your feet.
 fn by_the_full_pot() -> BrowserTab {
   tab = begin(number: "1", frame_rate: 4)
-  rush(tab, "down right right right right right down")
+  rush(tab, pot_to_first_leak)
   wait_until(tab, "2:00")
   tab
 }

@@ -38,7 +38,7 @@ pub table press_label(press: Press) -> Str {
 }
 
 // A sentence about an event, for someone at `position`. There are too many drips to mention them.
-pub fn remark(event: Event, position: F64) -> Text? {
+pub fn remark_on(event: Event, position: F64) -> Text? {
   match event.what {
     :landed(_) => none
     :cracked => "A slate gives way, {direction(event.bay, position)}."
