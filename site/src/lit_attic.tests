@@ -1,7 +1,7 @@
 import test_tabs { BrowserTab, css, open_tab, role, wait }
 import ./helpers {
-  Ear, after_night_a, bay_of, bay_x, expect_apart, in_bay, ledger, morning_of, night_a, play_back,
-  press_point, rush,
+  Ear, after_night_a, bay_of, bay_x, begin, expect_apart, in_bay, ledger, morning_of, night_a,
+  play_back, pot_to_first_leak, press_point, rush, sleep_until_morning,
 }
 import ./speaker { Speaker }
 
@@ -81,6 +81,18 @@ test "it moves with the playback, between the needle's stops" {
   expect water_height(tab, "pot") == "0" and tab.count(css(".thrown")) > 0
   expect tab.texts(css(".ledger div")).has("poured away 56")
   expect tab.texts(role(:timer)) == ["3:05 am"]
+}
+
+test "from the end of the night, the playback starts again at the beginning" {
+  set_time_limit(120s)
+  tab = begin(number: "1")
+  rush(tab, pot_to_first_leak)
+  sleep_until_morning(tab)
+  drag_to(watch(tab), 6)
+  expect tab.texts(role(:timer)) == ["6:00 am"] and ledger(tab) == "701 0 96 0 605"
+  tab.click("Play it back")
+  wait(1s)
+  expect tab.texts(role(:timer)) == ["12:00 am"] and ledger(tab) == "0 0 0 0 0"
 }
 
 test "the playback sounds the same while it's watched" {

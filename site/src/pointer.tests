@@ -1,8 +1,9 @@
 // What a click or a tap on the picture of the attic asks for.
 import test_tabs { BrowserTab, css, wait }
 import ./helpers {
-  Ear, Screen, at_floor, at_wall, at_window, bay_of, bay_x, begin, catch_first_leak, middle, phone,
-  picture, pot_to_first_leak, press_bay, press_point, press_window, remark, rush, state,
+  Ear, Screen, at_floor, at_wall, at_window, bay_of, bay_x, begin, catch_first_leak, in_bay, middle,
+  phone, picture, pot_to_first_leak, press_bay, press_point, press_window, remark, rush, state,
+  wait_until,
 }
 import ./speaker { Speaker }
 
@@ -51,6 +52,26 @@ test "a click on a vessel in the dark only walks there" {
   press_bay(tab, 8, y: at_floor)
   wait(2500ms)
   expect tab.is_visible("Pick up the tin pail")
+}
+
+test "a right click does nothing, and a click on a dark hole or with nothing to pour only walks" {
+  set_time_limit(120s)
+  tab = begin(number: "1")
+  wait_until(tab, "12:10")
+  before = state(tab)
+  tab.point_at(picture(), bay_x(8), at_floor)
+  tab.right_click(picture())
+  expect state(tab) == before
+  press_window(tab, middle(tab.bounding_box(in_bay(".hole", 11))))
+  wait(1500ms)
+  expect bay_of(tab, ".figure") == 11 and tab.count(css(".patch")) == 0
+  press_bay(tab, 6, y: at_window)
+  for _ in 0..15 {
+    expect remark(tab) == "Pick up a pot. Click it, or press ↓."
+    wait(100ms)
+  }
+
+  expect bay_of(tab, ".figure") == 6
 }
 
 test "a click on your slippers sets a vessel down, and doesn't walk you back a bay" {

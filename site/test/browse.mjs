@@ -22,6 +22,14 @@ function prelude() {
   globalThis.ledger = () => all(".ledger dd").map(figure => figure.textContent).join(" ")
   globalThis.morning = () => [ledger(), ...all(".stain-count, .paper svg").map(it => it.outerHTML)]
 
+  // Sends a pointer's event to a point of a bay, or to `slid` pixels right of that.
+  globalThis.point = (name, bay, y, { slid = 0, ...details } = {}) => {
+    const [picture] = all(".attic"), box = picture.getBoundingClientRect()
+    const clientX = box.x + box.width * (120 + 80 * bay) / 1200 + slid
+    const clientY = box.y + box.height * y / 680
+    picture.dispatchEvent(new PointerEvent(name, { clientX, clientY, bubbles: true, ...details }))
+  }
+
   // Frames come only when they're asked for, and are just as long as they're asked to be.
   let nowMs = 0, lastId = 0, callbacks = new Map()
   window.requestAnimationFrame = callback => (callbacks.set(++lastId, callback), lastId)
@@ -51,12 +59,7 @@ async function playAtRandom(count) {
   const press = (key, repeat) => all("main")[0]
     .dispatchEvent(new KeyboardEvent("keydown", { key, repeat, bubbles: true }))
 
-  function clickPicture() {
-    const [picture] = all(".attic"), box = picture.getBoundingClientRect()
-    const clientX = box.x + box.width * (120 + 80 * below(13)) / 1200
-    const clientY = box.y + box.height * pick([200, 300, 400, 600, 600]) / 680
-    picture.dispatchEvent(new PointerEvent("pointerdown", { clientX, clientY, bubbles: true }))
-  }
+  const clickPicture = () => point("pointerdown", below(13), pick([200, 300, 400, 600, 600]))
 
   const moves = [
     clickPicture,
@@ -177,19 +180,13 @@ test("the help's paragraph on the sounds is as bright as the rest", async () => 
 })
 
 // Chromium cancels every swipe itself, so a page test can't make one that the page has to notice.
-test("a swipe that the browser doesn't cancel asks for nothing, by finger or by pen", async () => {
+test("a slide of over 12 pixels asks for nothing though it isn't cancelled, by finger or pen", async () => {
   const labels = await browse(async () => {
     await click("Begin the night")
-    const [picture] = all(".attic"), box = picture.getBoundingClientRect(), seen = []
-    const send = (name, pointerType, slid) => picture.dispatchEvent(new PointerEvent(name, {
-      clientX: box.x + box.width / 2 + slid,
-      clientY: box.y + box.height * 600 / 680,
-      pointerId: 1,
-      pointerType,
-      bubbles: true,
-    }))
+    const seen = []
+    const send = (name, pointerType, slid) => point(name, 6, 600, { pointerId: 1, pointerType, slid })
     for (const pointerType of ["touch", "pen"]) {
-      for (const path of [[30], [30, 0], [5]]) {
+      for (const path of [[30], [30, 0], [13], [12], [5]]) {
         send("pointerdown", pointerType, 0)
         for (const slid of path) send("pointermove", pointerType, slid)
         send("pointerup", pointerType, path.at(-1))
@@ -201,5 +198,41 @@ test("a swipe that the browser doesn't cancel asks for nothing, by finger or by 
     return seen
   })
   const [standing, carried] = ["Pick up the copper pot", "Set down the copper pot"]
-  assert.deepEqual(labels, [standing, standing, carried, carried, carried, standing])
+  const byEach = [standing, standing, standing, carried, standing]
+  assert.deepEqual(labels, [...byEach, ...byEach])
+})
+
+test("only the mouse's main button asks for anything", async () => {
+  const labels = await browse(async () => {
+    await click("Begin the night")
+    while (all("[role=timer]")[0].textContent !== "12:10 am") await frame(250)
+    const seen = []
+    for (const button of [1, 2, 0]) {
+      point("pointerdown", 8, 600, { pointerType: "mouse", button })
+      for (let count = 0; count < 4; count++) await frame(250)
+      seen.push(all(".errands button")[0].ariaLabel)
+    }
+
+    return seen
+  })
+  const untouched = "Pick up the copper pot"
+  assert.deepEqual(labels, [untouched, untouched, "Set down the tin pail"])
+})
+
+test("a swipe is kept from reloading or going Back in the night and the pause, and only then", async () => {
+  const asked = await browse(async () => {
+    const seen = {}
+    const look = screen => seen[screen] = getComputedStyle(document.documentElement).overscrollBehavior
+    await click("A passing shower")
+    look("evening")
+    await click("Begin the night")
+    look("night")
+    await click("Pause")
+    look("pause")
+    await click("Carry on")
+    while (!all(".morning")[0]) await frame(250)
+    look("morning")
+    return seen
+  })
+  assert.deepEqual(asked, { evening: "auto", night: "none", pause: "none", morning: "auto" })
 })
