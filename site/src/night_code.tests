@@ -25,6 +25,22 @@ test "a tip is written with a place that no link has had" {
   expect write(Diary { weather: :shower, number: 1, entries }) == "shower-1-o0zzxzz.8ccfec04"
 }
 
+fn spelled(move: Move) -> Text { spelling(Entry { gap_ms: 0, move }).utf8_lossy() }
+
+test "every move has the characters that links have been sent with" {
+  errands = [Errand.swap, :mend, :pour, :tip].map(errand => spelled(:press(:errand(errand))))
+  expect errands == ["00", "A0", "K0", "o0z"]
+  expect [spelled(:press(:step(-1))), spelled(:press(:step(1)))] == ["U0", "e0"]
+  var clicks = ""
+  for bay in 0..13 {
+    for move in [Move.go(bay, :swap), :go(bay, :mend), :go(bay, :pour), :go(bay, none)] {
+      clicks.add(spelled(move).strip_prefix("o0") else panic("it isn't written as a click"))
+    }
+  }
+
+  expect clicks == "0123456789ABCDEFGHIJKLMNOPQRSTUVWXYZabcdefghijklmnop"
+}
+
 const letters = "abcdefghijklmnopqrstuvwxyzABCDEFGHIJKLMNOPQRSTUVWXYZ0123456789-_."
 
 test "a code that's cut short, or has a character changed, isn't read" (diary: Diary, seed: u16) {
@@ -52,6 +68,8 @@ test "a code with a true checksum is still refused if it isn't a night" {
     "gale-1-y0",
     "gale-1-o0",
     "gale-1-o0q",
+    "gale-1-o0y",
+    "gale-1-y00",
     "gale-1-0_",
     "gale-1-é",
     "gale-1-{"z".repeat(279)}00",

@@ -13,7 +13,7 @@ fn any_move(tonight: Night, edit rng: Rng) -> Move {
 }
 
 fn any_but_a_tip(tonight: Night, edit rng: Rng) -> Move {
-  errand = Errand.all[rng.below(3)]
+  errand = [Errand.swap, :mend, :pour][rng.below(3)]
   match rng.below(8) {
     0 | 1 | 2 => :press(:step([-1, 1][rng.below(2)]))
     3 | 4 => :press(:errand(errand))
