@@ -1,34 +1,37 @@
 // A diary as text, for a link and for the browser's storage. Links that have been sent rely on
-// every number here, and on the order of Errand's cases.
+// every character.
 //
 // It's "STORM-NUMBER-ENTRIES.CHECKSUM". An entry begins with a z for each whole nap in its gap. Two
-// digits in base 62 then give its kind and the rest of the gap, and a third says where a `go` goes.
-// So a key takes two characters, a click three, and all of a night's naps fewer than 280. Two
-// digits have no room for another kind, so a tip is written as a `go` to a place that no bay has.
+// digits in base 62 then give its move's number and the rest of the gap. They have room for only a
+// few numbers, so a higher one is written as `first_long`, and a third digit says how much to add.
 import codec
 import crc
 import ./choice { NightNumber }
 import ./diary { ClickErrand, Diary, Entry, Move }
-import ./night { Press }
 import ./roof { Bay }
 import ./tempo { night_ms }
 import ./weather { Weather }
 
 const base = 62
 const nap_ms = 10 * base
+const first_long = 5
 
-// The kinds of entry are these presses, and then `go`.
-const presses: [Press; 5] = [:errand(:swap), :errand(:mend), :errand(:pour), :step(-1), :step(1)]
-const go_kind = 5
+// Each bay has a number for a click with each errand, and one for a click with none.
+const first_click = 5
+const clicks_per_bay = 4
 
-// Each bay has four places, which are these errands and then none.
-const click_errands: [ClickErrand; 3] = [:swap, :mend, :pour]
-const tip_place = base - 1
+// These sizes are in characters. An entry's leaves out its naps.
+const longest_entry = 3
+const longest_heading = "downpour-999999-".size
+const seal_size = ".00000000".size
+
+// The heading, the seal and a whole night's 278 naps.
+const most_besides_entries = 303
 
 pub fn write(diary: Diary) -> Text {
   // With 400 entries that's 1,503 characters at most.
   claim if diary.entries.sum(entry => entry.gap_ms) <= night_ms {
-    result.size <= 303 + 3 * diary.entries.size
+    result.size <= most_besides_entries + longest_entry * diary.entries.size
   }
 
   seal(body_of(diary))
@@ -39,7 +42,7 @@ pub fn read(code: Str) -> Diary? { read_body(try unseal(code)) }
 fn body_of(diary: Diary) -> Text {
   claim not result.has('.')
   claim read_body(result) == diary
-  claim nap_ms * (result.size - 16 - 3 * diary.entries.size)
+  claim nap_ms * (result.size - longest_heading - longest_entry * diary.entries.size)
     <= diary.entries.sum(entry => entry.gap_ms)
 
   entries = diary.entries.flat_map(spelling).utf8() else panic("digits are ASCII")
@@ -68,22 +71,52 @@ fn unseal(code: Str) -> Str? {
 fn checksum(body: [u8]) -> Text { codec.hex(crc.crc32(0, body).be_bytes()) }
 
 fn spelling(entry: Entry) -> List<u8> {
-  claim 2 <= result.size <= 3 + entry.gap_ms / nap_ms
+  claim 2 <= result.size <= longest_entry + entry.gap_ms / nap_ms
   claim every letter in result { '0' <= letter <= 'z' }
 
   (naps, rest_ms) = (List.filled(entry.gap_ms / nap_ms, u8('z')), entry.gap_ms % nap_ms)
-  match entry.move {
-    :press(:errand(:tip)) => naps + two_digits(go_kind * nap_ms + rest_ms) + [digit(tip_place)]
-    :press(press) => naps + two_digits(kind_of(press) * nap_ms + rest_ms)
-    :go(bay, wanted) => {
-      place = 4 * bay + if wanted is some(errand) { Int(errand) } else { 3 }
-      naps + two_digits(go_kind * nap_ms + rest_ms) + [digit(place)]
-    }
+  number = move_number(entry.move)
+  third: List<u8> = if number < first_long { [] } else { [digit(number - first_long)] }
+  naps + two_digits(min(number, first_long) * nap_ms + rest_ms) + third
+}
+
+// `reads_back` proves that each of these tables agrees with the one after it.
+table move_number(move: Move) -> Int {
+  :press(:errand(:swap)) => 0
+  :press(:errand(:mend)) => 1
+  :press(:errand(:pour)) => 2
+  :press(:step(-1))      => 3
+  :press(:step(_))       => 4
+  :go(bay, errand)       => first_click + clicks_per_bay * bay + click_number(errand)
+  :press(:errand(:tip))  => 66
+}
+
+table numbered_move(number: Int) -> Move? {
+  0    => :press(:errand(:swap))
+  1    => :press(:errand(:mend))
+  2    => :press(:errand(:pour))
+  3    => :press(:step(-1))
+  4    => :press(:step(1))
+  66   => :press(:errand(:tip))
+  else => {
+    click = number - first_click
+    :go(try Bay.of(click / clicks_per_bay), numbered_click(click % clicks_per_bay))
   }
 }
 
-fn kind_of(press: Press) -> Int {
-  presses.find(press) else panic("every other press is listed")
+table click_number(errand: ClickErrand?) -> Int {
+  some(:swap) => 0
+  some(:mend) => 1
+  some(:pour) => 2
+  none        => 3
+  some(:tip)  => never
+}
+
+table numbered_click(number: Int) -> ClickErrand? {
+  0    => :swap
+  1    => :mend
+  2    => :pour
+  else => none
 }
 
 fn read_entries(text: [u8]) -> List<Entry>? {
@@ -109,18 +142,10 @@ fn read_entry(text: [u8]) -> (Entry, Int)? {
 
   naps = try text.find_where(letter => letter != 'z')
   both = (try digit_at(text, naps)) * base + (try digit_at(text, naps + 1))
-  (kind, gap_ms) = (both / nap_ms, naps * nap_ms + both % nap_ms)
-  if gap_ms >= night_ms { return none }
-  if kind != go_kind {
-    return (Entry { gap_ms, move: :press(try presses.get(kind)) }, naps + 2)
-  }
-
-  place = try digit_at(text, naps + 2)
-  if place == tip_place {
-    return (Entry { gap_ms, move: :press(:errand(:tip)) }, naps + 3)
-  }
-
-  (Entry { gap_ms, move: :go(try Bay.of(place / 4), click_errands.get(place % 4)) }, naps + 3)
+  (number, gap_ms) = (both / nap_ms, naps * nap_ms + both % nap_ms)
+  if gap_ms >= night_ms or number > first_long { return none }
+  (more, digits) = if number < first_long { (0, 2) } else { (try digit_at(text, naps + 2), 3) }
+  (Entry { gap_ms, move: try numbered_move(number + more) }, naps + digits)
 }
 
 fn two_digits(number: Int) -> List<u8> { [digit(number / base), digit(number % base)] }
@@ -154,7 +179,7 @@ spec fn entries_in(text: [u8]) -> [Entry]? {
 }
 
 proof fn spelling_is_short(entries: [Entry]) {
-  claim nap_ms * (entries.flat_map(spelling).size - 3 * entries.size)
+  claim nap_ms * (entries.flat_map(spelling).size - longest_entry * entries.size)
     <= entries.sum(entry => entry.gap_ms)
 
   if entries.size > 0 { spelling_is_short(entries[..entries.size - 1]) }
@@ -188,6 +213,6 @@ pub proof fn a_change_is_caught(code: Str, changed: Str, at: Int, letter: u8) {
   require changed.bytes == code.bytes.with_item_at(at, letter)
   claim read(changed) is none
 
-  size = code.size - 9
+  size = code.size - seal_size
   if at < size { crc.crc32_shows_change(0, code.bytes[..size], at, letter) }
 }

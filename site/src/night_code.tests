@@ -20,7 +20,7 @@ test "the format is the one that links have been sent in" {
   expect write(Diary { weather: :shower, number: 1 }) == "shower-1-.64034f9b"
 }
 
-test "a tip is written with a place that no link has had" {
+test "a tip is written with a number that no other move has had" {
   entries = [0, 1239].map(gap_ms => Entry { gap_ms, move: :press(:errand(:tip)) })
   expect write(Diary { weather: :shower, number: 1, entries }) == "shower-1-o0zzxzz.8ccfec04"
 }
