@@ -37,10 +37,14 @@ pub fn Playthrough.make(edit self, move: Move) -> List<Event> {
   if @night.is_over() { return [] }
   (before, was_waiting) = (@night.walker, not @night.waiting.is_empty())
   events = diary.make(edit @night, move)
+
+  // A move counts as a walk if it did no errand, and left nothing waiting.
   is_a_walk = events.is_empty() and @night.waiting.is_empty()
-  if is_a_walk and @wrote_a_walk and goes_on(before, @night.walker) {
+  draws_out_the_last = is_a_walk and @wrote_a_walk and goes_on(before, @night.walker)
+  changed_nothing = is_a_walk and not was_waiting and @night.walker.goal == before.goal
+  if draws_out_the_last {
     @diary.entries[@diary.entries.size - 1].move = :go(@night.walker.goal, none)
-  } else if not is_a_walk or was_waiting or @night.walker.goal != before.goal {
+  } else if not changed_nothing {
     @diary.entries.push(Entry { gap_ms: @night.elapsed_ms - @written_ms, move })
     (@written_ms, @wrote_a_walk) = (@night.elapsed_ms, is_a_walk)
   }
@@ -48,6 +52,7 @@ pub fn Playthrough.make(edit self, move: Move) -> List<Event> {
   mix.without_repeats(events)
 }
 
+// The walker was on their way, and still is, in the same direction.
 fn goes_on(before: Walker, after: Walker) -> Bool {
   not before.has_arrived() and not after.has_arrived() and before.faces_left == after.faces_left
 }

@@ -1,5 +1,4 @@
-// A whole gale, played at random on the page, beside what its link shows. Clicks on the picture
-// would make this take minutes, so site/test/browse.mjs has those.
+// What's written in a night's diary. replay.tests checks that it replays as the night that it was.
 import random { Rng }
 import test_tabs { BrowserTab, css, open_tab, wait }
 import ./mix { Cue }
@@ -7,7 +6,15 @@ import ./helpers { Ear, begin, clock, copy_link, ledger, morning_of, play_back, 
 import ./sounds { Sound }
 import ./speaker { Speaker }
 
-with test_tabs, Speaker = Ear {}
+test "a held key is one entry, all the way to the wall and against it" {
+  var played = Playthrough(:gale, 1)
+  for _ in 0..1000 {
+    if played.night.walker.is_about_to_arrive() { _ = played.make(:press(:step(1))) }
+    _ = played.advance(33)
+  }
+
+  expect played.diary.entries == [Entry { gap_ms: 0, move: :go(12, none) }]
+}
 
 const names = ["left", "right", "left", "right", "down", "down", "up", "p", "t", "backspace"]
 
@@ -34,7 +41,9 @@ fn notes(heard: [Cue]) -> List<(Sound, Int, Int)> {
   heard.filter(cue => cue.sound is not :hum | :bird).map(cue => (cue.sound, cue.cents, cue.at_ms))
 }
 
-test "400 presses at a changing frame rate fit in a link, which is that night at every hour" {
+// Clicks on the picture would make this take minutes, so site/test/browse.mjs has those.
+test "400 presses at a changing frame rate fit in a link, which is that night at every hour"
+    with test_tabs, Speaker = Ear {} {
   set_time_limit(240s)
   mine = begin(storm: "The great gale")
   var rng = random.new(7), presses = 0, ledgers = List<Text>()

@@ -75,16 +75,6 @@ test "midnight shows the vessels in their row, however soon one was lifted" {
   expect again.at(0) == Night(:shower, 1) and again.at(1).attic.held?.kind == :pot
 }
 
-test "a held key is one entry, all the way to the wall and against it" {
-  var played = Playthrough(:gale, 1)
-  for _ in 0..1000 {
-    if played.night.walker.is_about_to_arrive() { _ = played.make(:press(:step(1))) }
-    _ = played.advance(33)
-  }
-
-  expect played.diary.entries == [Entry { gap_ms: 0, move: :go(12, none) }]
-}
-
 test "entries that a diary puts after morning do nothing" {
   entries = [night_ms - 1, 1, 5].map(gap_ms => Entry { gap_ms, move: :press(:errand(:swap)) })
   again = Replay(Diary { weather: :shower, number: 1, entries })
