@@ -2,7 +2,7 @@
 // made from the events, and the ledger and the stains from the attic, so the two have to agree.
 // Only claims use this file.
 import ./attic { Attic }
-import ./night { Event }
+import ./events { Event }
 import ./roof { bay_count }
 import ./vessel { Kind }
 

@@ -1,5 +1,5 @@
 // The refusals and spills that the page has to keep in view, whatever is said after them.
-import ./night { Event }
+import ./events { Event }
 
 pub const stay_ms = 2500
 

@@ -1,12 +1,13 @@
 // How long each remark is shown for, and beside which others.
 import random
 import test_tabs { BrowserTab, becomes_true, css, role, wait }
-import ./night { Event, Press }
+import ./events { Event }
 import ./helpers {
   Ear, begin, enter, expect_morning, ledger, no_hole, no_water, pot_to_first_leak, remark, rush,
   stains, wait_until,
 }
 import ./playthrough { Playthrough }
+import ./presses { Press }
 import ./speaker { Speaker }
 import ./words
 

@@ -2,7 +2,7 @@
 // the ledger.
 import ./game
 import ./ledger { Ledger }
-import ./night { Errand, Press }
+import ./presses { Errand, Press }
 import ./words
 
 pub view Controls() {

@@ -1,7 +1,9 @@
 // All that it takes to play a night again: its storm, its number, and what the player did when.
 import ./account
 import ./choice { NightNumber }
-import ./night { Errand, Event, Night, Press }
+import ./events { Event }
+import ./night { Night }
+import ./presses { Errand, Press }
 import ./roof { Bay }
 import ./tempo { night_ms }
 import ./weather { Weather }

@@ -1,7 +1,7 @@
 // Sounds made visible, for anyone who's playing without them. They're drawn over the darkness.
 import ./attic { Splash }
+import ./events { Event }
 import ./layout { floor_line, x_of }
-import ./night { Event }
 
 const fade_ms = 900
 

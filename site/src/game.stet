@@ -2,11 +2,12 @@
 import ./bad_news { BadNews }
 import ./choice { Choice, highest_number }
 import ./diary { ClickErrand, Diary, Move }
+import ./events { Event }
 import ./frames { Frames }
 import ./link
 import ./mix
-import ./night { Errand, Event }
 import ./playthrough { Playthrough }
+import ./presses { Errand }
 import ./records
 import ./replay { Replay }
 import ./roof { Bay }

@@ -1,9 +1,10 @@
 // One moment of a past night, with the whole attic lit and in view.
 import ./clutter
+import ./events { Event }
 import ./game { recent_ms }
 import ./house
 import ./layout
-import ./night { Event, Night }
+import ./night { Night }
 import ./scene { Contents }
 import ./tempo
 import ./water

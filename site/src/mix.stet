@@ -1,6 +1,6 @@
 // Which sounds an event makes, and how high, how loud and from which side they're heard.
 import ./account
-import ./night { Event }
+import ./events { Event }
 import ./roof { bay_count }
 import ./sounds { Sound }
 import ./storm

@@ -1,4 +1,5 @@
 import ./attic { Splash, Tip }
+import ./events { Event }
 
 fn drip(bay: Int, splash: Splash) -> Event { Event { at_ms: 300, bay, what: :landed(splash) } }
 

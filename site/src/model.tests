@@ -3,7 +3,9 @@
 // once, and that each walk and errand takes just as long as it should.
 import random { Rng }
 import ./attic { Tip }
-import ./night { Errand, Event, Happening, Night, Press }
+import ./events { Event, Happening, Refusal }
+import ./night { Night }
+import ./presses { Errand, Press }
 import ./storm { Leak }
 import ./vessel { Kind, Vessel }
 import ./walker { Side }
@@ -238,5 +240,5 @@ test "the restless player meets every kind of event" {
   expect seen.any(what => what is :patched(_)) and seen.has(:pried_off)
   expect seen.any(what => what is :tipped(tip) and tip.spilled == 0)
   expect seen.any(what => what is :tipped(tip) and tip.spilled > 0)
-  expect night.Refusal.all.all(reason => seen.has(:refused(reason)))
+  expect Refusal.all.all(reason => seen.has(:refused(reason)))
 }

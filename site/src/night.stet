@@ -3,6 +3,8 @@ import random
 import ./account
 import ./attic { Attic, Splash, Tip }
 import ./drop { Drop }
+import ./events { Event, Happening }
+import ./presses { Errand, Press }
 import ./roof { Bay, Roof, bay_count }
 import ./storm { Leak }
 import ./tempo { night_ms, pulse_ms }
@@ -16,42 +18,6 @@ const warning_pulses = 12
 
 // The vessels start in a row under the window.
 const row: [Kind; 5] = [:cup, :crock, :pot, :jar, :pail]
-
-pub type Errand = swap | mend | pour | tip
-
-// What a key or a button asks for.
-pub type Press = step(Side) | errand(Errand)
-
-pub type Refusal =
-  | nothing_to_lift
-  | nothing_to_pour
-  | nothing_to_tip
-  | nothing_to_tip_into
-  | no_hole
-  | low_point
-  | no_patches
-
-pub type Happening =
-  | cracked
-  | landed(Splash)
-  | lifted(Vessel)
-  | set_down(Vessel)
-  | poured(Vessel)
-  | tipped(Tip)
-  | patched(outlet: Bay)
-  | pried_off
-  | refused(Refusal)
-
-pub data Event { at_ms: Int, bay: Bay, what: Happening }
-
-// How many drops it put on the floor.
-pub fn Event.drops_spilled(self) -> Size {
-  match @what {
-    :landed(:missed | :overflowed(_)) => 1
-    :tipped(tip) => tip.spilled
-    else => 0
-  }
-}
 
 pub type Night {
   pub readonly weather: Weather,

@@ -1,3 +1,6 @@
+import ./events { Event, Happening }
+import ./presses { Errand, Press }
+
 // A shower whose first leak has just cracked open, and that leak's bay.
 fn first_crack() -> (Night, Bay) {
   var night = Night(:shower, 1)

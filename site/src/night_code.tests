@@ -1,6 +1,6 @@
 import random
-import ./night { Errand }
 import ./playthrough { Playthrough }
+import ./presses { Errand }
 import ./replay { Replay }
 
 test "any diary reads back as it was written" (diary: Diary) { expect read(write(diary)) == diary }

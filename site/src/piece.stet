@@ -1,6 +1,6 @@
 // The night as a piece of music: its notes on paper, and its sounds to play again.
+import ./events { Event }
 import ./mix { Cue }
-import ./night { Event }
 import ./roof { bay_count }
 import ./tempo { night_ms }
 import ./vessel { Kind }

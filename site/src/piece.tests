@@ -1,4 +1,5 @@
 import ./attic { Tip }
+import ./events { Event }
 import ./vessel { Vessel }
 
 fn drips() -> List<Event> {

@@ -1,8 +1,9 @@
 // A night that's being played, and the diary that's kept of it.
 import ./choice { NightNumber }
 import ./diary { Diary, Entry, Move }
+import ./events { Event }
 import ./mix
-import ./night { Event, Night }
+import ./night { Night }
 import ./walker { Walker }
 import ./weather { Weather }
 

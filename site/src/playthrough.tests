@@ -1,8 +1,8 @@
 // What's written in a night's diary. replay.tests checks that it replays as the night that it was.
 import random { Rng }
 import test_tabs { BrowserTab, css, open_tab, wait }
-import ./mix { Cue }
 import ./helpers { Ear, begin, clock, copy_link, ledger, morning_of, play_back, played_so_far }
+import ./mix { Cue }
 import ./sounds { Sound }
 import ./speaker { Speaker }
 

@@ -2,8 +2,9 @@
 // says, what's shown has come about by the game's own rules.
 import ./account { spilled_in }
 import ./diary { Diary, Entry }
+import ./events { Event }
 import ./mix
-import ./night { Event, Night }
+import ./night { Night }
 import ./roof { bay_count }
 import ./tempo { bar_ms, night_ms }
 import ./verdict { Percent }

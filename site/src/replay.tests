@@ -1,10 +1,11 @@
 import crc
 import random { Rng }
 import ./diary { Move }
-import ./night { Errand }
+import ./events { Event }
 import ./night_code
 import ./piece
 import ./playthrough { Playthrough }
+import ./presses { Errand }
 import ./vessel
 import ./weather { Weather }
 

@@ -2,11 +2,12 @@
 import ./clutter
 import ./crockery
 import ./echoes { Echoes }
+import ./events { Event }
 import ./figure { Figure }
 import ./game
 import ./house
 import ./layout
-import ./night { Event, Night }
+import ./night { Night }
 import ./pointer
 import ./tempo { pulse_ms }
 import ./top_bar

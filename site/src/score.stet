@@ -1,7 +1,7 @@
 // The night's score, which can be played from any point.
 import icons { Icon }
+import ./events { Event }
 import ./frames { Frames }
-import ./night { Event }
 import ./piece
 import ./speaker { Speaker }
 import ./tempo { bar_ms, clock_time, hour_ms, night_ms }

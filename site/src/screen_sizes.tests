@@ -1,12 +1,12 @@
 // What's in view during the night, and what covers what, on screens of every shape.
 import test_tabs { BoundingBox, BrowserTab, css, open_tab, role, wait }
 import ./diary { Diary }
-import ./layout
-import ./night_code
 import ./helpers {
   Ear, Pointer, Screen, bay_of, begin, expect_apart, in_bay, middle, no_hole, phone, press_window,
   remark, rush, wait_until,
 }
+import ./layout
+import ./night_code
 import ./roof { bay_count }
 import ./speaker { Speaker }
 import ./weather { Weather }

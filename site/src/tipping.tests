@@ -1,12 +1,12 @@
 // Tipping one vessel into another, on the page. Every night is shower 1, whose first leak is in
 // bay 11.
 import test_tabs { BrowserTab, css, open_tab, wait }
-import ./mix { Cue }
 import ./helpers {
   Ear, Screen, bay_of, bay_x, begin, choose_night, copy_link, expect_morning, heard, morning_of,
   no_water, picture, picture_width, play_back, played_so_far, pot_to_first_leak, press_bay, remark,
   rush, stains, wait_until,
 }
+import ./mix { Cue }
 import ./sounds { Sound }
 import ./speaker { Speaker }
 

@@ -1,6 +1,8 @@
 // What it means for the player's presses to have had their turns. Only claims use this file.
 import ./attic { Attic }
-import ./night { Errand, Event, Happening, Night, Press }
+import ./events { Event, Happening }
+import ./night { Night }
+import ./presses { Errand, Press }
 import ./roof { Bay, Roof, bay_count }
 
 pub spec fn is_rest_of(rest: [Press], presses: [Press]) -> Bool {

@@ -2,8 +2,8 @@
 import ./attic { Spot }
 import ./crockery
 import ./drop { Drop, pulses_to_fall }
+import ./events { Event }
 import ./layout { floor_line, rafter_y, x_of }
-import ./night { Event }
 import ./roof { Bay, Roof, bay_count }
 
 const spray_ms = 320

@@ -1,6 +1,7 @@
 // Each night has to be winnable, and the next one harder. A simple player checks that, who stops to
 // think before every errand.
-import ./night { Errand, Night }
+import ./night { Night }
+import ./presses { Errand }
 import ./roof { bay_count }
 import ./verdict
 

@@ -1,5 +1,7 @@
 // What the page says about the night.
-import ./night { Event, Night, Press, Refusal }
+import ./events { Event, Refusal }
+import ./night { Night }
+import ./presses { Press }
 import ./roof { Bay }
 import ./vessel { Vessel }
 
