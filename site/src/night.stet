@@ -1,7 +1,8 @@
-// One night, from midnight to morning: the storm, the water and what the player does about them.
+// One night, from midnight to morning. This file has its state, its clock and its storm, and its
+// parts have what the player does about them.
 import random
 import ./account
-import ./attic { Attic, Splash, Tip }
+import ./attic { Attic }
 import ./drop { Drop }
 import ./events { Event, Happening }
 import ./presses { Errand, Press }
@@ -12,6 +13,8 @@ import ./turns { answered, errand_of, errands_in, keeps_vessel }
 import ./vessel { Kind, Vessel }
 import ./walker { Side, Walker }
 import ./weather { Weather }
+
+part queue, errands
 
 // Thunder gives this many pulses' warning between the roof cracking and the first drop.
 const warning_pulses = 12
@@ -53,42 +56,6 @@ pub fn Night.new(weather: Weather, seed: Int) -> Night {
 }
 
 pub fn Night.is_over(self) -> Bool { @elapsed_ms >= night_ms }
-
-// Going somewhere else calls off all that's waiting.
-pub fn Night.walk_to(edit self, bay: Bay) {
-  claim @walker.goal == bay
-  claim if bay == old @walker.goal { @waiting == old @waiting } else { @waiting.is_empty() }
-
-  if bay != @walker.goal { @call_off() }
-  @walker.head_for(bay)
-}
-
-pub fn Night.call_off(edit self) {
-  claim @waiting.is_empty() and identical(@walker, old @walker)
-
-  @waiting.clear()
-}
-
-// A step waits behind other presses, but not behind a walk.
-pub fn Night.step(edit self, side: Side) {
-  claim if (old @waiting).is_empty() {
-    @waiting.is_empty() and @walker.goal == old @walker.after_step(side)
-  } else {
-    @waiting == old @waiting + [Press.step(side)] and identical(@walker, old @walker)
-  }
-
-  if @waiting.is_empty() { @walk_to(@walker.after_step(side)) } else { @waiting.push(:step(side)) }
-}
-
-pub fn Night.ask(edit self, errand: Errand) {
-  claim @waiting == old @waiting + [Press.errand(errand)] and identical(@walker, old @walker)
-
-  @waiting.push(:errand(errand))
-}
-
-pub fn Night.held_water(self) -> Vessel? {
-  if @attic.held is some(vessel) and vessel.level > 0 { vessel } else { none }
-}
 
 // Lets time pass, up to morning, and returns what happened. It stops at each pulse and at the end
 // of each walk, so a slow screen gets the same night as a fast one.
@@ -217,151 +184,4 @@ fn Night.run_pulse(edit self, pulse: Int) -> List<Event> {
 
 spec fn let_in(leaks: [Leak], pulse: Int) -> [Drop] {
   leaks.filter(leak => leak.drips_on(pulse)).map(leak => Drop { bay: leak.bay })
-}
-
-// Gives the waiting presses their turns, until one of them begins a walk.
-fn Night.take_turns(edit self) -> List<Event> {
-  spec is_due = old @walker.has_arrived() and not (old @waiting).is_empty()
-  claim is_due or (result.is_empty() and identical(self, old self))
-
-  // It does its part of all that `advance` claims, and takes no time.
-  claim terminates
-  claim answered(result) + errands_in(@waiting) == errands_in(old @waiting)
-  claim turns.explain(result, old self, self) and turns.were_in_reach(result, self)
-  claim every event in result { event.at_ms == @elapsed_ms }
-  claim @elapsed_ms == old @elapsed_ms and @walker.ms_from(0) == old @walker.ms_from(0)
-  claim turns.wait_for_the_walk(old self, self) and turns.stay_put(result, old self, self)
-  claim turns.patch_if_asked(old self, self)
-  claim @attic.drops == old @attic.drops and @attic.rained == old @attic.rained
-  claim account.explain(result, old @attic, @attic)
-  claim account.give_true_levels(result, old @attic)
-
-  var events = List<Event>()
-  while @walker.has_arrived() and not @waiting.is_empty() {
-    invariant account.explain(events, old @attic, @attic)
-    invariant account.give_true_levels(events, old @attic)
-
-    // Water can only be poured out of the window, so that errand goes on waiting for the walk
-    // there.
-    if @waiting[0] == :errand(:pour) and @held_water() is not none {
-      @walker.head_for(@weather.window)
-      if not @walker.has_arrived() { break }
-    }
-
-    prove errands_in(@waiting) == errands_in([@waiting[0]]) + errands_in(@waiting[1..])
-    match @waiting.remove(0) {
-      :step(side) => @walker.head_for(@walker.after_step(side))
-      :errand(errand) => {
-        spec before_errand = @attic
-        event = @run_errand(errand)
-        proof account.join(events, [event], old @attic, before_errand)
-        events.push(event)
-      }
-    }
-  }
-
-  events
-}
-
-fn Night.run_errand(edit self, errand: Errand) -> Event {
-  proved require @walker.has_arrived()
-  proved require errand != :pour or @held_water() is none or @walker.goal == @weather.window
-
-  // It's done whenever it can be, right where the walker stands.
-  spec here = old @walker.goal
-  claim errand_of(result.what) == errand and result.bay == here and result.at_ms == @elapsed_ms
-  claim if errand == :swap {
-    @attic.held == old @attic.spots[here].vessel and @attic.spots[here].vessel == old @attic.held
-  }
-
-  claim if errand == :mend {
-    (@roof.boards[here] == :patched) == old @roof.can_patch(here)
-  }
-
-  claim if errand == :pour and @attic.held is some(vessel) { vessel.level == 0 }
-
-  // A tip is from the vessel that's carried into the one that stands here, and neither moves.
-  spec has_water = old @attic.held is some(vessel) and vessel.level > 0
-  spec has_target = old @attic.spots[here].vessel is not none
-  claim (result.what is :tipped(_)) == (errand == :tip and has_water and has_target)
-  claim if errand == :tip { (result.what == :refused(:nothing_to_tip)) == not has_water }
-  claim if result.what is :tipped(tip) {
-    old @attic.held == tip.from
-      and @attic.held == Vessel { kind: tip.from.kind }
-      and @attic.spots[here].vessel == tip.into
-      and (tip.spilled == 0 or tip.into.level == tip.into.kind.capacity())
-  }
-
-  claim if result.what is :patched(outlet) { outlet == @roof.outlet(here) }
-
-  // Nothing else is, and a refusal changes nothing.
-  claim if result.what is :refused(_) { self == old self }
-  claim identical(self, Night { ..old self, attic: @attic, roof: @roof })
-  claim errand == :mend or identical(@roof, old @roof)
-  claim roof.differ_only_at(here, old @roof, @roof)
-  claim every bay in 0..bay_count {
-    keeps_vessel(bay, old @attic, @attic) or (errand == :swap and bay == here)
-  }
-
-  claim every bay in 0..bay_count { bay == here or @attic.spots[bay] == old @attic.spots[bay] }
-  claim errand == :tip or @attic.spots[here].spilled == old @attic.spots[here].spilled
-  claim @attic.poured == old @attic.poured or (errand == :pour and here == @weather.window)
-  claim @attic.drops == old @attic.drops and @attic.rained == old @attic.rained
-  claim account.explain([result], old @attic, @attic)
-  claim account.give_true_levels([result], old @attic)
-
-  bay = @walker.goal
-
-  // Either vessel that the errand can name is the only one of its kind.
-  prove every kind: Kind {
-    (if @attic.held is some(item) and item.kind == kind { item.level == @attic.water_in(kind) })
-      and (if @attic.spots[bay].vessel is some(item) and item.kind == kind {
-        item.level == @attic.water_in(kind)
-      })
-  } by {
-    attic.only_one_holds_it_all(@attic.spots, @attic.held, kind)
-  }
-
-  what = match errand {
-    :swap => @swap(bay)
-    :mend => @mend(bay)
-    :pour => @pour()
-    :tip => @tip(bay)
-  }
-
-  @event(bay, what)
-}
-
-fn Night.swap(edit self, bay: Bay) -> Happening {
-  @attic.swap(bay)
-  if @attic.held is some(vessel) { return :lifted(vessel) }
-  :set_down(@attic.spots[bay].vessel else return :refused(:nothing_to_lift))
-}
-
-fn Night.mend(edit self, bay: Bay) -> Happening {
-  if @roof.downhill(bay) is none { return :refused(:low_point) }
-  match @roof.boards[bay] {
-    :sound => :refused(:no_hole)
-    :holed if @roof.spare_patches() == 0 => :refused(:no_patches)
-    :holed => {
-      @roof.patch(bay)
-      :patched(@roof.outlet(bay))
-    }
-    :patched => {
-      @roof.pry_off(bay)
-      :pried_off
-    }
-  }
-}
-
-fn Night.pour(edit self) -> Happening {
-  emptied = @held_water() else return :refused(:nothing_to_pour)
-  @attic.pour()
-  :poured(emptied)
-}
-
-fn Night.tip(edit self, bay: Bay) -> Happening {
-  if @held_water() is none { return :refused(:nothing_to_tip) }
-  if @attic.spots[bay].vessel is none { return :refused(:nothing_to_tip_into) }
-  :tipped(@attic.tip(bay))
 }

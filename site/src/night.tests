@@ -1,3 +1,6 @@
+// The night off the page, with its errands and its queue. errands.tests and queue.tests have those
+// on the page.
+import ./attic { Tip }
 import ./events { Event, Happening }
 import ./presses { Errand, Press }
 
