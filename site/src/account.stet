@@ -7,7 +7,7 @@ import ./roof { bay_count }
 import ./vessel { Kind }
 
 // The events leave out no drop that reached the floor, a vessel or the window, and make none up.
-pub spec fn explain(events: [Event], before: Attic, after: Attic) -> Bool {
+pub spec fn add_up(events: [Event], before: Attic, after: Attic) -> Bool {
   floors_agree = every bay in 0..bay_count {
     after.spots[bay].spilled == before.spots[bay].spilled + spilled_in(bay, events)
   }
@@ -50,6 +50,7 @@ pub spec fn names_what_it_hit(event: Event, water: Attic) -> Bool {
   }
 }
 
+// How many drops these events put on a bay's floor, by drips and by tips.
 pub spec fn spilled_in(bay: Int, events: [Event]) -> Int {
   events.sum(event => match event.what {
     :landed(:missed | :overflowed(_)) if event.bay == bay => 1
@@ -74,7 +75,7 @@ pub spec fn poured_away(events: [Event]) -> Int {
 
 // One true account, and another that begins where it ends, make a true account.
 pub proof fn join(first: [Event], second: [Event], start: Attic, middle: Attic) {
-  require explain(first, start, middle)
+  require add_up(first, start, middle)
   require give_true_levels(first, start) and give_true_levels(second, middle)
   claim give_true_levels(first + second, start)
 }

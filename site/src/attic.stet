@@ -7,8 +7,8 @@ import ./vessel { Kind, Vessel }
 pub data Spot { vessel: Vessel? = none, spilled: Int = 0 }
 
 // What a drop met. A vessel is given as it is afterward.
-pub type Splash = caught(Vessel) | overflowed(Vessel) | missed
-pub data Landing { bay: Bay, splash: Splash }
+pub type Impact = caught(Vessel) | overflowed(Vessel) | missed
+pub data Landing { bay: Bay, impact: Impact }
 
 // `from` is the carried vessel as it was, and `into` the standing one as it is afterward. `spilled`
 // is how many of the drops ran over.
@@ -138,12 +138,12 @@ pub fn Attic.flow(edit self, roof: Roof) -> List<Landing> {
   claim result.map(landing => landing.bay)
     == moved.filter(drop => drop.has_landed()).map(drop => drop.bay)
   claim every at, landing in result {
-    is_true_of(landing.splash, old @spots[landing.bay], reported_in(landing.bay, result[..at]))
+    is_true_of(landing.impact, old @spots[landing.bay], reported_in(landing.bay, result[..at]))
   }
 
   // The same, by floor and by kind of vessel, which is how a night keeps its account.
   claim every bay in 0..bay_count {
-    @spots[bay].spilled == old @spots[bay].spilled + spilled_in(bay, result)
+    @spots[bay].spilled == old @spots[bay].spilled + uncaught_in(bay, result)
   }
 
   claim every kind: Kind {
@@ -151,7 +151,7 @@ pub fn Attic.flow(edit self, roof: Roof) -> List<Landing> {
   }
 
   claim every at, landing in result {
-    if landing.splash is :caught(item) | :overflowed(item)
+    if landing.impact is :caught(item) | :overflowed(item)
         and (old self).number_of(item.kind) == 1 {
       item.level == (old self).water_in(item.kind) + caught_by(item.kind, result[..at + 1])
     }
@@ -175,11 +175,11 @@ pub fn Attic.flow(edit self, roof: Roof) -> List<Landing> {
     }
 
     invariant every i, landing in landings {
-      is_true_of(landing.splash, old @spots[landing.bay], reported_in(landing.bay, landings[..i]))
+      is_true_of(landing.impact, old @spots[landing.bay], reported_in(landing.bay, landings[..i]))
     }
 
     invariant every bay in 0..bay_count {
-      @spots[bay].spilled == old @spots[bay].spilled + spilled_in(bay, landings)
+      @spots[bay].spilled == old @spots[bay].spilled + uncaught_in(bay, landings)
     }
 
     invariant every kind: Kind { @number_of(kind) == (old self).number_of(kind) }
@@ -188,7 +188,7 @@ pub fn Attic.flow(edit self, roof: Roof) -> List<Landing> {
     }
 
     invariant every i, landing in landings {
-      if landing.splash is :caught(item) | :overflowed(item)
+      if landing.impact is :caught(item) | :overflowed(item)
           and (old self).number_of(item.kind) == 1 {
         item.level == (old self).water_in(item.kind) + caught_by(item.kind, landings[..i + 1])
       }
@@ -203,7 +203,7 @@ pub fn Attic.flow(edit self, roof: Roof) -> List<Landing> {
         only_one_holds_it_all(@spots, @held, kind)
       }
 
-      landings.push(Landing { bay: drop.bay, splash: @spots[drop.bay].receive() })
+      landings.push(Landing { bay: drop.bay, impact: @spots[drop.bay].receive() })
     } else {
       @drops.push(drop)
     }
@@ -220,19 +220,20 @@ spec fn reported_in(bay: Int, landings: [Landing]) -> Int {
   landings.count(landing => landing.bay == bay)
 }
 
-pub spec fn spilled_in(bay: Int, landings: [Landing]) -> Int {
-  landings.count(landing => landing.bay == bay and landing.splash is not :caught(_))
+// How many of these drips reached a bay's floor.
+pub spec fn uncaught_in(bay: Int, landings: [Landing]) -> Int {
+  landings.count(landing => landing.bay == bay and landing.impact is not :caught(_))
 }
 
 pub spec fn caught_by(kind: Kind, landings: [Landing]) -> Int {
-  landings.count(landing => landing.splash is :caught(item) and item.kind == kind)
+  landings.count(landing => landing.impact is :caught(item) and item.kind == kind)
 }
 
-// Whether a drop makes this splash on a spot, after `earlier` others have landed there.
-spec fn is_true_of(splash: Splash, spot: Spot, earlier: Int) -> Bool {
-  before = spot.vessel else return splash == :missed
+// Whether a drop has this impact on a spot, after `earlier` others have landed there.
+spec fn is_true_of(impact: Impact, spot: Spot, earlier: Int) -> Bool {
+  before = spot.vessel else return impact == :missed
   level = before.level + earlier + 1
-  match splash {
+  match impact {
     :caught(after) => after.kind == before.kind and after.level == level
     :overflowed(after) =>
       after.kind == before.kind and after.level == after.kind.capacity() and level > after.level
@@ -248,7 +249,7 @@ spec fn has_gained(before: Spot, after: Spot, drops: Int) -> Bool {
     and after.spilled == before.spilled + max(drops - room, 0)
 }
 
-fn Spot.receive(edit self) -> Splash {
+fn Spot.receive(edit self) -> Impact {
   claim (result is :caught(_)) == (@spilled == old @spilled)
 
   // The note that's played is the vessel's new one, which is higher than its last.

@@ -14,7 +14,7 @@ test "a drop is on the roof until it lands" {
   attic.rain(2)
   for _ in 0..2 { expect attic.flow(roof).is_empty() }
   expect attic.tally() == Tally { on_roof: 1, in_vessels: 0, on_floor: 0, poured: 0 }
-  expect attic.flow(roof) == [Landing { bay: 2, splash: :missed }]
+  expect attic.flow(roof) == [Landing { bay: 2, impact: :missed }]
   expect attic.tally() == Tally { on_roof: 0, in_vessels: 0, on_floor: 1, poured: 0 }
 }
 
@@ -23,7 +23,7 @@ test "a teacup holds 24 drops, and the rest run over onto its own bay" {
   attic.furnish(2, :cup)
   landings = soak(edit attic, twin_gables([2]), 2, 27)
   full = Vessel { kind: :cup, level: 24 }
-  expect landings[23].splash == :caught(full) and landings[24].splash == :overflowed(full)
+  expect landings[23].impact == :caught(full) and landings[24].impact == :overflowed(full)
   expect attic.spots[2] == Spot { vessel: full, spilled: 3 }
 }
 
@@ -32,7 +32,7 @@ test "of three drops that land together in room for two, each is reported as it 
   attic.furnish(2, :cup)
   _ = soak(edit attic, twin_gables([2]), 2, 22)
   full = Vessel { kind: :cup, level: 24 }
-  expect soak(edit attic, twin_gables([2]), 2, 3).map(landing => landing.splash)
+  expect soak(edit attic, twin_gables([2]), 2, 3).map(landing => landing.impact)
     == [:caught(Vessel { kind: :cup, level: 23 }), :caught(full), :overflowed(full)]
 }
 
@@ -51,7 +51,7 @@ test "a vessel that's carried keeps its water, and catches no more" {
 test "water from a patched hole lands at the next opening" {
   var attic = Attic(), roof = twin_gables([4])
   roof.patch(4)
-  expect soak(edit attic, roof, 4, 1) == [Landing { bay: 6, splash: :missed }]
+  expect soak(edit attic, roof, 4, 1) == [Landing { bay: 6, impact: :missed }]
 }
 
 test "a tip fills the standing vessel as far as its brim, and the rest runs over onto its bay" {

@@ -22,7 +22,7 @@ pub data Diary { weather: Weather, number: NightNumber, entries: List<Entry> = [
 // Both playing and replaying make their moves here.
 pub fn make(edit tonight: Night, move: Move) -> List<Event> {
   claim tonight.elapsed_ms == old tonight.elapsed_ms and tonight.weather == old tonight.weather
-  claim account.explain(result, old tonight.attic, tonight.attic)
+  claim account.add_up(result, old tonight.attic, tonight.attic)
 
   match move {
     :press(:step(side)) => tonight.step(side)

@@ -45,7 +45,7 @@ fn Night.run_errand(edit self, errand: Errand) -> Event {
   claim errand == :tip or @attic.spots[here].spilled == old @attic.spots[here].spilled
   claim @attic.poured == old @attic.poured or (errand == :pour and here == @weather.window)
   claim @attic.drops == old @attic.drops and @attic.rained == old @attic.rained
-  claim account.explain([result], old @attic, @attic)
+  claim account.add_up([result], old @attic, @attic)
   claim account.give_true_levels([result], old @attic)
 
   bay = @walker.goal

@@ -1,5 +1,5 @@
 // What a night reports. The sounds, the remarks and the score are all made from its events.
-import ./attic { Splash, Tip }
+import ./attic { Impact, Tip }
 import ./roof { Bay }
 import ./vessel { Vessel }
 
@@ -14,7 +14,7 @@ pub type Refusal =
 
 pub type Happening =
   | cracked
-  | landed(Splash)
+  | landed(Impact)
   | lifted(Vessel)
   | set_down(Vessel)
   | poured(Vessel)

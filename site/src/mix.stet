@@ -33,7 +33,7 @@ pub fn cues(event: Event, position: F64) -> List<Cue> {
     == (event.what is :landed(:caught(item)) and 4 * item.level >= 3 * item.kind.capacity())
   claim has_sound(result, :splash)
     == (event.what is :landed(:overflowed(_)) or (event.what is :tipped(tip) and tip.spilled > 0))
-  claim if event.what is :landed(splash) { has_sound(result, :tap) == (splash == :missed) }
+  claim if event.what is :landed(impact) { has_sound(result, :tap) == (impact == :missed) }
 
   // A tip sloshes once, and is never taken for a pour.
   claim result.count(cue => cue.sound == :slosh) == if event.what is :tipped(_) { 1 } else { 0 }

@@ -1,9 +1,9 @@
-import ./attic { Splash, Tip }
+import ./attic { Impact, Tip }
 import ./events { Event }
 
-fn drip(bay: Int, splash: Splash) -> Event { Event { at_ms: 300, bay, what: :landed(splash) } }
+fn drip(bay: Int, impact: Impact) -> Event { Event { at_ms: 300, bay, what: :landed(impact) } }
 
-fn sounds_of(splash: Splash) -> List<Sound> { cues(drip(3, splash), 3.0).map(cue => cue.sound) }
+fn sounds_of(impact: Impact) -> List<Sound> { cues(drip(3, impact), 3.0).map(cue => cue.sound) }
 
 test "the ear can tell room to spare, nearly full, running over and the floor" {
   expect sounds_of(:caught(Vessel { kind: :jar, level: 29 })) == [:ring(:jar)]

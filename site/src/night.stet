@@ -64,7 +64,7 @@ pub fn Night.advance(edit self, ms: Int) -> List<Event> {
   claim terminates
 
   // What's heard is what happened to the water.
-  claim account.explain(result, old @attic, @attic)
+  claim account.add_up(result, old @attic, @attic)
   claim account.give_true_levels(result, old @attic)
 
   // Each errand is done or refused once, in the order that it was asked for, or is still waiting.
@@ -78,14 +78,15 @@ pub fn Night.advance(edit self, ms: Int) -> List<Event> {
   }
 
   // Only those errands move a vessel or a patch, pour or tip, and the walker was there for each.
-  claim turns.explain(result, old self, self)
+  claim turns.only_errands_move_things(result, old self, self)
   claim turns.were_in_reach(result, self)
 
-  // Each is done at the end of its walk, and a hole that can be patched there is.
+  // Each is done at the end of its walk, and a hole that can be patched there is. turns.stet says
+  // what the last two of these add to the rest.
   claim @is_over() or turns.wait_for_the_walk(old self, self)
-  claim turns.stay_put(result, old self, self)
+  claim turns.only_steps_and_pours_lead_on(result, old self, self)
   claim if old @elapsed_ms < night_ms and @walker.has_arrived() {
-    turns.patch_if_asked(old self, self)
+    turns.lone_patch_is_not_refused(old self, self)
   }
 
   if @is_over() {
@@ -96,16 +97,17 @@ pub fn Night.advance(edit self, ms: Int) -> List<Event> {
   end = min(@elapsed_ms + ms, night_ms)
   var events = @take_turns()
   while @elapsed_ms < end {
-    invariant account.explain(events, old @attic, @attic)
+    invariant account.add_up(events, old @attic, @attic)
 
     // The account of each pulse and each arrival is joined to this one, below.
     invariant account.give_true_levels(events, old @attic)
     invariant answered(events) + errands_in(@waiting) == asked
     invariant turns.is_rest_of(@waiting, old @waiting)
-    invariant turns.explain(events, old self, self) and turns.were_in_reach(events, self)
+    invariant turns.only_errands_move_things(events, old self, self)
+      and turns.were_in_reach(events, self)
     invariant turns.wait_for_the_walk(old self, self)
-    invariant turns.stay_put(events, old self, self)
-    invariant turns.patch_if_asked(old self, self)
+    invariant turns.only_steps_and_pours_lead_on(events, old self, self)
+    invariant turns.lone_patch_is_not_refused(old self, self)
 
     var span = min(end - @elapsed_ms, pulse_ms - @elapsed_ms % pulse_ms)
     if not @walker.has_arrived() { span = min(span, @walker.ms_from(@walker.goal)) }
@@ -153,11 +155,11 @@ fn Night.run_pulse(edit self, pulse: Int) -> List<Event> {
   spec fresh = let_in(old @leaks, pulse)
   claim @attic.drops == moved.filter(drop => not drop.has_landed()) + fresh
   claim @attic.rained == old @attic.rained + fresh.size
-  claim account.explain(result, old @attic, @attic)
+  claim account.add_up(result, old @attic, @attic)
   claim account.give_true_levels(result, old @attic)
 
   landings = @attic.flow(@roof)
-  var events = landings.map(landing => @event(landing.bay, :landed(landing.splash)))
+  var events = landings.map(landing => @event(landing.bay, :landed(landing.impact)))
   prove every at in 0..=landings.size {
     every kind: Kind {
       account.added_to(kind, events[..at]) == attic.caught_by(kind, landings[..at])
@@ -169,7 +171,7 @@ fn Night.run_pulse(edit self, pulse: Int) -> List<Event> {
       == moved.filter(drop => not drop.has_landed()) + let_in(@leaks[..at], pulse)
     invariant every event in events { account.names_what_it_hit(event, old @attic) }
     invariant @attic.rained == old @attic.rained + let_in(@leaks[..at], pulse).size
-    invariant account.explain(events, old @attic, @attic)
+    invariant account.add_up(events, old @attic, @attic)
     invariant account.give_true_levels(events, old @attic)
 
     if leak.drips_on(pulse) { @attic.rain(leak.bay) }

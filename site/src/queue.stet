@@ -41,18 +41,19 @@ fn Night.take_turns(edit self) -> List<Event> {
   // It does its part of all that `advance` claims, and takes no time.
   claim terminates
   claim answered(result) + errands_in(@waiting) == errands_in(old @waiting)
-  claim turns.explain(result, old self, self) and turns.were_in_reach(result, self)
+  claim turns.only_errands_move_things(result, old self, self) and turns.were_in_reach(result, self)
   claim every event in result { event.at_ms == @elapsed_ms }
   claim @elapsed_ms == old @elapsed_ms and @walker.ms_from(0) == old @walker.ms_from(0)
-  claim turns.wait_for_the_walk(old self, self) and turns.stay_put(result, old self, self)
-  claim turns.patch_if_asked(old self, self)
+  claim turns.wait_for_the_walk(old self, self)
+    and turns.only_steps_and_pours_lead_on(result, old self, self)
+  claim turns.lone_patch_is_not_refused(old self, self)
   claim @attic.drops == old @attic.drops and @attic.rained == old @attic.rained
-  claim account.explain(result, old @attic, @attic)
+  claim account.add_up(result, old @attic, @attic)
   claim account.give_true_levels(result, old @attic)
 
   var events = List<Event>()
   while @walker.has_arrived() and not @waiting.is_empty() {
-    invariant account.explain(events, old @attic, @attic)
+    invariant account.add_up(events, old @attic, @attic)
     invariant account.give_true_levels(events, old @attic)
 
     // Water can only be poured out of the window, so that errand goes on waiting for the walk

@@ -30,7 +30,7 @@ pub spec fn answered(events: [Event]) -> [Errand] {
 
 // No patch or vessel has moved without an errand in its bay, and no water has been poured away
 // without one at the window.
-pub spec fn explain(events: [Event], before: Night, after: Night) -> Bool {
+pub spec fn only_errands_move_things(events: [Event], before: Night, after: Night) -> Bool {
   patches_agree = every bay in 0..bay_count {
     keeps_patch(bay, before.roof, after.roof) or was_done(events, :mend, bay)
   }
@@ -79,8 +79,10 @@ pub spec fn wait_for_the_walk(before: Night, after: Night) -> Bool {
   }
 }
 
-// Unless a step or a pour leads on from the end of the walk, that's where every errand is done.
-pub spec fn stay_put(events: [Event], before: Night, after: Night) -> Bool {
+// The claims above say nothing of where the walker goes once a walk has ended, so they would allow
+// wandering off, and doing an errand in the wrong bay. This rules that out, for an empty queue too.
+// It leaves out queues with a step or a pour, since those are meant to begin another walk.
+pub spec fn only_steps_and_pours_lead_on(events: [Event], before: Night, after: Night) -> Bool {
   if lead_nowhere(before.waiting) {
     lead_nowhere(after.waiting)
       and after.walker.goal == before.walker.goal
@@ -95,8 +97,11 @@ spec fn lead_nowhere(presses: [Press]) -> Bool {
   every press in presses { press is :errand(:swap | :mend | :tip) }
 }
 
-// If the one errand is to patch a hole, that's done, or still can be.
-pub spec fn patch_if_asked(before: Night, after: Night) -> Bool {
+// The claims above would allow every errand to be refused, and `run_errand`'s cover only the
+// instant of its turn. This adds that a hole which can be patched when you ask still can be when
+// you arrive, whatever the storm does, and that the patch then stays on. It's about a queue of one,
+// since another press could use up the patch or pry it off.
+pub spec fn lone_patch_is_not_refused(before: Night, after: Night) -> Bool {
   bay = before.walker.goal
   if before.waiting == [Press.errand(:mend)] and before.roof.can_patch(bay) {
     after.walker.goal == bay

@@ -91,10 +91,10 @@ pub proof fn mending_moves_no_drop(bead: Drop, before: Roof, after: Roof, progre
 // The droplets that leap up where each drop lands.
 pub view Sprays(events: [Event], now_ms: Int) {
   for index, landing in events key index {
-    :landed(splash) = landing.what else continue
+    :landed(impact) = landing.what else continue
     age = F64(now_ms - landing.at_ms) / F64(spray_ms)
     if age >= 1.0 { continue }
-    lift = match splash {
+    lift = match impact {
       :caught(item) | :overflowed(item) => crockery.surface_height(item)
       :missed => 0.0
     }
