@@ -1,13 +1,13 @@
 // The page's frame, which shows the attic until morning.
 import router
-import ./bad_news
 import ./controls { Controls }
 import ./evening { Evening }
 import ./game
 import ./keys
 import ./morning { Morning }
-import ./records
+import ./narrator { LastWord }
 import ./pause { Pause }
+import ./records
 import ./scene { Scene }
 import ./second_click { Shield }
 import ./speaker { Speaker, WebSpeaker }
@@ -38,18 +38,4 @@ view Upstairs() {
   </footer>
   if game.phase == :paused { <Pause/> }
   <Shield/>
-}
-
-// Morning takes the night's remarks away, so any bad news among them is given its time here.
-view LastWord() {
-  var is_due = not game.fresh_troubles.is_empty()
-
-  task expire {
-    await sleep(Duration.from_ms(bad_news.stay_ms))
-    @is_due = false
-  }
-
-  if @is_due {
-    <p class="last-word" role="status">{game.fresh_troubles.join(" ")}</p>
-  }
 }

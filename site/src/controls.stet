@@ -2,14 +2,13 @@
 // the ledger.
 import ./game
 import ./ledger { Ledger }
+import ./narrator
 import ./presses { Errand, Press }
 import ./words
 
 pub view Controls() {
   <section class="controls">
-    <p role="status">
-      if game.remarks.is_empty() { {words.advice(game.tonight)} } else { {game.remarks.join(" ")} }
-    </p>
+    <p role="status">{narrator.line(game.tonight)}</p>
     <Waiting presses={game.tonight.waiting}/>
     <div class="errands">
       <ErrandButton errand={:swap} label={words.swap_label(game.tonight)} key_cap="↓"/>

@@ -1,11 +1,11 @@
 // The night that's being played, and the loop that moves it on.
-import ./bad_news { BadNews }
 import ./choice { Choice, highest_number }
 import ./diary { ClickErrand, Diary, Move }
 import ./events { Event }
 import ./frames { Frames }
 import ./link
 import ./mix
+import ./narrator
 import ./playthrough { Playthrough }
 import ./presses { Errand }
 import ./records
@@ -15,12 +15,9 @@ import ./speaker { Speaker }
 import ./verdict { Percent }
 import ./walker { Side }
 import ./weather { Weather }
-import ./words
 
 // An event leaves a trace in the picture for up to this long.
 pub const recent_ms = 1000
-
-const remark_ms = 2500
 
 pub type Phase = evening | playing | paused | morning
 
@@ -34,12 +31,6 @@ pub var chosen = draw_a_night(:shower)
 var current = before_the_storm(:shower)
 pub live tonight = @current.night
 pub var recent: List<Event> = []
-
-// Bad news stays beside whatever is said next. Any other remark is replaced by the next.
-var troubles = BadNews()
-var aside: Text? = none
-pub live fresh_troubles = @troubles.shown(@tonight.elapsed_ms)
-pub live remarks = bad_news.beside(@fresh_troubles, @aside)
 
 // The night whose morning is showing.
 pub var morning: Dawn? = none
@@ -71,8 +62,7 @@ fn show_evening(next: Choice) {
   @current = before_the_storm(next.weather)
   @morning = none
   @recent = []
-  @troubles = BadNews()
-  @aside = none
+  narrator.forget()
   @phase = :evening
 }
 
@@ -140,14 +130,6 @@ fn make(move: Move) {
   if @phase == :playing { report(@current.make(move)) }
 }
 
-action say(sentence: Text) {
-  restart if running
-
-  @aside = sentence
-  await sleep(Duration.from_ms(remark_ms))
-  @aside = none
-}
-
 fn advance(ms: Int) {
   then_ms = @tonight.elapsed_ms
   events = @current.advance(ms)
@@ -158,19 +140,11 @@ fn advance(ms: Int) {
 fn report(events: [Event]) {
   now_ms = @tonight.elapsed_ms
   @recent = @recent.filter(event => now_ms - event.at_ms < recent_ms) + events
-  for event in events { announce(event) }
-}
-
-fn announce(event: Event) {
-  position = @tonight.walker.position()
-  for cue in mix.cues(event, position) { Speaker.play(cue) }
-  sentence = words.remark_on(event, position) else return
-  if bad_news.is_bad(event) {
-    @troubles.add(sentence, @tonight.elapsed_ms)
-    @aside = none
-  } else {
-    say(sentence)
+  for event in events {
+    for cue in mix.cues(event, @tonight.walker.position()) { Speaker.play(cue) }
   }
+
+  narrator.tell(events, @tonight)
 }
 
 live rain_gain = if @phase == :playing { mix.rain_gain(@tonight.elapsed_ms) } else { 0.0 }
@@ -192,6 +166,7 @@ task pass_the_night {
 fn finish(played: Playthrough) {
   proved require played.night.is_over()
 
+  narrator.end_night(played.night)
   again = Replay(played.diary)
   show_morning(again, :played(target: @chosen.target, is_saved: records.enter(again)))
 }

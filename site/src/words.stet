@@ -2,6 +2,7 @@
 import ./events { Event, Refusal }
 import ./night { Night }
 import ./presses { Press }
+import ./remarks { Remark }
 import ./roof { Bay }
 import ./vessel { Vessel }
 
@@ -39,25 +40,27 @@ pub table press_label(press: Press) -> Str {
   :errand(:mend) => "↑ patch/pry"
 }
 
-// A sentence about an event, for someone at `position`. There are too many drips to mention them.
-pub fn remark_on(event: Event, position: F64) -> Text? {
+// What's said of an event to someone at `position`. There are too many drips to mention them.
+pub fn remark_on(event: Event, position: F64) -> Remark? {
   match event.what {
     :landed(_) => none
-    :cracked => "A slate gives way, {direction(event.bay, position)}."
-    :lifted(item) => "The {item.kind.label} is {how_full(item)}."
-    :set_down(item) => "You set down the {item.kind.label}."
-    :poured(item) => "You pour {item.level.with_noun("drop", "drops")} out of the window."
+    :cracked => :passing("A slate gives way, {direction(event.bay, position)}.")
+    :lifted(item) => :passing("The {item.kind.label} is {how_full(item)}.")
+    :set_down(item) => :passing("You set down the {item.kind.label}.")
+    :poured(item) => :passing("You pour {drops(item.level)} out of the window.")
     :tipped(tip) => {
-      drops = tip.from.level.with_noun("drop", "drops")
-      mess = if tip.spilled > 0 { " It spills {tip.spilled} on the floor." } else { "" }
-      "You tip {drops} into the {tip.into.kind.label}.{mess}"
+      done = "You tip {drops(tip.from.level)} into the {tip.into.kind.label}."
+      if tip.spilled == 0 { return :passing(done) }
+      :spill(tip: done, mess: "It spills {tip.spilled} on the floor.")
     }
     :patched(outlet) =>
-      "Patched. The water runs down the rafter {direction(outlet, F64(event.bay))}."
-    :pried_off => "You have the patch back, and the hole is open again."
-    :refused(reason) => excuse(reason)
+      :passing("Patched. The water runs down the rafter {direction(outlet, F64(event.bay))}.")
+    :pried_off => :passing("You have the patch back, and the hole is open again.")
+    :refused(reason) => :refusal(excuse(reason))
   }
 }
+
+fn drops(count: Int) -> Text { count.with_noun("drop", "drops") }
 
 fn direction(bay: Bay, position: F64) -> Text {
   offset = F64(bay) - position

@@ -1,6 +1,7 @@
 // How long each remark is shown for, and beside which others.
 import random
 import test_tabs { BrowserTab, becomes_true, css, role, wait }
+import ./attic { Tip }
 import ./events { Event }
 import ./helpers {
   Ear, begin, enter, expect_morning, ledger, no_hole, no_water, pot_to_first_leak, remark, rush,
@@ -9,6 +10,7 @@ import ./helpers {
 import ./playthrough { Playthrough }
 import ./presses { Press }
 import ./speaker { Speaker }
+import ./vessel { Vessel }
 import ./words
 
 with test_tabs, Speaker = Ear {}
@@ -47,10 +49,19 @@ test "a tip's spill stays beside what's said next, whether or not it had to wait
   expect stains(tab).has((4, "32"))
 }
 
+fn tip_into_teacup(drops: Int, spilled: Size) -> Remark {
+  (from, into) = (Vessel { kind: :pot, level: drops }, Vessel { kind: :cup, level: 24 })
+  event = Event { at_ms: 0, bay: 4, what: :tipped(Tip { from, into, spilled }) }
+  words.remark_on(event, 4.0) else panic("every tip has a remark")
+}
+
 test "a tip that fits doesn't repeat a sentence of the spill beside it" {
-  expect beside([spill], "You tip 56 drops into the teacup.") == [spill]
-  expect beside([spill], "You tip 5 drops into the teacup.")
-    == [spill, "You tip 5 drops into the teacup."]
+  var said = Remarks()
+  said.add(tip_into_teacup(56, 32), 0)
+  said.add(tip_into_teacup(56, 0), 1000)
+  expect said.shown(1000) == [spill] and said.shown(2500) == ["You tip 56 drops into the teacup."]
+  said.add(tip_into_teacup(5, 0), 1000)
+  expect said.shown(1000) == [spill, "You tip 5 drops into the teacup."]
 }
 
 test "a new leak's remark joins a refusal's reason" {
@@ -111,7 +122,7 @@ fn Reader.frame(edit self) {
 
 fn Reader.check(edit self, events: [Event]) {
   for event in events {
-    sentence = words.remark_on(event, @played.night.walker.position()) else continue
+    sentence = words.remark_on(event, @played.night.walker.position())?.text() else continue
     is_bad = event.what is :refused(_) or sentence.contains("It spills")
     if is_bad { @ages[sentence] = 0 }
     @aside = if is_bad { none } else { (sentence, 0) }
