@@ -2,13 +2,13 @@
 import router
 import ./controls { Controls }
 import ./evening { Evening }
-import ./game
 import ./keys
 import ./morning { Morning }
 import ./narrator { LastWord }
 import ./pause { Pause }
 import ./records
 import ./scene { Scene }
+import ./screens
 import ./second_click { Shield }
 import ./speaker { Speaker, WebSpeaker }
 import ./top_bar { TopBar }
@@ -17,11 +17,15 @@ with Speaker = WebSpeaker {}
 
 // Only a night that's played to morning is saved, and nothing else is.
 claim never uses Storage.set except [records.enter]
-claim never uses records.enter except [game.finish]
+claim never uses records.enter except [screens.finish]
 
 view Page() {
-  <main class="dark" class.night={game.phase is :playing | :paused} on.keydown={keys.press(event)}>
-    if game.morning is some(dawn) {
+  <main
+    class="dark"
+    class.night={screens.phase is :playing | :paused}
+    on.keydown={keys.press(event)}
+  >
+    if screens.morning is some(dawn) {
       <Morning key={router.fragment()} past={dawn.past} source={dawn.source}/>
       if dawn.source is :played(_, _) { <LastWord/> }
     } else {
@@ -34,8 +38,8 @@ view Upstairs() {
   <Scene/>
   <TopBar/>
   <footer>
-    if game.phase == :evening { <Evening/> } else { <Controls/> }
+    if screens.phase == :evening { <Evening/> } else { <Controls/> }
   </footer>
-  if game.phase == :paused { <Pause/> }
+  if screens.phase == :paused { <Pause/> }
   <Shield/>
 }

@@ -2,6 +2,7 @@
 // the ledger.
 import ./game
 import ./ledger { Ledger }
+import ./moves
 import ./narrator
 import ./presses { Errand, Press }
 import ./words
@@ -27,13 +28,13 @@ view Waiting(presses: [Press]) {
       <ol aria-label="Waiting">
         for index, press in presses key index { <li>{words.press_label(press)}</li> }
       </ol>
-      <button on.click={game.call_off()}>"Call off"</button>
+      <button on.click={moves.call_off()}>"Call off"</button>
     }
   </div>
 }
 
 view ErrandButton(errand: Errand, label: Str, key_cap: Str) {
-  <button aria-label={label} on.click={game.ask(errand)}>
+  <button aria-label={label} on.click={moves.ask(errand)}>
     <kbd>{key_cap}</kbd><span>{label}</span>
   </button>
 }

@@ -1,10 +1,10 @@
 // The first screen: what the game is, and which night to play.
 import ./choice { highest_number }
-import ./game
 import ./help { HowToPlay }
 import ./link
 import ./past_nights { PastNights }
 import ./records
+import ./screens
 import ./second_click
 import ./weather { Weather }
 
@@ -38,7 +38,7 @@ pub view Evening() {
 
 fn click_begin(click: PointerEvent) {
   second_click.ignore_after(click)
-  game.begin()
+  screens.begin_night()
 }
 
 view Storms() {
@@ -46,8 +46,8 @@ view Storms() {
     for forecast in Weather.all {
       <button
         aria-label={forecast.title}
-        aria-pressed={game.chosen.weather == forecast}
-        on.click={game.choose(forecast)}
+        aria-pressed={screens.chosen.weather == forecast}
+        on.click={screens.choose(forecast)}
       >
         <strong>{forecast.title}</strong>
         <small>"{forecast.leak_count} leaks"</small>
@@ -60,9 +60,9 @@ view Storms() {
 }
 
 view Number() {
-  live is_wrong = game.chosen.number() is none
+  live is_wrong = screens.chosen.number() is none
 
-  <form on.submit={game.begin()}>
+  <form on.submit={screens.begin_night()}>
     <label>
       "Night number"
       <input
@@ -70,14 +70,14 @@ view Number() {
         autocomplete="off"
         aria-invalid={@is_wrong}
         aria-describedby="about-number"
-        value={game.chosen.typed}
-        on.input={game.type_number(value)}
+        value={screens.chosen.typed}
+        on.input={screens.type_number(value)}
       />
     </label>
     <small id="about-number" aria-live="polite" class.danger={@is_wrong}>
       if @is_wrong {
         "Type a whole number from 1 to {highest_number}."
-      } else if game.chosen.target is some(percent) {
+      } else if screens.chosen.target is some(percent) {
         <strong class="target">"{percent}% to beat"</strong>
       } else {
         "The storm and the number settle the leaks."

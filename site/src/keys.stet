@@ -1,6 +1,7 @@
 // The keyboard.
 import widgets/shortcuts { Command }
-import ./game
+import ./moves
+import ./screens
 
 pub type Key = left | right | swap | pour | tip | mend | call_off | pause
 
@@ -18,18 +19,18 @@ pub live commands = [
 var listener = shortcuts.Listener()
 
 pub fn press(event: KeyEvent) {
-  if game.phase != :playing { return }
+  if screens.phase != :playing { return }
   pressed = @listener.press(event, @commands) else return
   match pressed {
-    :left => game.step(-1, event.repeat)
-    :right => game.step(1, event.repeat)
+    :left => moves.step(-1, event.repeat)
+    :right => moves.step(1, event.repeat)
     // Holding one of the others would undo and redo its errand.
     _ if event.repeat => {}
-    :swap => game.ask(:swap)
-    :pour => game.ask(:pour)
-    :tip => game.ask(:tip)
-    :mend => game.ask(:mend)
-    :call_off => game.call_off()
-    :pause => game.pause()
+    :swap => moves.ask(:swap)
+    :pour => moves.ask(:pour)
+    :tip => moves.ask(:tip)
+    :mend => moves.ask(:mend)
+    :call_off => moves.call_off()
+    :pause => screens.pause()
   }
 }

@@ -1,13 +1,13 @@
 // The last screen: what the night did to the ceiling below.
 import browser
 import ./bedroom { Bedroom }
-import ./game { Source }
 import ./ledger { Ledger }
 import ./link
 import ./lit_attic { LitAttic }
 import ./mix
 import ./replay { Replay }
 import ./score { Score }
+import ./screens { Source }
 import ./speaker { Speaker }
 import ./verdict
 
@@ -74,10 +74,10 @@ pub view Morning(past: Replay, source: Source) {
       </div>
       <Ledger water={if @is_watching { @moment.attic } else { past.morning.attic }}/>
       <div class="next">
-        <button class="primary" on.click={game.another_night(past.diary.weather)}>
+        <button class="primary" on.click={screens.another_night(past.diary.weather)}>
           "Another night"
         </button>
-        <button on.click={game.try_again(past)}>"Try this night"</button>
+        <button on.click={screens.try_again(past)}>"Try this night"</button>
         <button on.click={copy_link()}>"Copy link"</button>
         <small role="status">
           if @is_copied { "The link is copied." }

@@ -4,8 +4,8 @@ import locale
 import storage
 import extra/data_table { column }
 import widgets/dialog
-import ./game
 import ./records
+import ./screens
 import ./shelf
 
 // `at` is its place in the list of nights.
@@ -43,7 +43,7 @@ pub view PastNights(on.close) {
           <button
             class="link row-link"
             aria-label="Open {row.storm}, number {row.number}, {row.date}, {row.dry} dry"
-            on.click={game.open_past(@nights[row.at].diary)}
+            on.click={screens.open_past(@nights[row.at].diary)}
           >
             {row.storm}
           </button>

@@ -2,21 +2,22 @@
 import widgets/dialog
 import ./game
 import ./help { Help }
+import ./screens
 import ./second_click
 
 pub view Pause() {
   <dialog.Dialog
     class="pause"
     aria-label="Paused"
-    on.close={game.play()}
+    on.close={screens.play()}
     on.click={second_click.ignore_after(event)}
     on.keydown={ignore_held_escape(event)}
   >
     <h2>"The rain can wait"</h2>
     <div class="help"><Help/></div>
     <footer>
-      <button on.click={game.another_night(game.tonight.weather)}>"Give up the night"</button>
-      <button class="primary" autofocus on.click={game.play()}>"Carry on"</button>
+      <button on.click={screens.another_night(game.tonight.weather)}>"Give up the night"</button>
+      <button class="primary" autofocus on.click={screens.play()}>"Carry on"</button>
     </footer>
   </dialog.Dialog>
 }

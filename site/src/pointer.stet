@@ -3,6 +3,7 @@ import ./diary { ClickErrand }
 import ./figure
 import ./game
 import ./layout
+import ./moves
 import ./night { Night }
 import ./roof { Bay }
 
@@ -24,7 +25,7 @@ pub fn press(edit tap: Tap?, event: PointerEvent) {
   bay = bay_at(game.tonight, x, y)
   errand = errand_at(game.tonight, bay, y)
   if not event.touch and not event.pen {
-    game.go(bay, errand)
+    moves.go(bay, errand)
   } else if tap is none {
     tap = Tap { id: event.id, x: event.client_x, y: event.client_y, bay, errand }
   } else {
@@ -40,7 +41,7 @@ pub fn slide(edit tap: Tap?, event: PointerEvent) {
 }
 
 pub fn lift(edit tap: Tap?, event: PointerEvent) {
-  if tap.take() is some(landed) and landed.id == event.id { game.go(landed.bay, landed.errand) }
+  if tap.take() is some(landed) and landed.id == event.id { moves.go(landed.bay, landed.errand) }
 }
 
 // The figure stands partly in the next bay, behind any vessel that's there.

@@ -9,6 +9,7 @@ import ./house
 import ./layout
 import ./night { Night }
 import ./pointer
+import ./screens
 import ./tempo { pulse_ms }
 import ./top_bar
 import ./water
@@ -45,7 +46,7 @@ pub view Scene() {
         <Echoes events={game.recent} now_ms={game.tonight.elapsed_ms}/>
       }
     </svg>
-    if top_bar.shows_sounds and game.phase != :evening { <Overview candle_x={@candle_x}/> }
+    if top_bar.shows_sounds and screens.phase != :evening { <Overview candle_x={@candle_x}/> }
   </div>
 }
 

@@ -1,6 +1,6 @@
 // A button that leads into the night goes away at the first click of a double click. The second
 // wasn't meant for whatever has taken its place, so that spot is shielded for a moment.
-import ./game
+import ./screens
 
 const double_click_time = 500ms
 
@@ -20,7 +20,7 @@ action shield(x: F64, y: F64) {
 }
 
 pub view Shield() {
-  if game.phase == :playing and @shielded is some((x, y)) {
+  if screens.phase == :playing and @shielded is some((x, y)) {
     // A finger that lands on it may lift after it has gone, and mustn't click then either.
     <div class="shield" style.left="{x}px" style.top="{y}px" on.touchstart.prevent={}></div>
   }

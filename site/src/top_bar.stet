@@ -1,6 +1,7 @@
 // The clock, and the switches that change how the night is heard.
 import icons { Icon }
 import ./game
+import ./screens
 import ./speaker { Speaker }
 import ./tempo
 
@@ -16,7 +17,7 @@ pub fn set_muted(muted: Bool) {
 
 pub view TopBar() {
   <header>
-    if game.phase != :evening {
+    if screens.phase != :evening {
       <p role="timer">"{tempo.clock_time(game.tonight.elapsed_ms)} am"</p>
     }
     <button
@@ -35,8 +36,8 @@ pub view TopBar() {
     >
       <Icon name={icons.volume_x}/><span>"Mute"</span>
     </button>
-    if game.phase != :evening {
-      <button class="ghost" aria-label="Pause" on.click={game.pause()}>
+    if screens.phase != :evening {
+      <button class="ghost" aria-label="Pause" on.click={screens.pause()}>
         <Icon name={icons.pause}/><span>"Pause"</span>
       </button>
     }
