@@ -2,4 +2,4 @@
 
 /* On a wide screen it's no taller than the ceiling, so the score stays in view below it. */
 svg { display: block; width: 100%; max-height: min(406px, 60dvh) }
-p { position: absolute; top: 0.6rem; left: 0.8rem; margin: 0; font-size: clamp(1rem, 3.5vw, 1.6rem); line-height: 1; font-variant-numeric: tabular-nums lining-nums }
+.clock { position: absolute; top: 0.6rem; left: 0.8rem; margin: 0; font-size: clamp(1rem, 3.5vw, 1.6rem) }

@@ -1,18 +1,13 @@
-// The attic at night, from the back wall to the darkness that hides most of it.
-import ./clutter
-import ./crockery
+// The attic as it's played, with the storm behind it and the darkness that hides most of it.
 import ./echoes { Echoes }
 import ./events { Event }
-import ./figure { Figure }
+import ./figure
 import ./game
-import ./house
+import ./layers { Layers }
 import ./layout
-import ./night { Night }
 import ./pointer
 import ./screens
-import ./tempo { pulse_ms }
 import ./top_bar
-import ./water
 
 pub view Scene() {
   var tap: pointer.Tap? = none
@@ -34,13 +29,9 @@ pub view Scene() {
       on.pointerup={pointer.lift(edit @tap, event)}
       on.pointercancel={@tap = none}
     >
-      <house.Inside forecast={@forecast}/>
-      <clutter.Clutter/>
-      <Contents tonight={game.tonight} recent={game.recent}/>
-      <Darkness outline={layout.interior(@forecast.roof())} candle_x={@candle_x} flash={@flash}/>
-      <house.Outside forecast={@forecast}/>
-      <clutter.CatsEyes/>
-      <water.Pours events={game.recent} now_ms={game.tonight.elapsed_ms}/>
+      <Layers tonight={game.tonight} recent={game.recent}>
+        <Darkness outline={layout.interior(@forecast.roof())} candle_x={@candle_x} flash={@flash}/>
+      </Layers>
       <Destination/>
       if top_bar.shows_sounds {
         <Echoes events={game.recent} now_ms={game.tonight.elapsed_ms}/>
@@ -75,26 +66,6 @@ view Destination() {
       ry="7"
     />
   }
-}
-
-// All that changes in the night. `recent` has the events that still leave a trace.
-pub view Contents(tonight: Night, recent: [Event]) {
-  live now_ms = tonight.elapsed_ms
-  live spots = tonight.attic.spots
-
-  <crockery.Hollows/>
-  <water.Holes rafters={tonight.roof}/>
-  <water.Puddles spots={@spots}/>
-  <Figure person={tonight.walker}>
-    if tonight.attic.held is some(item) { <crockery.Picture item={item}/> }
-  </Figure>
-  <water.Drops
-    drops={tonight.attic.drops}
-    rafters={tonight.roof}
-    progress={F64(@now_ms % pulse_ms) / F64(pulse_ms)}
-  />
-  <water.Vessels spots={@spots}/>
-  <water.Sprays events={recent} now_ms={@now_ms}/>
 }
 
 // The pool of light is tall, so that it reaches the rafters even under the ridge.

@@ -1,9 +1,9 @@
 // The clock, and the switches that change how the night is heard.
 import icons { Icon }
 import ./game
+import ./night_clock { NightClock }
 import ./screens
 import ./speaker { Speaker }
-import ./tempo
 
 pub var shows_sounds = false
 pub var is_muted = false
@@ -18,7 +18,7 @@ pub fn set_muted(muted: Bool) {
 pub view TopBar() {
   <header>
     if screens.phase != :evening {
-      <p role="timer">"{tempo.clock_time(game.tonight.elapsed_ms)} am"</p>
+      <NightClock class="clock" elapsed_ms={game.tonight.elapsed_ms}/>
     }
     <button
       class="ghost"
