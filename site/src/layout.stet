@@ -12,6 +12,13 @@ pub const window_y = 400.0
 pub const left_wall = 50.0
 pub const right_wall = 1150.0
 
+// The rafters that are high enough to meet the top bar are all within this far of the middle.
+pub const high_rafters_reach = 350.0
+
+// The strip of sounds shows this band of the picture.
+pub const strip_top = 460.0
+pub const strip_height = 190.0
+
 const first_bay_x = 120.0
 const bay_width = 80.0
 

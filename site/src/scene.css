@@ -1,3 +1,4 @@
+/* The picture's measurements are in its own units, and scene.stet passes them in from layout.stet. */
 .stage {
   position: relative;
   container-type: size;
@@ -8,16 +9,17 @@
     linear-gradient(#0d1322, #1b2740 70%, #111829);
 }
 
-/* During the night, the attic keeps clear of all that's drawn along the top. */
-.stage { --headroom: 0px }
+/* During the night, the attic keeps clear of the top bar. */
 :global(.night) .stage { --headroom: var(--bar-height) }
 
-/* It stays under the bar, or else its high rafters fit between the bar's ends. Those are within 350
-   of the picture's middle. */
+/* --width is as much as fits if it stays under the bar, or else if its high rafters go between the
+   bar's ends. */
 .attic {
-  --under-bar: calc((100cqh - var(--headroom)) * 1200 / 680);
-  --between-ends: calc((50cqw - var(--bar-end)) * 1200 / 350);
-  --width: min(100cqw, 100cqh * 1200 / 680, max(var(--under-bar), var(--between-ends)));
+  --aspect: calc(var(--picture-width) / var(--picture-height));
+  --free-height: calc(100cqh - var(--headroom, 0px));
+  --under-bar: calc(var(--free-height) * var(--aspect));
+  --between-ends: calc((50cqw - var(--bar-end)) * var(--picture-width) / var(--high-rafters-reach));
+  --width: min(100cqw, 100cqh * var(--aspect), max(var(--under-bar), var(--between-ends)));
   position: absolute;
   bottom: 0;
   left: calc(50cqw - var(--width) / 2);
@@ -31,15 +33,16 @@
 
 .overview { display: none; position: absolute; top: var(--bar-height); width: 100%; background: #06070cc0 }
 
-/* A narrow screen shows part of the attic, and follows the candle. */
+/* A narrow screen shows part of the attic, and follows the candle. It stays under the bar, and under
+   the strip of sounds if that's on. */
 @container (aspect-ratio < 1.2) {
   .overview { display: block }
   .attic {
-    --width: min(220cqw, var(--under-bar));
+    --width: min(220cqw, (var(--free-height) - var(--strip-room, 0px)) * var(--aspect));
     --spare: calc(100cqw - var(--width));
     left: clamp(min(var(--spare), var(--spare) / 2), 50cqw - var(--candle-at) * var(--width), 0px);
   }
-  .attic:has(+ .overview) { --headroom: calc(var(--bar-height) + 100cqw * 190 / 1200) }
+  .attic:has(+ .overview) { --strip-room: calc(100cqw * var(--strip-height) / var(--picture-width)) }
 }
 
 .rain { position: absolute; inset: -240px -20% 0; background: url(./rain.svg); transform: skewX(-10deg); opacity: 0.5 }

@@ -15,7 +15,14 @@ pub view Scene() {
   live candle_x = layout.x_at(game.tonight.walker.position())
   live flash = lightning(game.recent, game.tonight.elapsed_ms)
 
-  <div class="stage" style.--candle-at={@candle_x / layout.width}>
+  <div
+    class="stage"
+    style.--picture-width={layout.width}
+    style.--picture-height={layout.height}
+    style.--high-rafters-reach={layout.high_rafters_reach}
+    style.--strip-height={layout.strip_height}
+    style.--candle-at={@candle_x / layout.width}
+  >
     <div class="lightning" style.opacity={@flash * 0.45}></div>
     <div class="rain"></div>
     <div class="rain far"></div>
@@ -43,7 +50,11 @@ pub view Scene() {
 
 // A narrow screen crops the attic, so it gets a strip that shows the sounds from end to end.
 view Overview(candle_x: F64) {
-  <svg class="overview" viewBox="0 460 {layout.width} 190" aria-hidden="true">
+  <svg
+    class="overview"
+    viewBox="0 {layout.strip_top} {layout.width} {layout.strip_height}"
+    aria-hidden="true"
+  >
     <circle cx={candle_x} cy="560" r="12" fill="#ffc94d"/>
     <Echoes events={game.recent} now_ms={game.tonight.elapsed_ms}/>
   </svg>
