@@ -27,6 +27,7 @@ html:has(.night) { overscroll-behavior: none }
 
 h1, h2 { font-weight: 400; letter-spacing: 0 }
 button.primary { background: var(--candle); color: #24160a; font-weight: 700 }
+button.wooden { border: 1px solid #4a3a26; background: #1c160f; line-height: 1.15; touch-action: manipulation }
 
 /* Each vessel keeps its color wherever its notes are drawn. */
 .voice-cup { --voice: #f5a9c4 }

@@ -8,3 +8,10 @@ div:last-child dd { color: var(--spill) }
 /* The figures read as a sum. */
 div + div::before { content: "+"; position: absolute; top: 0.15rem; left: 0; translate: -50%; color: var(--muted-foreground) }
 div:nth-child(2)::before { content: "=" }
+
+/* controls.css says when it's cramped, which the morning's ledger never is. */
+@container cramped (width) {
+  dt { height: 2lh; font-size: 0.7rem; line-height: 1.1; white-space: normal }
+  dd { font-size: 0.95rem }
+  div + div::before { top: 0; font-size: 0.95rem }
+}
